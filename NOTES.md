@@ -1,0 +1,15 @@
+# Notes
+
+## Open questions about the spec
+- **Who supplies a path?** "A breaking state is called reachable only when a path from an initial state is supplied" doesn't say. Here the package searches for one, and supplies it in the report.
+- **What if a step leaves the declared domain?** The spec is silent. Here, if such a step starts in a state that the survivors allow, nothing is proved and the report shows the step. Ignoring it could prove a false claim.
+- **May the safety claim help to prove itself?** Here it may: it's treated as one more candidate, so it can be assumed before a step, can support the others, and is listed among the survivors or the dropped.
+
+## Rules that must always hold
+1. If I'm told that my claim is proved, no run of my system ever breaks it.
+2. I'm never told that something is proved while a state or a step of my domain is unchecked, and the check never goes over my budget.
+3. The survivors are the largest set of my statements that holds at the start and survives every step, so none is dropped without need.
+4. The order in which I list my candidates changes nothing.
+5. A state is only called reachable if I'm given a path to it that I can replay from an initial state.
+6. Every before-and-after example is a real step of my system, and breaks the statement that it's shown for.
+7. The statements listed as a proof, or as another's support, are enough, and none of them can be left out.
