@@ -7,6 +7,10 @@ import bitset { BitSet }
 // The statements that are true before a step, and those that are true after it.
 pub data Effect { before: BitSet, after: BitSet }
 
+pub fn Effect.breaks(self, statement: Size) -> Bool {
+  @before.has(statement) and not @after.has(statement)
+}
+
 // Why a statement was removed: `effect` is the position of a step that broke it, from a state in
 // which everything that was left at the start of that round was true.
 pub data Removal { statement: Size, round: Int, effect: Size }
@@ -31,8 +35,7 @@ pub spec fn loses_nothing(effects: [Effect], candidates: BitSet, statements: Bit
 pub spec fn is_justified(effects: [Effect], survivors: BitSet, removal: Removal) -> Bool {
   removal.effect < effects.size
     and effects[removal.effect].before.has_all(survivors)
-    and effects[removal.effect].before.has(removal.statement)
-    and not effects[removal.effect].after.has(removal.statement)
+    and effects[removal.effect].breaks(removal.statement)
 }
 
 // Returns the largest inductive subset of the candidates, and why each of the others was removed.

@@ -1,0 +1,115 @@
+// Works out which of the surviving statements are needed, and by which others.
+import bitset { BitSet }
+import ./elimination { Effect, eliminate, is_inductive }
+
+// A statement that another needs. `effect` is the position of a step that shows why: it breaks the
+// other, from a state that only this helper rules out.
+pub data Need { helper: Size, effect: Size }
+
+// Every inductive subset of `statements` that has the goals has this statement too.
+spec fn is_essential(effects: [Effect], statements: BitSet, goals: BitSet, statement: Int) -> Bool {
+  every other: BitSet {
+    if statements.has_all(other) and other.has_all(goals) and is_inductive(effects, other) {
+      other.has(statement)
+    }
+  }
+}
+
+// Shrinks an inductive set to one that still has the goals, and has no smaller such set inside it.
+// Where there's a choice, it keeps the statements with higher numbers.
+pub fn minimal_proof(effects: [Effect], invariants: BitSet, goals: BitSet) -> BitSet {
+  proved require is_inductive(effects, invariants) and invariants.has_all(goals)
+  claim invariants.has_all(result) and result.has_all(goals) and is_inductive(effects, result)
+  claim every statement: Int {
+    if result.has(statement) { is_essential(effects, result, goals, statement) }
+  }
+
+  var kept = invariants
+  statements = invariants.list()
+  for at, statement in statements {
+    invariant invariants.has_all(kept) and kept.has_all(goals) and is_inductive(effects, kept)
+    invariant every done in statements[..at] {
+      if kept.has(done) { is_essential(effects, kept, goals, done) }
+    }
+
+    if not kept.has(statement) { continue }
+    var others = copy kept
+    others.remove(statement)
+    survivors = eliminate(effects, others).survivors
+    if survivors.has_all(goals) { kept = survivors }
+  }
+
+  kept
+}
+
+// Returns the members of an inductive set that one of them needs in order to survive every step.
+// They're enough, and none can be left out.
+pub fn needs_of(effects: [Effect], invariants: BitSet, statement: Size) -> List<Need> {
+  proved require is_inductive(effects, invariants) and invariants.has(statement)
+  claim every need in result { invariants.has(need.helper) and need.helper != statement }
+
+  // Each step that breaks the statement starts in a state that some helper rules out.
+  claim every effect in effects {
+    if effect.breaks(statement) {
+      any need in result { not effect.before.has(need.helper) }
+    }
+  }
+
+  // Each helper comes with such a step, which no other helper rules out.
+  claim every need in result {
+    need.effect < effects.size
+      and effects[need.effect].breaks(statement)
+      and every other in result {
+        effects[need.effect].before.has(other.helper) == (other.helper != need.helper)
+      }
+  }
+
+  threats = steps_that_break(effects, statement)
+  statements = invariants.list()
+  var helpers = copy invariants, needs = List<Need>()
+  for at, helper in statements {
+    invariant every n: Size {
+      helpers.has(n) == (statements[at..].has(n) or any need in needs { need.helper == n })
+    }
+
+    invariant every threat in threats { not effects[threat].before.has_all(helpers) }
+    invariant every need in needs {
+      statements[..at].has(need.helper) and is_needed(effects, statement, helpers, need)
+    }
+
+    helpers.remove(helper)
+    if threats.first_where(threat => effects[threat].before.has_all(helpers)) is some(effect) {
+      helpers.add(helper)
+      needs.push(Need { helper, effect })
+    }
+  }
+
+  needs
+}
+
+// The need's step breaks the statement, and its helper is the only one that rules that step out.
+spec fn is_needed(effects: [Effect], statement: Size, helpers: BitSet, need: Need) -> Bool {
+  need.effect < effects.size
+    and effects[need.effect].breaks(statement)
+    and not effects[need.effect].before.has(need.helper)
+    and every n: Int {
+      if helpers.has(n) and n != need.helper { effects[need.effect].before.has(n) }
+    }
+}
+
+fn steps_that_break(effects: [Effect], statement: Size) -> List<Size> {
+  claim every position in result {
+    position < effects.size and effects[position].breaks(statement)
+  }
+
+  claim every position, effect in effects {
+    if effect.breaks(statement) { result.has(position) }
+  }
+
+  var positions = List<Size>()
+  for position, effect in effects {
+    if effect.breaks(statement) { positions.push(position) }
+  }
+
+  positions
+}

@@ -1,0 +1,27 @@
+import ./samples { effect }
+
+// Statement 0 needs 1 or 2, statement 2 needs 3, and nothing needs 4.
+fn effects() -> List<Effect> { [effect([0, 3, 4], [3, 4]), effect([0, 1, 2, 4], [0, 1, 4])] }
+
+fn all() -> BitSet { BitSet.of([0, 1, 2, 3, 4]) }
+
+test "a proof keeps one of two alternatives, along with what that one needs" {
+  expect minimal_proof(effects(), all(), BitSet.of([0])).list() == [0, 2, 3]
+}
+
+test "a proof drops a pair that only need each other" {
+  pair = [effect([0, 1], [0]), effect([0, 2], [0])]
+  expect minimal_proof(pair, BitSet.of([0, 1, 2]), BitSet.of([0])).list() == [0]
+}
+
+test "each helper comes with a step that only it rules out" {
+  expect needs_of(effects(), all(), 0) == [Need { helper: 2, effect: 0 }]
+  expect needs_of(effects(), all(), 2) == [Need { helper: 3, effect: 1 }]
+  expect needs_of(effects(), all(), 4).is_empty()
+}
+
+test "a statement can need two helpers at once" {
+  both = [effect([0, 1], [1]), effect([0, 2], [2])]
+  expect needs_of(both, BitSet.of([0, 1, 2]), 0)
+    == [Need { helper: 1, effect: 1 }, Need { helper: 2, effect: 0 }]
+}
