@@ -1,0 +1,74 @@
+type Color = red | green | blue
+
+data Lamp { is_on: Bool = false, level: Int = 0, color: Color = :red, label: Text = "desk" }
+
+fn lamp_fields(edit lamp: Lamp, edit fields: Fields, low: Int, high: Int) {
+  fields.flag(edit lamp.is_on)
+  fields.number(edit lamp.level, low, high)
+  fields.one_of(edit lamp.color, Color.all)
+}
+
+fn lamps(low: Int, high: Int) -> Domain<Lamp> {
+  Domain<Lamp>.new(lamp_fields(_, _, low, high), Lamp {})
+}
+
+test "every combination of values has one number" {
+  domain = lamps(-2, 2)
+  expect domain.size == 30
+
+  var numbers = List<Int>()
+  for is_on in [false, true] {
+    for level in -2..=2 {
+      for color in Color.all {
+        lamp = Lamp { is_on, level, color }
+        number = domain.number_of(lamp) else panic("{lamp} has no number")
+        expect domain.state_at(number) == lamp
+        numbers.push(number)
+      }
+    }
+  }
+
+  expect numbers.sorted() == List.filled_by(30, n => n)
+}
+
+test "a value that's out of range is outside the domain" {
+  level = each(-3, 3, Int.min_value(), Int.max_value())
+  expect lamps(-2, 2).number_of(Lamp { level }) is none
+}
+
+test "a state whose undeclared part has changed is outside the domain" {
+  expect lamps(0, 1).number_of(Lamp { label: "floor" }) is none
+}
+
+test "a range can reach either end of Int" {
+  low = each(Int.min_value(), Int.max_value() - 1)
+  domain = lamps(low, low + 1)
+  expect domain.number_of(Lamp { is_on: true, level: low + 1, color: :blue }) == 11
+  expect domain.state_at(11).level == low + 1
+}
+
+test "a domain can have as many states as an Int can count" {
+  high = Int.max_value() / 6
+  domain = lamps(1, high)
+  expect domain.number_of(Lamp { is_on: true, level: high, color: :blue }) == domain.size - 1
+  expect lamps(0, high) fails :too_many_states
+  expect lamps(each(0, Int.min_value()), Int.max_value()) fails :too_many_states
+}
+
+fn colorless_fields(edit lamp: Lamp, edit fields: Fields) { fields.one_of(edit lamp.color, []) }
+
+test "a field with no values is refused" {
+  expect lamps(1, 0) fails :empty_field
+  expect Domain<Lamp>.new(colorless_fields, Lamp {}) fails :empty_field
+}
+
+fn dimmer_fields(edit lamp: Lamp, edit fields: Fields) {
+  fields.flag(edit lamp.is_on)
+  if lamp.is_on { fields.number(edit lamp.level, 0, 3) }
+}
+
+test "fields that vary from state to state are refused" {
+  domain = Domain<Lamp>.new(dimmer_fields, Lamp {})
+  expect domain.state_at(1) fails :varying_fields
+  expect domain.number_of(Lamp { is_on: true }) fails :varying_fields
+}

@@ -1,0 +1,13 @@
+// The ways in which a system can be described wrongly.
+
+pub type Problem = empty_field | varying_fields | too_many_states
+
+Problem is Shown {
+  fn text(self) -> Text {
+    match self {
+      :empty_field => "a field is declared with no values"
+      :varying_fields => "the fields don't declare the same number of values in every state"
+      :too_many_states => "the fields declare more states than an Int can count"
+    }
+  }
+}
