@@ -1,0 +1,42 @@
+// Collects the effects of a system's steps, so that no step has to be examined twice.
+//
+// Most steps break nothing, and most of the rest have the same effect as an earlier one. Neither
+// kind is kept, since neither can change what survives.
+import splitmix
+import ./elimination { Effect }
+
+// A step, by the number of the state that it starts in and its position among that state's steps.
+pub data StepId { state: Int, position: Size }
+
+pub type EffectLog {
+  pub readonly effects: List<Effect> = [],
+
+  // The first step that had each effect.
+  pub readonly steps: List<StepId> = [],
+  by_fingerprint: Map<u64, Size> = Map(),
+}
+
+pub fn EffectLog.new() -> EffectLog { EffectLog {} }
+
+pub fn EffectLog.record(edit self, take effect: Effect, step: StepId) {
+  if effect.after.has_all(effect.before) { return }
+
+  // If two effects have one fingerprint, that only costs some memory.
+  key = fingerprint(effect)
+  if @by_fingerprint.get(key) is some(known) and implies(@effects[known], effect) { return }
+  @by_fingerprint[key] = @effects.size
+  @effects.push(effect)
+  @steps.push(step)
+}
+
+// Whether any set of statements that survives the known effect also survives the other.
+fn implies(known: Effect, other: Effect) -> Bool {
+  known.before.has_all(other.before) and other.after.has_all(known.after)
+}
+
+fn fingerprint(effect: Effect) -> u64 {
+  var hash: u64 = 0
+  for word in effect.before.key() { hash = splitmix.mix(hash ^ word) +% splitmix.increment }
+  for word in effect.after.key() { hash = splitmix.mix(hash ^ word) +% splitmix.increment }
+  hash
+}

@@ -1,0 +1,79 @@
+// Examines a system's states and steps within a budget, and notes what they do to the statements.
+//
+// A statement's number is its position in the list. The number after the last stands for "the state
+// is in the domain", which is true before every step that's examined, and which a proof needs to
+// survive like any other statement.
+import bitset { BitSet }
+import ./effect_log { EffectLog, StepId }
+import ./elimination { Effect }
+import ./machine { Machine, Statement }
+import ./problem { Problem }
+
+pub type Survey {
+  pub readonly log: EffectLog = EffectLog.new(),
+
+  // How many have been examined. Each takes one from the budget.
+  pub readonly states: Int = 0,
+  pub readonly steps: Int = 0,
+  budget: Int,
+
+  // Whether every state of the domain, and every step from it, has been examined.
+  pub readonly is_complete: Bool = false,
+}
+
+pub fn run<State: Owned + Copy + Equal>(
+  machine: Machine<State>,
+  statements: [Statement<State>],
+  budget: Int,
+) -> Survey fails Problem {
+  var survey = Survey { budget }
+  for number in 0..machine.domain.size {
+    if not survey.examine(machine, statements, number) { return survey }
+  }
+
+  survey.is_complete = true
+  survey
+}
+
+// Examines a state and all its steps. Returns false if the budget runs out first.
+fn Survey.examine<State: Owned + Copy + Equal>(
+  edit self,
+  machine: Machine<State>,
+  statements: [Statement<State>],
+  number: Int,
+) -> Bool fails Problem {
+  if @is_spent() { return false }
+  @states += 1
+  state = machine.domain.state_at(number)
+  before = true_in(statements, state)
+
+  for position, step in machine.step(state) {
+    if @is_spent() { return false }
+    @steps += 1
+
+    var after = copy before
+    if machine.domain.number_of(step.after) is none {
+      // A statement may not be defined out there, so none is asked.
+      after.remove(statements.size)
+    } else {
+      after.retain_all(true_in(statements, step.after))
+    }
+
+    @log.record(Effect { before, after }, StepId { state: number, position })
+  }
+
+  true
+}
+
+fn Survey.is_spent(self) -> Bool { @states + @steps >= @budget }
+
+// Returns the numbers of the statements that are true in a state of the domain.
+pub fn true_in<State: Owned>(statements: [Statement<State>], state: State) -> BitSet {
+  var numbers = BitSet.new()
+  numbers.add(statements.size)
+  for number, statement in statements {
+    if statement.holds(state) { numbers.add(number) }
+  }
+
+  numbers
+}

@@ -1,0 +1,39 @@
+import ./domain { Fields }
+import ./machine { Step }
+
+fn digit(edit n: Int, edit fields: Fields) { fields.number(edit n, 0, 9) }
+
+fn add_two(n: Int) -> List<Step<Int>> { [Step { action: "add two", after: n + 2 }] }
+
+fn is_below(n: Int, limit: Int) -> Bool {
+  require 0 <= n <= 9
+
+  n < limit
+}
+
+fn survey_within(budget: Int) -> Survey {
+  below_five = Statement<Int> { name: "below five", holds: is_below(_, 5) }
+  run(Machine<Int>.new(digit, [0], add_two), [below_five], budget)
+}
+
+test "only the first step with each harmful effect is kept" {
+  log = survey_within(100).log
+  expect log.steps.map(step => step.state) == [3, 8]
+
+  // The first breaks the statement, and the second leaves the domain.
+  expect log.effects.map(effect => (effect.before.list(), effect.after.list()))
+    == [([0, 1], [1]), ([1], [])]
+}
+
+test "a survey is complete only if the budget covers every state and step" {
+  budget = each(0..23)
+  survey = survey_within(budget)
+  expect survey.states + survey.steps == min(budget, 20)
+  expect survey.is_complete == (budget >= 20)
+}
+
+test "a system has to start somewhere in its domain" {
+  expect Machine<Int>.new(digit, [], add_two) fails :no_initial_states
+  expect Machine<Int>.new(digit, [3, 10], add_two) fails :initial_outside_domain(1)
+  expect Machine<Int>.new(digit, [-1], add_two) fails :initial_outside_domain(0)
+}
