@@ -1,9 +1,18 @@
 // A system as its designer describes it, and the statements that are made about it.
 import ./domain { Domain, Fields }
 import ./problem { Problem }
+import ./reach { Route }
 
 // One thing that can happen next. `action` is only a label for people to read.
 pub data Step<State> { action: Text, after: State }
+
+// A path through a system: the state that it starts in, and each step from there.
+pub data Trace<State> { start: State, steps: List<Step<State>> }
+
+// Returns the state in which the path ends.
+pub fn Trace.end(self) -> read State {
+  if @steps.last() is some(step) { step.after } else { @start }
+}
 
 // Something that's true or false of each state. `holds` is only asked about states in the domain.
 pub data Statement<State> { name: Text, holds: fn(State) -> Bool }
@@ -27,4 +36,12 @@ pub fn Machine.new(
   }
 
   Machine { domain, initial, step }
+}
+
+// Runs the system along a route, so that every step of the result is one that it really takes.
+pub fn Machine.follow(self, route: Route) -> Trace<State> fails Problem {
+  var path = Trace<State> { start: @domain.state_at(route.start), steps: [] }
+  for position in route.positions { path.steps.push(@step(path.end())[position]) }
+
+  path
 }

@@ -8,9 +8,11 @@ import ./effect_log { EffectLog, StepId }
 import ./elimination { Effect }
 import ./machine { Machine, Statement }
 import ./problem { Problem }
+import ./reach { Reached }
 
 pub type Survey {
   pub readonly log: EffectLog = EffectLog.new(),
+  pub readonly reached: Reached = Reached.new(),
 
   // How many have been examined. Each takes one from the budget.
   pub readonly states: Int = 0,
@@ -27,7 +29,19 @@ pub fn run<State: Owned + Copy + Equal>(
   budget: Int,
 ) -> Survey fails Problem {
   var survey = Survey { budget }
+  for state in machine.initial {
+    number = machine.domain.number_of(state) else panic("initial states are in the domain")
+    survey.reached.add(number, none)
+  }
+
+  // Reachable states come first, nearest first. So a small budget still finds short paths, and the
+  // first step in the log that breaks a statement ends a shortest path to its failure, if any does.
+  while survey.reached.next_to_examine() is some(number) {
+    if not survey.examine(machine, statements, number) { return survey }
+  }
+
   for number in 0..machine.domain.size {
+    if survey.reached.has(number) { continue }
     if not survey.examine(machine, statements, number) { return survey }
   }
 
@@ -46,20 +60,23 @@ fn Survey.examine<State: Owned + Copy + Equal>(
   @states += 1
   state = machine.domain.state_at(number)
   before = true_in(statements, state)
+  is_reached = @reached.has(number)
 
   for position, step in machine.step(state) {
     if @is_spent() { return false }
     @steps += 1
 
+    id = StepId { state: number, position }
     var after = copy before
-    if machine.domain.number_of(step.after) is none {
-      // A statement may not be defined out there, so none is asked.
-      after.remove(statements.size)
-    } else {
+    if machine.domain.number_of(step.after) is some(target) {
       after.retain_all(true_in(statements, step.after))
+      if is_reached { @reached.add(target, id) }
+    } else {
+      // The designer's functions may not be defined out there, so none is asked.
+      after.remove(statements.size)
     }
 
-    @log.record(Effect { before, after }, StepId { state: number, position })
+    @log.record(Effect { before, after }, id)
   }
 
   true

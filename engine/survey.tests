@@ -1,5 +1,6 @@
 import ./domain { Fields }
 import ./machine { Step }
+import ./reach { Route }
 
 fn digit(edit n: Int, edit fields: Fields) { fields.number(edit n, 0, 9) }
 
@@ -18,7 +19,9 @@ fn survey_within(budget: Int) -> Survey {
 
 test "only the first step with each harmful effect is kept" {
   log = survey_within(100).log
-  expect log.steps.map(step => step.state) == [3, 8]
+
+  // 3 has the same effect as 4, but 4 is reachable and so is examined first.
+  expect log.steps.map(step => step.state) == [4, 8]
 
   // The first breaks the statement, and the second leaves the domain.
   expect log.effects.map(effect => (effect.before.list(), effect.after.list()))
@@ -36,4 +39,24 @@ test "a system has to start somewhere in its domain" {
   expect Machine<Int>.new(digit, [], add_two) fails :no_initial_states
   expect Machine<Int>.new(digit, [3, 10], add_two) fails :initial_outside_domain(1)
   expect Machine<Int>.new(digit, [-1], add_two) fails :initial_outside_domain(0)
+}
+
+fn add_one_or_three(n: Int) -> List<Step<Int>> {
+  [Step { action: "add one", after: n + 1 }, Step { action: "add three", after: n + 3 }]
+}
+
+test "a route is a shortest one, from whichever initial state is nearest" {
+  machine = Machine<Int>.new(digit, [0, 2, 0], add_one_or_three)
+  survey = run(machine, [], 100)
+  expect survey.states == 10
+
+  route = survey.reached.route_through(StepId { state: 8, position: 0 }) else panic("no route")
+  expect route == Route { start: 2, positions: [1, 1, 0] }
+
+  path = machine.follow(route)
+  expect path.start == 2 and path.steps.map(step => step.after) == [5, 8, 9] and path.end() == 9
+}
+
+test "a state that isn't reachable has no route" {
+  expect survey_within(100).reached.route_through(StepId { state: 3, position: 0 }) is none
 }

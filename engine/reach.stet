@@ -1,0 +1,36 @@
+// The states that a breadth-first search has reached, and the way to each.
+import ./effect_log { StepId }
+
+// A shortest way to a state: the number of an initial state, and which step to take at each turn.
+pub data Route { start: Int, positions: List<Size> }
+
+pub type Reached {
+  // The step by which each state was first reached, or none for an initial state.
+  arrivals: Map<Int, StepId?> = Map(),
+  waiting: Deque<Int> = Deque(),
+}
+
+pub fn Reached.new() -> Reached { Reached {} }
+
+pub fn Reached.has(self, state: Int) -> Bool { @arrivals.has(state) }
+
+// `arrival` has to start in a state that was reached before.
+pub fn Reached.add(edit self, state: Int, arrival: StepId?) {
+  if @has(state) { return }
+  @arrivals[state] = arrival
+  @waiting.push_back(state)
+}
+
+// Returns each reached state once, nearest first.
+pub fn Reached.next_to_examine(edit self) -> Int? { @waiting.pop_front() }
+
+// Returns a route whose last step is this one, or none if the step's state wasn't reached.
+pub fn Reached.route_through(self, last: StepId) -> Route? {
+  var state = last.state, positions: List<Size> = [last.position]
+  while (try @arrivals.get(state)) is some(arrival) {
+    state = arrival.state
+    positions.push(arrival.position)
+  }
+
+  Route { start: state, positions: positions.reversed() }
+}
