@@ -1,3 +1,62 @@
-// Checks which proposed invariants of a small system survive every step.
+// Checks which proposed invariants of a small system survive every step, and whether they prove a
+// safety claim. Describe a `System`, and call `check`.
 
 pub module
+
+import ./engine/domain
+import ./engine/findings
+import ./engine/machine
+import ./engine/problem
+import ./engine/report
+
+pub data System<State> {
+  // Declares the values that each field can have, with one call for each field. Their combinations
+  // are the domain. A field that isn't declared keeps the value that it has in the initial states.
+  fields: fn(edit State, edit Fields),
+  initial: List<State>,
+
+  // Lists all that can happen next. It's asked about every state in the domain, reachable or not.
+  step: fn(State) -> List<Step<State>>,
+}
+
+// How many states and steps a check may examine, added together.
+pub type Budget = Int where it >= 0
+
+// Drops each statement that's false at the start or that a step breaks, until the rest survive
+// together. The safety claim is treated as one more candidate, and is proved if it survives a
+// complete check. Every statement needs a name of its own.
+pub fn check<State: Owned + Copy + Equal>(
+  system: System<State>,
+  safety: Statement<State>,
+  candidates: [Statement<State>],
+  budget: Budget,
+) -> Report<State> fails Problem {
+  // Sorting makes the whole report independent of the candidates' order, and not just the
+  // survivors.
+  var statements = candidates.sorted_by(candidate => candidate.name[..])
+  statements.insert(0, safety)
+
+  var names = Set<Text>()
+  for statement in statements {
+    if not names.add(statement.name) { fail :duplicate_name(statement.name) }
+  }
+
+  checked = machine.Machine<State>.new(system.fields, system.initial, system.step)
+  findings.investigate(checked, statements, budget)
+}
+
+// What the designer writes.
+pub type Fields = domain.Fields
+pub type Step<State> = machine.Step<State>
+pub type Statement<State> = machine.Statement<State>
+
+// What comes back.
+pub type Report<State> = report.Report<State>
+pub type Verdict<State> = report.Verdict<State>
+pub type Survivors = report.Survivors
+pub type Dropped<State> = report.Dropped<State>
+pub type Counterexample<State> = report.Counterexample<State>
+pub type Example<State> = report.Example<State>
+pub type Trace<State> = machine.Trace<State>
+pub type Coverage = report.Coverage
+pub type Problem = problem.Problem

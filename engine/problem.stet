@@ -6,6 +6,7 @@ pub type Problem =
   | too_many_states
   | no_initial_states
   | initial_outside_domain(Size)
+  | duplicate_name(Text)
 
 Problem is Shown {
   fn text(self) -> Text {
@@ -16,6 +17,7 @@ Problem is Shown {
       :no_initial_states => "the system has no initial states"
       :initial_outside_domain(index) =>
         "the initial state at index {index} is outside the declared domain"
+      :duplicate_name(name) => "two statements are named \"{name}\""
     }
   }
 }

@@ -1,0 +1,121 @@
+// Runs a check, and turns the engine's numbers back into names and states.
+import bitset { BitSet }
+import ./elimination { Elimination, Removal, eliminate }
+import ./machine { Machine, Statement, Trace }
+import ./problem { Problem }
+import ./report { Counterexample, Coverage, Dropped, Example, Report, Survivors, Verdict }
+import ./survey { Survey, true_in }
+
+// The safety claim is the first of the statements.
+const safety: Size = 0
+
+type Findings<State: Owned + Copy + Equal> {
+  machine: read Machine<State>,
+  statements: [Statement<State>],
+  survey: Survey,
+  elimination: Elimination,
+}
+
+pub fn investigate<State: Owned + Copy + Equal>(
+  machine: Machine<State>,
+  statements: [Statement<State>],
+  budget: Int,
+) -> Report<State> fails Problem {
+  require not statements.is_empty()
+
+  examined = survey.run(machine, statements, budget)
+  elimination = eliminate(examined.log.effects, true_at_start(machine, statements))
+  Findings { machine, statements, survey: examined, elimination }.report()
+}
+
+fn true_at_start<State: Owned + Copy + Equal>(
+  machine: Machine<State>,
+  statements: [Statement<State>],
+) -> BitSet {
+  var numbers = BitSet.new().complement(statements.size + 1)
+  for state in machine.initial { numbers.retain_all(true_in(statements, state)) }
+
+  numbers
+}
+
+// The number that the survey gives to "the state is in the domain".
+fn Findings.in_domain(self) -> Size { @statements.size }
+
+fn Findings.report(self) -> Report<State> fails Problem {
+  escape = @counterexample_to(@in_domain())
+  names = @names(@elimination.survivors)
+  is_confirmed = @survey.is_complete and escape is none
+
+  Report {
+    verdict: @verdict(escape),
+    survivors: if is_confirmed { :invariants(names) } else { :unconfirmed(names) },
+    dropped: @dropped(),
+    escape,
+    coverage: Coverage {
+      states: @survey.states,
+      steps: @survey.steps,
+      domain_size: @machine.domain.size,
+      is_complete: @survey.is_complete,
+    },
+  }
+}
+
+fn Findings.verdict(self, escape: Counterexample<State>?) -> Verdict<State> fails Problem {
+  match (@counterexample_to(safety), escape) {
+    (some(:reachable(path)), _) => :refuted(path)
+    (some(:unreachable(example)), _) => :too_weak(example)
+    (_, some(step)) => :leaves_domain(step)
+    (some(:unknown(_)), none) => panic("reachability is only unknown if a run leaves the domain")
+    (none, none) => if @survey.is_complete { :proved } else { :out_of_budget }
+  }
+}
+
+fn Findings.names(self, numbers: BitSet) -> List<Text> {
+  numbers.list().filter(number => number != @in_domain()).map(number => @statements[number].name)
+}
+
+fn Findings.dropped(self) -> List<Dropped<State>> fails Problem {
+  var dropped = List<Dropped<State>>()
+  for number, statement in @statements {
+    counterexample = @counterexample_to(number) else continue
+    round = @removal_of(number)?.round else 0
+    dropped.push(Dropped { name: statement.name, round, counterexample })
+  }
+
+  dropped.sorted_by(each => each.round)
+}
+
+// Returns none for a survivor, and for a statement that's false in an initial state.
+fn Findings.removal_of(self, statement: Size) -> Removal? {
+  @elimination.removals.first_where(removal => removal.statement == statement)
+}
+
+// Returns none if the statement survived.
+fn Findings.counterexample_to(self, statement: Size) -> Counterexample<State>? fails Problem {
+  if @elimination.survivors.has(statement) { return none }
+
+  removal = @removal_of(statement) else {
+    start = @machine.initial.first_where(state => not @statements[statement].holds(state))
+      else panic("a statement that no round removed was false at the start")
+    return :reachable(Trace { start, steps: [] })
+  }
+
+  if @path_that_breaks(statement) is some(path) { return :reachable(path) }
+
+  // The removal's step starts in a state that wasn't reached, so the search for paths had finished.
+  example = @example(removal.effect)
+  if @path_that_breaks(@in_domain()) is none { :unreachable(example) } else { :unknown(example) }
+}
+
+fn Findings.path_that_breaks(self, statement: Size) -> Trace<State>? fails Problem {
+  first = try @survey.log.effects.find_where(effect => effect.breaks(statement))
+  route = try @survey.reached.route_through(@survey.log.steps[first])
+  @machine.follow(route)
+}
+
+fn Findings.example(self, effect: Size) -> Example<State> fails Problem {
+  id = @survey.log.steps[effect]
+  before = @machine.domain.state_at(id.state)
+  step = @machine.step(before)[id.position]
+  Example { before, action: step.action, after: step.after }
+}

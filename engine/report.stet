@@ -1,0 +1,59 @@
+// What a check found.
+import ./machine { Trace }
+
+pub data Report<State> {
+  verdict: Verdict<State>,
+  survivors: Survivors,
+
+  // Earliest round first. A later one may only have failed for lack of an earlier one.
+  dropped: List<Dropped<State>>,
+
+  // A step out of the declared domain, from a state that the survivors allow.
+  escape: Counterexample<State>?,
+  coverage: Coverage,
+}
+
+// What's known about the safety claim.
+pub type Verdict<State> =
+  // It's true in every reachable state.
+  | proved
+  // It's false where this path ends.
+  | refuted(Trace<State>)
+  // A stronger statement is needed, to rule out this example's unreachable first state.
+  | too_weak(Example<State>)
+  // Nothing was checked beyond this step, so the domain has to grow or the step be ruled out.
+  | leaves_domain(Counterexample<State>)
+  // It hasn't failed so far, but some states or steps weren't examined.
+  | out_of_budget
+
+// The statements that weren't dropped. The safety claim comes first if it's one of them, and the
+// rest are sorted by name.
+pub type Survivors =
+  // They're true in every reachable state.
+  | invariants(List<Text>)
+  // They may yet be false, since the budget ran out or a step leaves the domain.
+  | unconfirmed(List<Text>)
+
+pub fn Survivors.names(self) -> List<Text> {
+  match self {
+    :invariants(names) | :unconfirmed(names) => names
+  }
+}
+
+// Round 0 drops what's false in an initial state. Each later round drops what some step breaks,
+// from a state in which all that the earlier rounds left is true.
+pub data Dropped<State> { name: Text, round: Int, counterexample: Counterexample<State> }
+
+pub type Counterexample<State> =
+  // A shortest path from an initial state to a failure. It has no steps if that state is one.
+  | reachable(Trace<State>)
+  // No run makes the statement false, so a stronger one could rule out this example's first state.
+  | unreachable(Example<State>)
+  // No path was found, but some runs leave the domain and weren't followed.
+  | unknown(Example<State>)
+
+// One step of the system.
+pub data Example<State> { before: State, action: Text, after: State }
+
+// How many states and steps were examined, and how many states the domain has.
+pub data Coverage { states: Int, steps: Int, domain_size: Int, is_complete: Bool }

@@ -1,0 +1,68 @@
+import invariants { Coverage, Example, check }
+import ./counter { counter, even, is_not }
+
+test "a true claim is too weak alone, and a stronger statement proves it" {
+  system = counter(0, [8, 9])
+  alone = check(system, is_not(5), [], 100)
+  expect alone.verdict == :too_weak(Example { before: 3, action: "add two", after: 5 })
+  expect alone.survivors == :invariants([])
+
+  helped = check(system, is_not(5), [even()], 100)
+  expect helped.verdict is :proved
+  expect helped.survivors.names() == ["not 5", "even"] and helped.dropped.is_empty()
+}
+
+test "a false claim is refuted by a path, and the other statements are still checked" {
+  report = check(counter(0, [8, 9]), is_not(4), [even()], 100)
+  :refuted(path) = report.verdict else panic("not refuted")
+  expect path.start == 0 and path.steps.map(step => step.after) == [2, 4]
+  expect report.survivors.names() == ["even"]
+}
+
+test "a claim that's false at the start is refuted with no budget at all" {
+  report = check(counter(1, [8, 9]), even(), [], 0)
+  expect report.verdict is :refuted(path) and path.end() == 1 and path.steps.is_empty()
+  expect report.dropped.map(each => (each.name, each.round)) == [("even", 0)]
+}
+
+test "a statement is dropped after the one that it relied on" {
+  report = check(counter(0, [8, 9]), is_not(7), [is_not(5), is_not(3)], 100)
+  expect report.dropped.map(each => (each.name, each.round))
+    == [("not 3", 1), ("not 5", 2), ("not 7", 3)]
+  expect report.dropped.all(each => each.counterexample is :unreachable(_))
+}
+
+test "nothing is proved with a budget that's one short" {
+  short = check(counter(0, [8, 9]), even(), [], 17)
+  expect short.verdict == :out_of_budget and short.survivors == :unconfirmed(["even"])
+
+  enough = check(counter(0, [8, 9]), even(), [], each(18, Int.max_value()))
+  expect enough.verdict is :proved
+  expect enough.coverage == Coverage { states: 10, steps: 8, domain_size: 10, is_complete: true }
+}
+
+test "nothing is proved of a system that runs out of its domain" {
+  report = check(counter(0, [9]), is_not(12), [even(), is_not(5), is_not(8)], 100)
+  expect report.verdict is :leaves_domain(:reachable(path)) and path.end() == 10
+  expect report.survivors == :unconfirmed(["not 12", "even", "not 5"])
+}
+
+test "no state is called unreachable if a run leaves the domain" {
+  report = check(counter(0, [9]), is_not(5), [], 100)
+  expect report.verdict is :leaves_domain(:reachable(_))
+  expect report.dropped[0].counterexample
+    == :unknown(Example { before: 3, action: "add two", after: 5 })
+}
+
+test "a step out of the domain only matters if the survivors allow its state" {
+  system = counter(0, [8])
+  expect check(system, is_not(1), [], 100).verdict
+    == :leaves_domain(:unreachable(Example { before: 9, action: "add two", after: 11 }))
+  expect check(system, is_not(1), [even()], 100).verdict is :proved
+}
+
+test "two statements can't share a name" {
+  system = counter(0, [8, 9])
+  expect check(system, even(), [is_not(1), even()], 9) fails :duplicate_name("even")
+  expect check(system, even(), [is_not(1), is_not(1)], 9) fails :duplicate_name("not 1")
+}
