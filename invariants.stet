@@ -53,7 +53,10 @@ pub type Statement<State> = machine.Statement<State>
 // What comes back.
 pub type Report<State> = report.Report<State>
 pub type Verdict<State> = report.Verdict<State>
-pub type Survivors = report.Survivors
+pub type Proof<State> = report.Proof<State>
+pub type Survivors<State> = report.Survivors<State>
+pub type Invariant<State> = report.Invariant<State>
+pub type Support<State> = report.Support<State>
 pub type Dropped<State> = report.Dropped<State>
 pub type Counterexample<State> = report.Counterexample<State>
 pub type Example<State> = report.Example<State>

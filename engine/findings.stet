@@ -3,7 +3,10 @@ import bitset { BitSet }
 import ./elimination { Elimination, Removal, eliminate }
 import ./machine { Machine, Statement, Trace }
 import ./problem { Problem }
-import ./report { Counterexample, Coverage, Dropped, Example, Report, Survivors, Verdict }
+import ./report {
+  Counterexample, Coverage, Dropped, Example, Invariant, Proof, Report, Support, Survivors, Verdict,
+}
+import ./support { minimal_proof, needs_of }
 import ./survey { Survey, true_in }
 
 // The safety claim is the first of the statements.
@@ -43,12 +46,11 @@ fn Findings.in_domain(self) -> Size { @statements.size }
 
 fn Findings.report(self) -> Report<State> fails Problem {
   escape = @counterexample_to(@in_domain())
-  names = @names(@elimination.survivors)
-  is_confirmed = @survey.is_complete and escape is none
+  needed = @statements_of_proof()
 
   Report {
-    verdict: @verdict(escape),
-    survivors: if is_confirmed { :invariants(names) } else { :unconfirmed(names) },
+    verdict: @verdict(needed, escape),
+    survivors: @survivors(needed),
     dropped: @dropped(),
     escape,
     coverage: Coverage {
@@ -60,14 +62,55 @@ fn Findings.report(self) -> Report<State> fails Problem {
   }
 }
 
-fn Findings.verdict(self, escape: Counterexample<State>?) -> Verdict<State> fails Problem {
+// Whether the survivors are known to be true in every reachable state.
+fn Findings.is_confirmed(self) -> Bool {
+  @survey.is_complete and @elimination.survivors.has(@in_domain())
+}
+
+// Returns the survivors that a proof of the safety claim needs, or none if there's no proof.
+fn Findings.statements_of_proof(self) -> BitSet? {
+  if not @is_confirmed() or not @elimination.survivors.has(safety) { return none }
+  minimal_proof(@survey.log.effects, @elimination.survivors, BitSet.of([safety, @in_domain()]))
+}
+
+fn Findings.verdict(self, needed: BitSet?, escape: Counterexample<State>?) -> Verdict<State>
+    fails Problem {
+  if needed is some(numbers) {
+    domain_supports = @supports(numbers, @in_domain())
+    return :proved(Proof { statements: @names(numbers), domain_supports })
+  }
+
   match (@counterexample_to(safety), escape) {
     (some(:reachable(path)), _) => :refuted(path)
     (some(:unreachable(example)), _) => :too_weak(example)
     (_, some(step)) => :leaves_domain(step)
     (some(:unknown(_)), none) => panic("reachability is only unknown if a run leaves the domain")
-    (none, none) => if @survey.is_complete { :proved } else { :out_of_budget }
+    (none, none) => :out_of_budget
   }
+}
+
+fn Findings.survivors(self, needed: BitSet?) -> Survivors<State> fails Problem {
+  if not @is_confirmed() { return :unconfirmed(@names(@elimination.survivors)) }
+
+  var invariants = List<Invariant<State>>()
+  for number, statement in @statements {
+    if not @elimination.survivors.has(number) { continue }
+    pool = if needed is some(numbers) and numbers.has(number) {
+      numbers
+    } else {
+      @elimination.survivors
+    }
+
+    invariants.push(Invariant { name: statement.name, supports: @supports(pool, number) })
+  }
+
+  :invariants(invariants)
+}
+
+// "In the domain" is true before every step, so it's never among the helpers.
+fn Findings.supports(self, pool: BitSet, statement: Size) -> List<Support<State>> fails Problem {
+  needs_of(@survey.log.effects, pool, statement)
+    .map(need => Support { name: @statements[need.helper].name, example: @example(need.effect) })
 }
 
 fn Findings.names(self, numbers: BitSet) -> List<Text> {

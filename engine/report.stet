@@ -3,7 +3,7 @@ import ./machine { Trace }
 
 pub data Report<State> {
   verdict: Verdict<State>,
-  survivors: Survivors,
+  survivors: Survivors<State>,
 
   // Earliest round first. A later one may only have failed for lack of an earlier one.
   dropped: List<Dropped<State>>,
@@ -16,7 +16,7 @@ pub data Report<State> {
 // What's known about the safety claim.
 pub type Verdict<State> =
   // It's true in every reachable state.
-  | proved
+  | proved(Proof<State>)
   // It's false where this path ends.
   | refuted(Trace<State>)
   // A stronger statement is needed, to rule out this example's unreachable first state.
@@ -26,19 +26,35 @@ pub type Verdict<State> =
   // It hasn't failed so far, but some states or steps weren't examined.
   | out_of_budget
 
+pub data Proof<State> {
+  // The safety claim, and then the survivors that it needs. No smaller part of these would do.
+  statements: List<Text>,
+
+  // Those of them that keep every step inside the declared domain.
+  domain_supports: List<Support<State>>,
+}
+
 // The statements that weren't dropped. The safety claim comes first if it's one of them, and the
 // rest are sorted by name.
-pub type Survivors =
+pub type Survivors<State> =
   // They're true in every reachable state.
-  | invariants(List<Text>)
+  | invariants(List<Invariant<State>>)
   // They may yet be false, since the budget ran out or a step leaves the domain.
   | unconfirmed(List<Text>)
 
 pub fn Survivors.names(self) -> List<Text> {
   match self {
-    :invariants(names) | :unconfirmed(names) => names
+    :invariants(invariants) => invariants.map(each => each.name)
+    :unconfirmed(names) => names
   }
 }
+
+// No step breaks this statement from a state where it and its supports are true. None of them can
+// be left out, though another choice might do as well. A proof's members only use each other.
+pub data Invariant<State> { name: Text, supports: List<Support<State>> }
+
+// `example` is a step that breaks the supported statement, and that no other support rules out.
+pub data Support<State> { name: Text, example: Example<State> }
 
 // Round 0 drops what's false in an initial state. Each later round drops what some step breaks,
 // from a state in which all that the earlier rounds left is true.

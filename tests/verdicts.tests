@@ -8,7 +8,7 @@ test "a true claim is too weak alone, and a stronger statement proves it" {
   expect alone.survivors == :invariants([])
 
   helped = check(system, is_not(5), [even()], 100)
-  expect helped.verdict is :proved
+  expect helped.verdict is :proved(_)
   expect helped.survivors.names() == ["not 5", "even"] and helped.dropped.is_empty()
 }
 
@@ -37,7 +37,7 @@ test "nothing is proved with a budget that's one short" {
   expect short.verdict == :out_of_budget and short.survivors == :unconfirmed(["even"])
 
   enough = check(counter(0, [8, 9]), even(), [], each(18, Int.max_value()))
-  expect enough.verdict is :proved
+  expect enough.verdict is :proved(_)
   expect enough.coverage == Coverage { states: 10, steps: 8, domain_size: 10, is_complete: true }
 }
 
@@ -58,7 +58,7 @@ test "a step out of the domain only matters if the survivors allow its state" {
   system = counter(0, [8])
   expect check(system, is_not(1), [], 100).verdict
     == :leaves_domain(:unreachable(Example { before: 9, action: "add two", after: 11 }))
-  expect check(system, is_not(1), [even()], 100).verdict is :proved
+  expect check(system, is_not(1), [even()], 100).verdict is :proved(_)
 }
 
 test "two statements can't share a name" {
