@@ -1,5 +1,6 @@
 // What a check found.
 import ./machine { Trace }
+import ./wording
 
 pub data Report<State> {
   verdict: Verdict<State>,
@@ -11,6 +12,10 @@ pub data Report<State> {
   // A step out of the declared domain, from a state that the survivors allow.
   escape: Counterexample<State>?,
   coverage: Coverage,
+}
+
+Report<State: Shown + Copy> is Shown {
+  fn text(self) -> Text { wording.describe(self) }
 }
 
 // What's known about the safety claim.

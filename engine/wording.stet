@@ -1,0 +1,90 @@
+// Writes a report for people to read.
+import ./machine { Trace }
+import ./report { Counterexample, Coverage, Example, Invariant, Report, Verdict }
+
+pub fn describe<State: Shown + Copy>(report: Report<State>) -> Text {
+  var lines: List<Text> = [headline(report.verdict), coverage_line(report.coverage)]
+  match report.survivors {
+    :invariants(all) => if report.verdict is :proved(found) {
+      add_invariants(edit lines, "The proof", all.filter(each => found.statements.has(each.name)))
+      add_names(
+        edit lines,
+        "Staying in the domain needs",
+        found.domain_supports.map(each => each.name),
+      )
+      others = all.filter(each => not found.statements.has(each.name))
+      add_invariants(edit lines, "Other invariants", others)
+    } else {
+      add_invariants(edit lines, "Invariants", all)
+    }
+    :unconfirmed(names) => add_names(edit lines, "Not dropped, but not confirmed", names)
+  }
+
+  if not report.dropped.is_empty() { lines.push("\nDropped:") }
+  for dropped in report.dropped {
+    lines.push("  {dropped.name} (round {dropped.round})")
+    add_counterexample(edit lines, dropped.counterexample, "    ")
+  }
+
+  if report.escape is some(escape) {
+    lines.push("\nA step leaves the domain:")
+    add_counterexample(edit lines, escape, "  ")
+  }
+
+  lines.join("\n")
+}
+
+fn headline<State>(verdict: Verdict<State>) -> Text {
+  match verdict {
+    :proved(_) => "Proved: the claim is true in every reachable state."
+    :refuted(_) => "Refuted: the claim is false in a reachable state."
+    :too_weak(_) => "Not proved: a stronger statement is needed."
+    :leaves_domain(_) => "Not proved: a step leaves the declared domain."
+    :out_of_budget => "Not proved: the budget ran out."
+  }
+}
+
+fn coverage_line(coverage: Coverage) -> Text {
+  states = "{coverage.states.with_commas()} of {coverage.domain_size.with_noun("state", "states")}"
+  ending = if coverage.is_complete { "" } else { ", and then the budget ran out" }
+  "Examined {states} and {coverage.steps.with_noun("step", "steps")}{ending}."
+}
+
+fn add_invariants<State>(edit lines: List<Text>, title: Str, invariants: [Invariant<State>]) {
+  if not invariants.is_empty() { lines.push("\n{title}:") }
+  for each in invariants {
+    lines.push("  {each.name}")
+    for support in each.supports { lines.push("    needs {support.name}") }
+  }
+}
+
+fn add_names(edit lines: List<Text>, title: Str, names: [Text]) {
+  if not names.is_empty() { lines.push("\n{title}:") }
+  for name in names { lines.push("  {name}") }
+}
+
+fn add_counterexample<State: Shown>(
+  edit lines: List<Text>,
+  counterexample: Counterexample<State>,
+  indent: Str,
+) {
+  explanation = match counterexample {
+    :reachable(path) => path_lines(path)
+    :unreachable(example) => example_lines("from an unreachable state", example)
+    :unknown(example) => example_lines("from a state that may or may not be reachable", example)
+  }
+
+  for line in explanation { lines.push("{indent}{line}") }
+}
+
+fn path_lines<State: Shown>(path: Trace<State>) -> List<Text> {
+  var lines: List<Text> = ["reachable in {path.steps.size.with_noun("step", "steps")}:"]
+  lines.push("  {path.start}  at the start")
+  for step in path.steps { lines.push("  {step.after}  after {step.action}") }
+
+  lines
+}
+
+fn example_lines<State: Shown>(origin: Str, example: Example<State>) -> List<Text> {
+  ["{origin}:", "  {example.before}  before", "  {example.after}  after {example.action}"]
+}
