@@ -3,6 +3,7 @@ import bitset { BitSet }
 import ./elimination { Elimination, Removal, eliminate }
 import ./machine { Machine, Statement, Trace }
 import ./problem { Problem }
+import ./reach { Route }
 import ./report {
   Counterexample, Coverage, Dropped, Example, Invariant, Proof, Report, Support, Survivors, Verdict,
 }
@@ -143,17 +144,16 @@ fn Findings.counterexample_to(self, statement: Size) -> Counterexample<State>? f
     return :reachable(Trace { start, steps: [] })
   }
 
-  if @path_that_breaks(statement) is some(path) { return :reachable(path) }
+  if @route_that_breaks(statement) is some(route) { return :reachable(@machine.follow(route)) }
 
   // The removal's step starts in a state that wasn't reached, so the search for paths had finished.
   example = @example(removal.effect)
-  if @path_that_breaks(@in_domain()) is none { :unreachable(example) } else { :unknown(example) }
+  if @route_that_breaks(@in_domain()) is none { :unreachable(example) } else { :unknown(example) }
 }
 
-fn Findings.path_that_breaks(self, statement: Size) -> Trace<State>? fails Problem {
+fn Findings.route_that_breaks(self, statement: Size) -> Route? {
   first = try @survey.log.effects.find_where(effect => effect.breaks(statement))
-  route = try @survey.reached.route_through(@survey.log.steps[first])
-  @machine.follow(route)
+  @survey.reached.route_through(@survey.log.steps[first])
 }
 
 fn Findings.example(self, effect: Size) -> Example<State> fails Problem {
