@@ -31,6 +31,14 @@ pub fn check<State: Owned + Copy + Equal>(
   candidates: [Statement<State>],
   budget: Budget,
 ) -> Report<State> fails Problem {
+  // It never goes over the budget, and never gives up before that's spent.
+  claim if succeeds {
+    spent = result.coverage.states + result.coverage.steps
+    spent <= budget and (result.coverage.is_complete or spent == budget)
+  }
+
+  claim if succeeds and result.verdict is :proved(_) { result.coverage.is_complete }
+
   // Sorting makes the whole report independent of the candidates' order, and not just the
   // survivors.
   var statements = candidates.sorted_by(candidate => candidate.name[..])

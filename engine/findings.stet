@@ -1,6 +1,6 @@
 // Runs a check, and turns the engine's numbers back into names and states.
 import bitset { BitSet }
-import ./elimination { Elimination, Removal, eliminate }
+import ./elimination { Elimination, Removal, eliminate, is_inductive }
 import ./machine { Machine, Statement, Trace }
 import ./problem { Problem }
 import ./reach { Route }
@@ -19,6 +19,7 @@ type Findings<State: Owned + Copy + Equal> {
   survey: Survey,
   elimination: Elimination,
 }
+  claim is_inductive(@survey.log.effects, @elimination.survivors)
 
 pub fn investigate<State: Owned + Copy + Equal>(
   machine: Machine<State>,
@@ -70,12 +71,21 @@ fn Findings.is_confirmed(self) -> Bool {
 
 // Returns the survivors that a proof of the safety claim needs, or none if there's no proof.
 fn Findings.statements_of_proof(self) -> BitSet? {
+  claim (result is not none) == (@is_confirmed() and @elimination.survivors.has(safety))
+  claim if result is some(numbers) {
+    is_inductive(@survey.log.effects, numbers) and numbers.has(@in_domain())
+  }
+
   if not @is_confirmed() or not @elimination.survivors.has(safety) { return none }
   minimal_proof(@survey.log.effects, @elimination.survivors, BitSet.of([safety, @in_domain()]))
 }
 
 fn Findings.verdict(self, needed: BitSet?, escape: Counterexample<State>?) -> Verdict<State>
     fails Problem {
+  proved require if needed is some(numbers) {
+    is_inductive(@survey.log.effects, numbers) and numbers.has(@in_domain())
+  }
+
   if needed is some(numbers) {
     domain_supports = @supports(numbers, @in_domain())
     return :proved(Proof { statements: @names(numbers), domain_supports })
@@ -91,6 +101,8 @@ fn Findings.verdict(self, needed: BitSet?, escape: Counterexample<State>?) -> Ve
 }
 
 fn Findings.survivors(self, needed: BitSet?) -> Survivors<State> fails Problem {
+  proved require if needed is some(numbers) { is_inductive(@survey.log.effects, numbers) }
+
   if not @is_confirmed() { return :unconfirmed(@names(@elimination.survivors)) }
 
   var invariants = List<Invariant<State>>()
@@ -110,6 +122,8 @@ fn Findings.survivors(self, needed: BitSet?) -> Survivors<State> fails Problem {
 
 // "In the domain" is true before every step, so it's never among the helpers.
 fn Findings.supports(self, pool: BitSet, statement: Size) -> List<Support<State>> fails Problem {
+  proved require is_inductive(@survey.log.effects, pool) and pool.has(statement)
+
   needs_of(@survey.log.effects, pool, statement)
     .map(need => Support { name: @statements[need.helper].name, example: @example(need.effect) })
 }

@@ -17,17 +17,22 @@ pub type Survey {
   // How many have been examined. Each takes one from the budget.
   pub readonly states: Int = 0,
   pub readonly steps: Int = 0,
-  budget: Int,
+  pub readonly budget: Int,
 
   // Whether every state of the domain, and every step from it, has been examined.
   pub readonly is_complete: Bool = false,
 }
+  claim 0 <= @states and 0 <= @steps and @states + @steps <= @budget
 
 pub fn run<State: Owned + Copy + Equal>(
   machine: Machine<State>,
   statements: [Statement<State>],
   budget: Int,
 ) -> Survey fails Problem {
+  require budget >= 0
+  claim if succeeds { result.budget == budget }
+  claim if succeeds and not result.is_complete { result.states + result.steps == budget }
+
   var survey = Survey { budget }
   for state in machine.initial {
     number = machine.domain.number_of(state) else panic("initial states are in the domain")
