@@ -2,8 +2,9 @@
 //
 // Most steps break nothing, and most of the rest have the same effect as an earlier one. Neither
 // kind is kept, since neither can change what survives.
+import bitset { BitSet }
 import splitmix
-import ./elimination { Effect }
+import ./elimination { Effect, is_inductive }
 
 // A step, by the number of the state that it starts in and its position among that state's steps.
 pub data StepId { state: Int, position: Size }
@@ -19,6 +20,11 @@ pub type EffectLog {
 pub fn EffectLog.new() -> EffectLog { EffectLog {} }
 
 pub fn EffectLog.record(edit self, take effect: Effect, step: StepId) {
+  // Whether or not the effect is kept, the log now rules out exactly the sets that it breaks.
+  claim every set: BitSet {
+    is_inductive(@effects, set) == (is_inductive(old @effects, set) and (old effect).preserves(set))
+  }
+
   if effect.after.has_all(effect.before) { return }
 
   // If two effects have one fingerprint, that only costs some memory.

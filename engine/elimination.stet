@@ -19,9 +19,11 @@ pub data Elimination { survivors: BitSet, removals: List<Removal> }
 
 // No step leads from a state where all of these statements are true to one where any is false.
 pub spec fn is_inductive(effects: [Effect], statements: BitSet) -> Bool {
-  every effect in effects {
-    if effect.before.has_all(statements) { effect.after.has_all(statements) }
-  }
+  every effect in effects { effect.preserves(statements) }
+}
+
+pub spec fn Effect.preserves(self, statements: BitSet) -> Bool {
+  if @before.has_all(statements) { @after.has_all(statements) }
 }
 
 // `statements` has every inductive subset of `candidates` in it.

@@ -10,19 +10,44 @@ pub type Reached {
   waiting: Deque<Int> = Deque(),
 }
 
-pub fn Reached.new() -> Reached { Reached {} }
+pub fn Reached.new() -> Reached {
+  claim every state: Int { not result.is_taken(state) }
+
+  Reached {}
+}
 
 pub fn Reached.has(self, state: Int) -> Bool { @arrivals.has(state) }
 
+// Whether `next_to_examine` has returned this state.
+pub spec fn Reached.is_taken(self, state: Int) -> Bool {
+  @arrivals.has(state) and not @waiting.items().has(state)
+}
+
 // `arrival` has to start in a state that was reached before.
 pub fn Reached.add(edit self, state: Int, arrival: StepId?) {
+  claim every other: Int {
+    if @is_taken(other) { (old self).is_taken(other) }
+  }
+
   if @has(state) { return }
   @arrivals[state] = arrival
   @waiting.push_back(state)
 }
 
 // Returns each reached state once, nearest first.
-pub fn Reached.next_to_examine(edit self) -> Int? { @waiting.pop_front() }
+pub fn Reached.next_to_examine(edit self) -> Int? {
+  claim every state: Int {
+    if @is_taken(state) { (old self).is_taken(state) or result == state }
+  }
+
+  claim if result is none {
+    every state: Int {
+      if @has(state) { @is_taken(state) }
+    }
+  }
+
+  @waiting.pop_front()
+}
 
 // Returns a route whose last step is this one, or none if the step's state wasn't reached.
 pub fn Reached.route_through(self, last: StepId) -> Route? {

@@ -32,9 +32,14 @@ pub fn run<State: Owned + Copy + Equal>(
   require budget >= 0
   claim if succeeds { result.budget == budget }
   claim if succeeds and not result.is_complete { result.states + result.steps == budget }
+  claim if succeeds and result.is_complete {
+    every n in 0..machine.domain.size { Survey.examine(number: n) returned true }
+  }
 
   var survey = Survey { budget }
   for state in machine.initial {
+    invariant every n: Int { not survey.reached.is_taken(n) }
+
     number = machine.domain.number_of(state) else panic("initial states are in the domain")
     survey.reached.add(number, none)
   }
@@ -42,10 +47,18 @@ pub fn run<State: Owned + Copy + Equal>(
   // Reachable states come first, nearest first. So a small budget still finds short paths, and the
   // first step in the log that breaks a statement ends a shortest path to its failure, if any does.
   while survey.reached.next_to_examine() is some(number) {
+    invariant every n: Int {
+      if survey.reached.is_taken(n) { Survey.examine(number: n) returned true }
+    }
+
     if not survey.examine(machine, statements, number) { return survey }
   }
 
   for number in 0..machine.domain.size {
+    invariant every n: Int {
+      if 0 <= n < number or survey.reached.has(n) { Survey.examine(number: n) returned true }
+    }
+
     if survey.reached.has(number) { continue }
     if not survey.examine(machine, statements, number) { return survey }
   }
@@ -61,6 +74,13 @@ fn Survey.examine<State: Owned + Copy + Equal>(
   statements: [Statement<State>],
   number: Int,
 ) -> Bool fails Problem {
+  // No state is passed off as examined because this one was.
+  claim every n: Int {
+    if @reached.is_taken(n) { (old @reached).is_taken(n) }
+  }
+
+  claim (old @reached).has(number) or identical(@reached, old @reached)
+
   if @is_spent() { return false }
   @states += 1
   state = machine.domain.state_at(number)
@@ -68,6 +88,12 @@ fn Survey.examine<State: Owned + Copy + Equal>(
   is_reached = @reached.has(number)
 
   for position, step in machine.step(state) {
+    invariant every n: Int {
+      if @reached.is_taken(n) { (old @reached).is_taken(n) }
+    }
+
+    invariant is_reached or identical(@reached, old @reached)
+
     if @is_spent() { return false }
     @steps += 1
 
