@@ -73,7 +73,7 @@ fn Findings.is_confirmed(self) -> Bool {
 fn Findings.statements_of_proof(self) -> BitSet? {
   claim (result is not none) == (@is_confirmed() and @elimination.survivors.has(safety))
   claim if result is some(numbers) {
-    is_inductive(@survey.log.effects, numbers) and numbers.has(@in_domain())
+    is_inductive(@survey.log.effects, numbers) and numbers.has(safety) and numbers.has(@in_domain())
   }
 
   if not @is_confirmed() or not @elimination.survivors.has(safety) { return none }
@@ -82,10 +82,6 @@ fn Findings.statements_of_proof(self) -> BitSet? {
 
 fn Findings.verdict(self, needed: BitSet?, escape: Counterexample<State>?) -> Verdict<State>
     fails Problem {
-  proved require if needed is some(numbers) {
-    is_inductive(@survey.log.effects, numbers) and numbers.has(@in_domain())
-  }
-
   if needed is some(numbers) {
     domain_supports = @supports(numbers, @in_domain())
     return :proved(Proof { statements: @names(numbers), domain_supports })
@@ -101,8 +97,6 @@ fn Findings.verdict(self, needed: BitSet?, escape: Counterexample<State>?) -> Ve
 }
 
 fn Findings.survivors(self, needed: BitSet?) -> Survivors<State> fails Problem {
-  proved require if needed is some(numbers) { is_inductive(@survey.log.effects, numbers) }
-
   if not @is_confirmed() { return :unconfirmed(@names(@elimination.survivors)) }
 
   var invariants = List<Invariant<State>>()
@@ -122,8 +116,6 @@ fn Findings.survivors(self, needed: BitSet?) -> Survivors<State> fails Problem {
 
 // "In the domain" is true before every step, so it's never among the helpers.
 fn Findings.supports(self, pool: BitSet, statement: Size) -> List<Support<State>> fails Problem {
-  proved require is_inductive(@survey.log.effects, pool) and pool.has(statement)
-
   needs_of(@survey.log.effects, pool, statement)
     .map(need => Support { name: @statements[need.helper].name, example: @example(need.effect) })
 }

@@ -18,8 +18,9 @@ spec fn is_essential(effects: [Effect], statements: BitSet, goals: BitSet, state
 // Shrinks an inductive set to one that still has the goals, and has no smaller such set inside it.
 // Where there's a choice, it keeps the statements with higher numbers.
 pub fn minimal_proof(effects: [Effect], invariants: BitSet, goals: BitSet) -> BitSet {
-  proved require is_inductive(effects, invariants) and invariants.has_all(goals)
-  claim invariants.has_all(result) and result.has_all(goals) and is_inductive(effects, result)
+  claim invariants.has_all(result)
+  claim if invariants.has_all(goals) { result.has_all(goals) }
+  claim if is_inductive(effects, invariants) { is_inductive(effects, result) }
   claim every statement: Int {
     if result.has(statement) { is_essential(effects, result, goals, statement) }
   }
@@ -27,7 +28,9 @@ pub fn minimal_proof(effects: [Effect], invariants: BitSet, goals: BitSet) -> Bi
   var kept = invariants
   statements = invariants.list()
   for at, statement in statements {
-    invariant invariants.has_all(kept) and kept.has_all(goals) and is_inductive(effects, kept)
+    invariant invariants.has_all(kept)
+    invariant if invariants.has_all(goals) { kept.has_all(goals) }
+    invariant if is_inductive(effects, invariants) { is_inductive(effects, kept) }
     invariant every done in statements[..at] {
       if kept.has(done) { is_essential(effects, kept, goals, done) }
     }
@@ -45,23 +48,30 @@ pub fn minimal_proof(effects: [Effect], invariants: BitSet, goals: BitSet) -> Bi
 // Returns the members of an inductive set that one of them needs in order to survive every step.
 // They're enough, and none can be left out.
 pub fn needs_of(effects: [Effect], invariants: BitSet, statement: Size) -> List<Need> {
-  proved require is_inductive(effects, invariants) and invariants.has(statement)
-  claim every need in result { invariants.has(need.helper) and need.helper != statement }
+  // Not a `proved require`, since every program that imports the package would prove that again.
+  spec is_member = is_inductive(effects, invariants) and invariants.has(statement)
+
+  claim every need in result { invariants.has(need.helper) }
+  claim if is_member {
+    every need in result { need.helper != statement }
+  }
 
   // Each step that breaks the statement starts in a state that some helper rules out.
   claim every effect in effects {
-    if effect.breaks(statement) {
+    if is_member and effect.breaks(statement) {
       any need in result { not effect.before.has(need.helper) }
     }
   }
 
   // Each helper comes with such a step, which no other helper rules out.
   claim every need in result {
-    need.effect < effects.size
-      and effects[need.effect].breaks(statement)
-      and every other in result {
-        effects[need.effect].before.has(other.helper) == (other.helper != need.helper)
-      }
+    if is_member {
+      need.effect < effects.size
+        and effects[need.effect].breaks(statement)
+        and every other in result {
+          effects[need.effect].before.has(other.helper) == (other.helper != need.helper)
+        }
+    }
   }
 
   threats = steps_that_break(effects, statement)
@@ -72,10 +82,17 @@ pub fn needs_of(effects: [Effect], invariants: BitSet, statement: Size) -> List<
       helpers.has(n) == (statements[at..].has(n) or any need in needs { need.helper == n })
     }
 
-    invariant every threat in threats { not effects[threat].before.has_all(helpers) }
-    invariant every need in needs {
-      statements[..at].has(need.helper) and is_needed(effects, statement, helpers, need)
+    invariant if is_member {
+      every threat in threats { not effects[threat].before.has_all(helpers) }
     }
+
+    invariant every need in needs {
+      statements[..at].has(need.helper)
+        and if is_member { is_needed(effects, statement, helpers, need) }
+    }
+
+    // The list is in ascending order, so this helper won't come up again.
+    prove every later in at + 1..statements.size { statements[later] > helper }
 
     helpers.remove(helper)
     if threats.first_where(threat => effects[threat].before.has_all(helpers)) is some(effect) {
