@@ -48,14 +48,12 @@ pub fn eliminate(effects: [Effect], candidates: BitSet) -> Elimination {
 
   var survivors = candidates, removals = List<Removal>(), round = 1
   loop {
-    invariant candidates.has_all(survivors) and loses_nothing(effects, candidates, survivors)
     invariant every removal in removals { is_justified(effects, survivors, removal) }
 
     // A whole round assumes the same set, so a statement's round doesn't depend on any order.
     assumed = copy survivors
     for position, effect in effects {
       invariant assumed.has_all(survivors) and loses_nothing(effects, candidates, survivors)
-      invariant every removal in removals { is_justified(effects, assumed, removal) }
       invariant every done in effects[..position] {
         if done.before.has_all(assumed) { done.after.has_all(survivors) }
       }

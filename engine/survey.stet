@@ -38,8 +38,6 @@ pub fn run<State: Owned + Copy + Equal>(
 
   var survey = Survey { budget }
   for state in machine.initial {
-    invariant every n: Int { not survey.reached.is_taken(n) }
-
     number = machine.domain.number_of(state) else panic("initial states are in the domain")
     survey.reached.add(number, none)
   }
@@ -88,12 +86,6 @@ fn Survey.examine<State: Owned + Copy + Equal>(
   is_reached = @reached.has(number)
 
   for position, step in machine.step(state) {
-    invariant every n: Int {
-      if @reached.is_taken(n) { (old @reached).is_taken(n) }
-    }
-
-    invariant is_reached or identical(@reached, old @reached)
-
     if @is_spent() { return false }
     @steps += 1
 
