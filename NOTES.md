@@ -13,3 +13,10 @@
 5. A state is only called reachable if I'm given a path to it that I can replay from an initial state.
 6. Every before-and-after example is a real step of my system, and breaks the statement that it's shown for.
 7. The statements listed as a proof, or as another's support, are enough, and none of them can be left out.
+
+## Other rules
+- Where several proofs or sets of supports would do, the choice goes by the statements' names. It's one that can't be shrunk, which may not be the one with the fewest statements.
+- The budget doesn't cover asking the statements about the initial states, or taking a step again to show it in the report.
+- A step that leaves the domain drops no statement, since none is asked about the state that it ends in.
+- If the claim fails and a step also leaves the domain, the verdict is about the claim, and the step is in the report's `escape`. The exception is when a run really leaves the domain and no path to the claim's failure was found, which gives `:leaves_domain`.
+- A value that's listed twice in `one_of` only makes its states be counted and examined twice.
