@@ -19,4 +19,5 @@
 - The budget doesn't cover asking the statements about the initial states, or taking a step again to show it in the report.
 - A step that leaves the domain drops no statement, since none is asked about the state that it ends in.
 - If the claim fails and a step also leaves the domain, the verdict is about the claim, and the step is in the report's `escape`. The exception is when a run really leaves the domain and no path to the claim's failure was found, which gives `:leaves_domain`.
+- States that are `==` may list their steps in different orders, as a loop over a Set does.
 - A value that's listed twice in `one_of` only makes its states be counted and examined twice.

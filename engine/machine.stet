@@ -38,10 +38,16 @@ pub fn Machine.new(
   Machine { domain, initial, step }
 }
 
-// Runs the system along a route, so that every step of the result is one that it really takes.
+// Takes a route's steps again, so that every step of the result is one that the system really
+// takes.
 pub fn Machine.follow(self, route: Route) -> Trace<State> fails Problem {
-  var path = Trace<State> { start: @domain.state_at(route.start), steps: [] }
-  for position in route.positions { path.steps.push(@step(path.end())[position]) }
+  var path = Trace<State> { start: @domain.state_at(route[0].state), steps: [] }
+
+  // Each step is taken from the domain's own copy of its state. The path's end is equal to that,
+  // but may list its steps in another order, as when it holds a Set.
+  for id in route {
+    path.steps.push(@step(@domain.state_at(id.state))[id.position])
+  }
 
   path
 }

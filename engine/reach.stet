@@ -1,8 +1,8 @@
 // The states that a breadth-first search has reached, and the way to each.
 import ./effect_log { StepId }
 
-// A shortest way to a state: the number of an initial state, and which step to take at each turn.
-pub data Route { start: Int, positions: List<Size> }
+// The steps of a shortest way from an initial state, in order. It has at least one.
+pub type Route = List<StepId>
 
 pub type Reached {
   // The step by which each state was first reached, or none for an initial state.
@@ -51,11 +51,11 @@ pub fn Reached.next_to_examine(edit self) -> Int? {
 
 // Returns a route whose last step is this one, or none if the step's state wasn't reached.
 pub fn Reached.route_through(self, last: StepId) -> Route? {
-  var state = last.state, positions: List<Size> = [last.position]
+  var state = last.state, backward: Route = [last]
   while (try @arrivals.get(state)) is some(arrival) {
     state = arrival.state
-    positions.push(arrival.position)
+    backward.push(arrival)
   }
 
-  Route { start: state, positions: positions.reversed() }
+  backward.reversed()
 }

@@ -1,6 +1,5 @@
 import ./domain { Fields }
 import ./machine { Step }
-import ./reach { Route }
 
 fn digit(edit n: Int, edit fields: Fields) { fields.number(edit n, 0, 9) }
 
@@ -51,7 +50,7 @@ test "a route is a shortest one, from whichever initial state is nearest" {
   expect survey.states == 10
 
   route = survey.reached.route_through(StepId { state: 8, position: 0 }) else panic("no route")
-  expect route == Route { start: 2, positions: [1, 1, 0] }
+  expect route.map(id => (id.state, id.position)) == [(2, 1), (5, 1), (8, 0)]
 
   path = machine.follow(route)
   expect path.start == 2 and path.steps.map(step => step.after) == [5, 8, 9] and path.end() == 9
