@@ -1,5 +1,9 @@
-// Checks systems that are large in each way: many states, many statements and a long path.
-import invariants { Fields, Statement, Step, System, check }
+// Checks systems that are large in each way: many states, many statements and a long path. Every
+// part of each report is audited.
+import invariants { Coverage, Fields, Report, Statement, Step, System, check }
+import /tests/plain { Model }
+
+const budget = 10_000_000
 
 // Accounts pass coins around a ring, so their total never changes.
 data Ring { coins: [Int; 6] }
@@ -8,7 +12,21 @@ fn declare_ring(edit ring: Ring, edit fields: Fields, most: Int) {
   for at in 0..6 { fields.number(edit ring.coins[at], 0, most) }
 }
 
-fn pass_coin(ring: Ring) -> List<Step<Ring>> {
+fn all_rings(most: Int) -> List<Ring> {
+  var rings: List<Ring> = [Ring { coins: [0; 6] }]
+  for at in 0..6 {
+    rings = rings.flat_map(ring => List.filled_by(most + 1, coins => {
+      var each = ring
+      each.coins[at] = coins
+      each
+    }))
+  }
+
+  rings
+}
+
+// A faulty ring has one more step, which makes a coin out of nothing.
+fn pass_coin(ring: Ring, faulty: Ring?) -> List<Step<Ring>> {
   var steps = List<Step<Ring>>()
   for from in 0..6 {
     if ring.coins[from] == 0 { continue }
@@ -16,6 +34,12 @@ fn pass_coin(ring: Ring) -> List<Step<Ring>> {
     after.coins[from] -= 1
     after.coins[(from + 1) % 6] += 1
     steps.push(Step { action: "{from} pays", after })
+  }
+
+  if ring == faulty {
+    var after = ring
+    after.coins[0] += 1
+    steps.push(Step { action: "0 forges", after })
   }
 
   steps
@@ -26,13 +50,32 @@ fn total_is(ring: Ring, total: Int) -> Bool { ring.coins.sum() == total }
 fn has_at_most(ring: Ring, at: Int, most: Int) -> Bool { ring.coins[at] <= most }
 
 // Each account can hold `most` coins, but the ring has one fewer.
-fn proves_ring(most: Int, guesses: [Statement<Ring>]) -> Bool {
-  start = Ring { coins: [most - 1, 0, 0, 0, 0, 0] }
-  system = System<Ring> { fields: declare_ring(_, _, most), initial: [start], step: pass_coin }
+fn check_ring(most: Int, guesses: [Statement<Ring>], faulty: Ring? = none) -> Report<Ring> {
+  system = System<Ring> {
+    fields: declare_ring(_, _, most),
+    initial: [Ring { coins: [most - 1, 0, 0, 0, 0, 0] }],
+    step: pass_coin(_, faulty),
+  }
+
   safety = Statement<Ring> { name: "never full", holds: has_at_most(_, 0, most - 1) }
+  report = timed(() => check(system, safety, guesses, budget))
+  Model<Ring>.new(system, safety, guesses, all_rings(most)).audit(report, budget)
+  report
+}
+
+fn proves_ring(most: Int, guesses: [Statement<Ring>]) -> Bool {
   total = Statement<Ring> { name: "total", holds: total_is(_, most - 1) }
-  report = check(system, safety, guesses + [total], 10_000_000)
+  report = check_ring(most, guesses + [total])
   report.verdict is :proved(found) and found.statements == ["never full", "total"]
+}
+
+// The fault is in the last state but one, far from any run. It's the only step that changes the
+// total, so "not 36 in all" only needs "not 35 in all" if that one step is noted.
+fn finds_lone_step() -> Bool {
+  faulty = Ring { coins: [5, 6, 6, 6, 6, 6] }
+  :invariants(all) = check_ring(6, many_guesses(6), faulty).survivors else return false
+  last = all.first_where(each => each.name == "not 36 in all") else return false
+  last.supports.map(support => support.example.before) == [faulty]
 }
 
 // Nearly every step has an effect of its own on these.
@@ -59,18 +102,33 @@ fn is_below(n: Int, limit: Int) -> Bool { n < limit }
 fn finds_long_path() -> Bool {
   system = System<Int> { fields: declare_count, initial: [0], step: count_up }
   safety = Statement<Int> { name: "below a million", holds: is_below(_, 1_000_000) }
-  report = check(system, safety, [], 3_000_000)
-  report.verdict is :refuted(path) and path.steps.size == 1_000_000
+  report = timed(() => check(system, safety, [], 3_000_000))
+  :refuted(path) = report.verdict else return false
+  path.start == 0
+    and path.steps == List.filled_by(1_000_000, n => Step { action: "count", after: n + 1 })
+    and report.coverage == Coverage {
+      states: 1_500_000,
+      steps: 1_500_000,
+      domain_size: (1 << 60) + 1,
+      is_complete: false,
+    }
 }
 
-fn timed<E>(title: Str, passes: fn() -> Bool fails E) {
+fn timed<T, E>(work: fn() -> T fails E) -> T {
   start = Clock.monotonic()
-  if not passes() { panic("wrong verdict for {title}") }
-  Console.print("{title}: {Clock.monotonic() - start}")
+  result = work()
+  Console.print("  checked in {Clock.monotonic() - start}")
+  result
+}
+
+fn run<E>(title: Str, passes: fn() -> Bool fails E) {
+  Console.print(title)
+  if not passes() { panic("wrong report for {title}") }
 }
 
 fn main() {
-  timed("1,000,000 states", () => proves_ring(9, []))
-  timed("117,649 states and 238 statements", () => proves_ring(6, many_guesses(6)))
-  timed("a path of 1,000,000 steps", finds_long_path)
+  run("1,000,000 states", () => proves_ring(9, []))
+  run("117,649 states and 238 statements", () => proves_ring(6, many_guesses(6)))
+  run("one faulty step among 600,000", finds_lone_step)
+  run("a path of 1,000,000 steps", finds_long_path)
 }
