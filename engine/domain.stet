@@ -83,8 +83,27 @@ pub fn Domain.state_at(self, number: Int) -> State fails Problem {
   state
 }
 
+// These two give claims an answer even where the designer's `fields` would panic. A check that
+// returns has never met such a case.
+pub spec fn Domain.number(self, state: State) -> Int? {
+  opaque
+  if @number_of(state) returns number { return number }
+  none
+}
+
+pub spec fn Domain.state(self, number: Int) -> State {
+  opaque
+  if 0 <= number < @size and @state_at(number) returns state { return state }
+  @template
+}
+
+pub spec fn Domain.has(self, state: State) -> Bool { @number(state) is not none }
+
 // Returns none if the state is outside the domain.
 pub fn Domain.number_of(self, state: State) -> Int? fails Problem {
+  // A state only gets a number that stands for it.
+  claim if succeeds and result is some(n) { 0 <= n < @size and @state(n) == state }
+
   var scratch = copy state, fields = Fields { is_writing: false, state_number: 0 }
   @declare(edit scratch, edit fields)
   if fields.stop == :outside { return none }

@@ -16,6 +16,7 @@ pub type EffectLog {
   pub readonly steps: List<StepId> = [],
   by_fingerprint: Map<u64, Size> = Map(),
 }
+  claim @steps.size == @effects.size
 
 pub fn EffectLog.new() -> EffectLog { EffectLog {} }
 
@@ -23,6 +24,13 @@ pub fn EffectLog.record(edit self, take effect: Effect, step: StepId) {
   // Whether or not the effect is kept, the log now rules out exactly the sets that it breaks.
   claim every set: BitSet {
     is_inductive(@effects, set) == (is_inductive(old @effects, set) and (old effect).preserves(set))
+  }
+
+  // It's kept along with its step, unless it adds nothing.
+  claim if @steps.size > old @steps.size {
+    identical(@effects, old @effects + [effect]) and @steps == old @steps + [step]
+  } else {
+    identical(@effects, old @effects) and @steps == old @steps and adds_nothing(@effects, effect)
   }
 
   if effect.after.has_all(effect.before) { return }
@@ -33,6 +41,13 @@ pub fn EffectLog.record(edit self, take effect: Effect, step: StepId) {
   @by_fingerprint[key] = @effects.size
   @effects.push(effect)
   @steps.push(step)
+}
+
+// The effect is harmless, or a known one does all the same harm.
+pub spec fn adds_nothing(effects: [Effect], effect: Effect) -> Bool {
+  effect.after.has_all(effect.before) or any known in effects {
+    known.before.has_all(effect.before) and effect.after.has_all(known.after)
+  }
 }
 
 // Whether any set of statements that survives the known effect also survives the other.

@@ -17,6 +17,13 @@ pub fn Trace.end(self) -> read State {
 // Something that's true or false of each state. `holds` is only asked about states in the domain.
 pub data Statement<State> { name: Text, holds: fn(State) -> Bool }
 
+// `holds`, for claims. It's false where that would panic.
+pub spec fn Statement.is_true_in(self, state: State) -> Bool {
+  opaque
+  if @holds(state) returns answer { return answer }
+  false
+}
+
 pub type Machine<State: Owned + Copy + Equal> {
   pub readonly domain: Domain<State>,
   pub readonly initial: List<State>,
@@ -36,6 +43,13 @@ pub fn Machine.new(
   }
 
   Machine { domain, initial, step }
+}
+
+// `step`, for claims. There are none where that would panic.
+pub spec fn Machine.steps(self, state: State) -> [Step<State>] {
+  opaque
+  if @step(state) returns steps { return steps }
+  []
 }
 
 // Takes a route's steps again, so that every step of the result is one that the system really

@@ -7,6 +7,9 @@ import bitset { BitSet }
 import ./effect_log { EffectLog, StepId }
 import ./elimination { Effect }
 import ./machine { Machine, Statement }
+import ./meaning {
+  describes, is_all_noted, is_state_noted, is_step_noted, is_true, is_true_note, is_truthful,
+}
 import ./problem { Problem }
 import ./reach { Reached }
 
@@ -32,9 +35,10 @@ pub fn run<State: Owned + Copy + Equal>(
   require budget >= 0
   claim if succeeds { result.budget == budget }
   claim if succeeds and not result.is_complete { result.states + result.steps == budget }
-  claim if succeeds and result.is_complete {
-    every n in 0..machine.domain.size { Survey.examine(number: n) returned true }
-  }
+
+  // Every note is true of its step, and a complete survey has missed no step of the domain.
+  claim if succeeds { is_truthful(machine, statements, result.log) }
+  claim if succeeds and result.is_complete { is_all_noted(machine, statements, result.log.effects) }
 
   var survey = Survey { budget }
   for state in machine.initial {
@@ -45,16 +49,20 @@ pub fn run<State: Owned + Copy + Equal>(
   // Reachable states come first, nearest first. So a small budget still finds short paths, and the
   // first step in the log that breaks a statement ends a shortest path to its failure, if any does.
   while survey.reached.next_to_examine() is some(number) {
+    invariant is_truthful(machine, statements, survey.log)
     invariant every n: Int {
-      if survey.reached.is_taken(n) { Survey.examine(number: n) returned true }
+      if survey.reached.is_taken(n) { is_state_noted(machine, statements, survey.log.effects, n) }
     }
 
     if not survey.examine(machine, statements, number) { return survey }
   }
 
   for number in 0..machine.domain.size {
+    invariant is_truthful(machine, statements, survey.log)
     invariant every n: Int {
-      if 0 <= n < number or survey.reached.has(n) { Survey.examine(number: n) returned true }
+      if 0 <= n < number or survey.reached.has(n) {
+        is_state_noted(machine, statements, survey.log.effects, n)
+      }
     }
 
     if survey.reached.has(number) { continue }
@@ -72,6 +80,18 @@ fn Survey.examine<State: Owned + Copy + Equal>(
   statements: [Statement<State>],
   number: Int,
 ) -> Bool fails Problem {
+  claim @budget == old @budget and @is_complete == old @is_complete
+  claim if succeeds and not result { @states + @steps == @budget }
+
+  // Every note is true of its step, and every step of this state reaches the notes.
+  claim if is_truthful(machine, statements, old @log) { is_truthful(machine, statements, @log) }
+  claim if succeeds and result { is_state_noted(machine, statements, @log.effects, number) }
+  claim every n: Int {
+    if is_state_noted(machine, statements, old @log.effects, n) {
+      is_state_noted(machine, statements, @log.effects, n)
+    }
+  }
+
   // No state is passed off as examined because this one was.
   claim every n: Int {
     if @reached.is_taken(n) { (old @reached).is_taken(n) }
@@ -82,24 +102,41 @@ fn Survey.examine<State: Owned + Copy + Equal>(
   if @is_spent() { return false }
   @states += 1
   state = machine.domain.state_at(number)
+  prove identical(state, machine.domain.state(number))
   before = true_in(statements, state)
   is_reached = @reached.has(number)
 
-  for position, step in machine.step(state) {
+  steps = machine.step(state)
+  prove identical(steps, machine.steps(state))
+  for position, step in steps {
+    invariant (old @log.effects).is_prefix_of(@log.effects)
+    invariant if is_truthful(machine, statements, old @log) {
+      is_truthful(machine, statements, @log)
+    }
+
+    invariant every done in steps[..position] {
+      is_step_noted(machine, statements, @log.effects, state, done.after)
+    }
+
     if @is_spent() { return false }
     @steps += 1
 
     id = StepId { state: number, position }
     var after = copy before
     if machine.domain.number_of(step.after) is some(target) {
+      prove machine.domain.has(step.after)
       after.retain_all(true_in(statements, step.after))
       if is_reached { @reached.add(target, id) }
     } else {
       // The designer's functions may not be defined out there, so none is asked.
+      prove not machine.domain.has(step.after)
       after.remove(statements.size)
     }
 
-    @log.record(Effect { before, after }, id)
+    effect = Effect { before, after }
+    prove describes(machine, statements, effect, state, step.after)
+    prove is_true_note(machine, statements, effect, id)
+    @log.record(effect, id)
   }
 
   true
@@ -109,10 +146,18 @@ fn Survey.is_spent(self) -> Bool { @states + @steps >= @budget }
 
 // Returns the numbers of the statements that are true in a state of the domain.
 pub fn true_in<State: Owned>(statements: [Statement<State>], state: State) -> BitSet {
+  claim every n: Int { result.has(n) == is_true(statements, n, state) }
+
   var numbers = BitSet.new()
   numbers.add(statements.size)
   for number, statement in statements {
-    if statement.holds(state) { numbers.add(number) }
+    invariant every n: Int {
+      numbers.has(n) == ((n < number or n == statements.size) and is_true(statements, n, state))
+    }
+
+    holds = statement.holds(state)
+    prove holds == statement.is_true_in(state)
+    if holds { numbers.add(number) }
   }
 
   numbers

@@ -1,0 +1,97 @@
+// What the engine's numbers and notes mean in the designer's system. Only claims use these words.
+import ./effect_log { EffectLog, StepId }
+import ./elimination { Effect }
+import ./machine { Machine, Statement }
+
+// Whether a statement is true in a state of the domain. The number after the last statement's
+// stands for "the state is in the domain".
+pub spec fn is_true<State: Owned>(statements: [Statement<State>], n: Int, state: State) -> Bool {
+  n == statements.size or (0 <= n < statements.size and statements[n].is_true_in(state))
+}
+
+// Whether a statement is false where a step ends. Outside the domain, only the last one is.
+pub spec fn fails_in<State: Owned + Copy + Equal>(
+  machine: Machine<State>,
+  statements: [Statement<State>],
+  n: Int,
+  state: State,
+) -> Bool {
+  if machine.domain.has(state) { not is_true(statements, n, state) } else { n == statements.size }
+}
+
+// The effect says just what's true before a step between these states, and which of that is left.
+pub spec fn describes<State: Owned + Copy + Equal>(
+  machine: Machine<State>,
+  statements: [Statement<State>],
+  effect: Effect,
+  before: State,
+  after: State,
+) -> Bool {
+  every n: Int {
+    effect.before.has(n) == is_true(statements, n, before)
+      and effect.after.has(n)
+        == (effect.before.has(n) and not fails_in(machine, statements, n, after))
+  }
+}
+
+// The step exists, and the effect describes it.
+pub spec fn is_true_note<State: Owned + Copy + Equal>(
+  machine: Machine<State>,
+  statements: [Statement<State>],
+  effect: Effect,
+  id: StepId,
+) -> Bool {
+  opaque
+  state = machine.domain.state(id.state)
+  0 <= id.state < machine.domain.size
+    and id.position < machine.steps(state).size
+    and describes(machine, statements, effect, state, machine.steps(state)[id.position].after)
+}
+
+pub spec fn is_truthful<State: Owned + Copy + Equal>(
+  machine: Machine<State>,
+  statements: [Statement<State>],
+  log: EffectLog,
+) -> Bool {
+  every at, effect in log.effects { is_true_note(machine, statements, effect, log.steps[at]) }
+}
+
+// For each statement that this step breaks, some effect breaks it too, from a state that's no
+// easier to rule out.
+pub spec fn is_step_noted<State: Owned + Copy + Equal>(
+  machine: Machine<State>,
+  statements: [Statement<State>],
+  effects: [Effect],
+  before: State,
+  after: State,
+) -> Bool {
+  every n: Int {
+    if is_true(statements, n, before) and fails_in(machine, statements, n, after) {
+      any effect in effects {
+        not effect.after.has(n) and every m: Int {
+          if is_true(statements, m, before) { effect.before.has(m) }
+        }
+      }
+    }
+  }
+}
+
+pub spec fn is_state_noted<State: Owned + Copy + Equal>(
+  machine: Machine<State>,
+  statements: [Statement<State>],
+  effects: [Effect],
+  number: Int,
+) -> Bool {
+  state = machine.domain.state(number)
+  every step in machine.steps(state) {
+    is_step_noted(machine, statements, effects, state, step.after)
+  }
+}
+
+pub spec fn is_all_noted<State: Owned + Copy + Equal>(
+  machine: Machine<State>,
+  statements: [Statement<State>],
+  effects: [Effect],
+) -> Bool {
+  every number in 0..machine.domain.size { is_state_noted(machine, statements, effects, number) }
+}
