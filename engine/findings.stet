@@ -47,6 +47,12 @@ fn true_at_start<State: Owned + Copy + Equal>(
 fn Findings.in_domain(self) -> Size { @statements.size }
 
 fn Findings.report(self) -> Report<State> fails Problem {
+  // This is the condition of the supports' claims. Importers don't have to prove it again, as they
+  // would a `proved require`.
+  claim before needs_of(effects, pool, statement) {
+    is_inductive(effects, pool) and pool.has(statement)
+  }
+
   escape = @counterexample_to(@in_domain())
   needed = @statements_of_proof()
 
