@@ -6,8 +6,10 @@ pub module
 import ./engine/domain
 import ./engine/findings
 import ./engine/machine
+import ./engine/meaning { has_distinct_names }
 import ./engine/problem
 import ./engine/report
+import ./engine/runs { is_always_true, treats_equals_alike }
 
 pub data System<State> {
   // Declares the values that each field can have, with one call for each field. Their combinations
@@ -39,8 +41,55 @@ pub fn check<State: Owned + Copy + Equal>(
 
   claim if succeeds and result.verdict is :proved(_) { result.coverage.is_complete }
 
-  // Sorting makes the whole report independent of the candidates' order, and not just the
-  // survivors.
+  // No run breaks a claim that's proved, or a survivor that's called an invariant.
+  spec all = [safety] + candidates
+  claim if succeeds and result.verdict is :proved(_) and treats_equals_alike(system.step, all) {
+    is_always_true(system.initial, system.step, safety)
+  }
+
+  claim if succeeds
+      and result.survivors is :invariants(_)
+      and treats_equals_alike(system.step, all) {
+    every statement in all {
+      if result.survivors.has(statement.name) {
+        is_always_true(system.initial, system.step, statement)
+      }
+    }
+  }
+
+  statements = in_order(safety, candidates)
+  prove if treats_equals_alike(system.step, all) {
+    treats_equals_alike(system.step, statements)
+  } by {
+    unfold treats_equals_alike(system.step, all)
+    unfold treats_equals_alike(system.step, statements)
+  }
+
+  checked = machine.Machine<State>.new(system.fields, system.initial, system.step)
+  findings.investigate(checked, statements, budget)
+}
+
+// Sorting makes the whole report independent of the candidates' order, and not just the survivors.
+fn in_order<State: Owned + Copy>(
+  safety: Statement<State>,
+  candidates: [Statement<State>],
+) -> List<Statement<State>> fails Problem {
+  claim if succeeds {
+    result.size > 0 and identical(result[0], safety) and has_distinct_names(result)
+  }
+
+  claim if succeeds {
+    every a in candidates {
+      any b in result { identical(a, b) }
+    }
+  }
+
+  claim if succeeds {
+    every i in 1..result.size {
+      any b in candidates { identical(result[i], b) }
+    }
+  }
+
   var statements = candidates.sorted_by(candidate => candidate.name[..])
   statements.insert(0, safety)
 
@@ -49,8 +98,7 @@ pub fn check<State: Owned + Copy + Equal>(
     if not names.add(statement.name) { fail :duplicate_name(statement.name) }
   }
 
-  checked = machine.Machine<State>.new(system.fields, system.initial, system.step)
-  findings.investigate(checked, statements, budget)
+  statements
 }
 
 // What the designer writes.

@@ -87,6 +87,9 @@ pub fn Domain.state_at(self, number: Int) -> State fails Problem {
 // returns has never met such a case.
 pub spec fn Domain.number(self, state: State) -> Int? {
   opaque
+
+  claim if result is some(n) { 0 <= n < @size and @state(n) == state }
+
   if @number_of(state) returns number { return number }
   none
 }

@@ -1,12 +1,15 @@
 // Runs a check, and turns the engine's numbers back into names and states.
 import bitset { BitSet }
 import ./elimination { Elimination, Removal, eliminate, is_inductive }
+import ./lemmas { inductive_sets_survive, survivors_are_always_true }
 import ./machine { Machine, Statement, Trace }
+import ./meaning { has_distinct_names, is_true }
 import ./problem { Problem }
 import ./reach { Route }
 import ./report {
   Counterexample, Coverage, Dropped, Example, Invariant, Proof, Report, Support, Survivors, Verdict,
 }
+import ./runs { is_always_true, treats_equals_alike }
 import ./support { minimal_proof, needs_of }
 import ./survey { Survey, true_in }
 
@@ -27,9 +30,39 @@ pub fn investigate<State: Owned + Copy + Equal>(
   budget: Int,
 ) -> Report<State> fails Problem {
   require not statements.is_empty()
+  claim if succeeds and result.verdict is :proved(_) {
+    result.survivors is :invariants(_) and result.survivors.has(statements[safety].name)
+  }
+
+  claim if succeeds
+      and result.survivors is :invariants(_)
+      and has_distinct_names(statements)
+      and treats_equals_alike(machine.step, statements) {
+    every statement in statements {
+      if result.survivors.has(statement.name) {
+        is_always_true(machine.initial, machine.step, statement)
+      }
+    }
+  }
 
   examined = survey.run(machine, statements, budget)
   elimination = eliminate(examined.log.effects, true_at_start(machine, statements))
+  spec survivors = elimination.survivors
+  proof if examined.is_complete {
+    inductive_sets_survive(machine, statements, examined.log.effects, survivors)
+  }
+
+  prove every n in 0..statements.size {
+    if examined.is_complete
+        and survivors.has(statements.size)
+        and survivors.has(n)
+        and treats_equals_alike(machine.step, statements) {
+      is_always_true(machine.initial, machine.step, statements[n])
+    }
+  } by {
+    survivors_are_always_true(machine, statements, survivors, n)
+  }
+
   Findings { machine, statements, survey: examined, elimination }.report()
 }
 
@@ -37,6 +70,12 @@ fn true_at_start<State: Owned + Copy + Equal>(
   machine: Machine<State>,
   statements: [Statement<State>],
 ) -> BitSet {
+  claim every n: Int {
+    result.has(n)
+      == (0 <= n <= statements.size
+        and every state in machine.initial { is_true(statements, n, state) })
+  }
+
   var numbers = BitSet.new().complement(statements.size + 1)
   for state in machine.initial { numbers.retain_all(true_in(statements, state)) }
 
@@ -51,6 +90,14 @@ fn Findings.report(self) -> Report<State> fails Problem {
   // would a `proved require`.
   claim before needs_of(effects, pool, statement) {
     is_inductive(effects, pool) and pool.has(statement)
+  }
+
+  claim if succeeds {
+    (result.verdict is :proved(_)) == (@is_confirmed() and @elimination.survivors.has(safety))
+  }
+
+  claim if succeeds {
+    (result.survivors is :invariants(_)) == @is_confirmed() and @lists_survivors(result.survivors)
   }
 
   escape = @counterexample_to(@in_domain())
@@ -102,11 +149,29 @@ fn Findings.verdict(self, needed: BitSet?, escape: Counterexample<State>?) -> Ve
   }
 }
 
+spec fn Findings.lists_survivors(self, listed: Survivors<State>) -> Bool {
+  every name: Text { listed.has(name) == @is_named(@elimination.survivors, name) }
+}
+
+spec fn Findings.is_named(self, numbers: BitSet, name: Str) -> Bool {
+  any n, statement in @statements { numbers.has(n) and statement.name == name }
+}
+
 fn Findings.survivors(self, needed: BitSet?) -> Survivors<State> fails Problem {
+  claim if succeeds {
+    (result is :invariants(_)) == @is_confirmed() and @lists_survivors(result)
+  }
+
   if not @is_confirmed() { return :unconfirmed(@names(@elimination.survivors)) }
 
   var invariants = List<Invariant<State>>()
   for number, statement in @statements {
+    invariant every name: Text {
+      (any each in invariants { each.name == name }) == any n in 0..number {
+        @elimination.survivors.has(n) and @statements[n].name == name
+      }
+    }
+
     if not @elimination.survivors.has(number) { continue }
     pool = if needed is some(numbers) and numbers.has(number) {
       numbers
@@ -127,6 +192,10 @@ fn Findings.supports(self, pool: BitSet, statement: Size) -> List<Support<State>
 }
 
 fn Findings.names(self, numbers: BitSet) -> List<Text> {
+  claim every name: Text {
+    (any each in result { each == name }) == @is_named(numbers, name)
+  }
+
   numbers.list().filter(number => number != @in_domain()).map(number => @statements[number].name)
 }
 

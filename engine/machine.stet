@@ -29,16 +29,23 @@ pub type Machine<State: Owned + Copy + Equal> {
   pub readonly initial: List<State>,
   pub readonly step: fn(State) -> List<Step<State>>,
 }
+  claim every state in @initial { @domain.has(state) }
 
 pub fn Machine.new(
   take fields: fn(edit State, edit Fields),
   take initial: List<State>,
   take step: fn(State) -> List<Step<State>>,
 ) -> Machine<State> fails Problem {
+  claim if succeeds {
+    identical(result.initial, initial) and identical(result.step, step)
+  }
+
   // With nowhere to start, any claim at all could be proved.
   template = initial.first() else fail :no_initial_states
   domain = Domain<State>.new(fields, template)
   for index, state in initial {
+    invariant every done in initial[..index] { domain.has(done) }
+
     if domain.number_of(state) is none { fail :initial_outside_domain(index) }
   }
 
@@ -46,9 +53,14 @@ pub fn Machine.new(
 }
 
 // `step`, for claims. There are none where that would panic.
-pub spec fn Machine.steps(self, state: State) -> [Step<State>] {
+pub spec fn Machine.steps(self, state: State) -> [Step<State>] { steps_from(@step, state) }
+
+pub spec fn steps_from<State: Owned>(
+  step: fn(State) -> List<Step<State>>,
+  state: State,
+) -> [Step<State>] {
   opaque
-  if @step(state) returns steps { return steps }
+  if step(state) returns steps { return steps }
   []
 }
 

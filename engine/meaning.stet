@@ -1,4 +1,5 @@
 // What the engine's numbers and notes mean in the designer's system. Only claims use these words.
+import bitset { BitSet }
 import ./effect_log { EffectLog, StepId }
 import ./elimination { Effect }
 import ./machine { Machine, Statement }
@@ -94,4 +95,56 @@ pub spec fn is_all_noted<State: Owned + Copy + Equal>(
   effects: [Effect],
 ) -> Bool {
   every number in 0..machine.domain.size { is_state_noted(machine, statements, effects, number) }
+}
+
+pub spec fn allows<State: Owned>(
+  statements: [Statement<State>],
+  set: BitSet,
+  state: State,
+) -> Bool {
+  every n: Int {
+    if set.has(n) { is_true(statements, n, state) }
+  }
+}
+
+pub spec fn holds_at_start<State: Owned + Copy + Equal>(
+  machine: Machine<State>,
+  statements: [Statement<State>],
+  set: BitSet,
+) -> Bool {
+  every state in machine.initial { allows(statements, set, state) }
+}
+
+// No step breaks the goal, from a state of the domain that the assumed statements allow.
+pub spec fn keeps<State: Owned + Copy + Equal>(
+  machine: Machine<State>,
+  statements: [Statement<State>],
+  assumed: BitSet,
+  goal: Int,
+) -> Bool {
+  every number in 0..machine.domain.size {
+    state = machine.domain.state(number)
+    if allows(statements, assumed, state) and is_true(statements, goal, state) {
+      every step in machine.steps(state) { not fails_in(machine, statements, goal, step.after) }
+    }
+  }
+}
+
+// The statements hold at the start, and survive every step together.
+pub spec fn survives<State: Owned + Copy + Equal>(
+  machine: Machine<State>,
+  statements: [Statement<State>],
+  set: BitSet,
+) -> Bool {
+  holds_at_start(machine, statements, set) and every n: Int {
+    if set.has(n) { keeps(machine, statements, set, n) }
+  }
+}
+
+pub spec fn has_distinct_names<State: Owned>(statements: [Statement<State>]) -> Bool {
+  every i, a in statements {
+    every j, b in statements {
+      if a.name == b.name { i == j }
+    }
+  }
 }

@@ -54,6 +54,13 @@ pub fn Survivors.names(self) -> List<Text> {
   }
 }
 
+pub spec fn Survivors.has(self, name: Str) -> Bool {
+  match self {
+    :invariants(invariants) => any each in invariants { each.name == name }
+    :unconfirmed(names) => any each in names { each == name }
+  }
+}
+
 // No step breaks this statement from a state where it and its supports are true. None of them can
 // be left out, though another choice might do as well. A proof's members only use each other.
 pub data Invariant<State> { name: Text, supports: List<Support<State>> }

@@ -1,0 +1,132 @@
+// Carries what's proved of the notes over to the designer's system.
+import bitset { BitSet }
+import ./elimination { Effect, is_inductive }
+import ./machine { Machine, Statement, Step, Trace }
+import ./meaning { allows, holds_at_start, is_all_noted, survives, keeps, is_true, fails_in }
+import ./runs { are_alike, is_always_true, is_run, state_after, treats_equals_alike }
+
+pub proof fn inductive_sets_survive<State: Owned + Copy + Equal>(
+  machine: Machine<State>,
+  statements: [Statement<State>],
+  effects: [Effect],
+  set: BitSet,
+) {
+  require is_all_noted(machine, statements, effects),
+    is_inductive(effects, set),
+    holds_at_start(machine, statements, set)
+  claim survives(machine, statements, set)
+}
+
+// Statements that survive, and keep the system in its domain, are true on every run.
+pub proof fn survivors_are_always_true<State: Owned + Copy + Equal>(
+  machine: Machine<State>,
+  statements: [Statement<State>],
+  set: BitSet,
+  n: Size,
+) {
+  require survives(machine, statements, set),
+    set.has(statements.size),
+    treats_equals_alike(machine.step, statements)
+  require set.has(n), n < statements.size
+  claim is_always_true(machine.initial, machine.step, statements[n])
+
+  prove every path: Trace<State> {
+    if is_run(machine.initial, machine.step, path) {
+      statements[n].is_true_in(state_after(path, path.steps.size))
+    }
+  } by {
+    runs_stay_allowed(machine, statements, set, path, path.steps.size)
+  }
+}
+
+// The set allows the state, which is equal to one of the domain's.
+spec fn is_allowed_inside<State: Owned + Copy + Equal>(
+  machine: Machine<State>,
+  statements: [Statement<State>],
+  set: BitSet,
+  state: State,
+) -> Bool {
+  allows(statements, set, state)
+    and any number in 0..machine.domain.size { machine.domain.state(number) == state }
+}
+
+proof fn runs_stay_allowed<State: Owned + Copy + Equal>(
+  machine: Machine<State>,
+  statements: [Statement<State>],
+  set: BitSet,
+  path: Trace<State>,
+  count: Int,
+) {
+  require survives(machine, statements, set),
+    set.has(statements.size),
+    treats_equals_alike(machine.step, statements)
+  require is_run(machine.initial, machine.step, path), 0 <= count <= path.steps.size
+  decreases count
+  claim is_allowed_inside(machine, statements, set, state_after(path, count))
+
+  if count == 0 {
+    if machine.initial.first_where(state => state == path.start) is some(start) {
+      equals_are_allowed(machine, statements, set, start, path.start)
+    }
+  } else {
+    runs_stay_allowed(machine, statements, set, path, count - 1)
+    before = state_after(path, count - 1)
+    next = path.steps[count - 1]
+    prove every number in 0..machine.domain.size {
+      if machine.domain.state(number) == before {
+        is_allowed_inside(machine, statements, set, next.after)
+      }
+    } by {
+      steps_stay_allowed(machine, statements, set, number, before, next)
+    }
+  }
+}
+
+proof fn steps_stay_allowed<State: Owned + Copy + Equal>(
+  machine: Machine<State>,
+  statements: [Statement<State>],
+  set: BitSet,
+  number: Int,
+  before: State,
+  next: Step<State>,
+) {
+  require survives(machine, statements, set),
+    set.has(statements.size),
+    treats_equals_alike(machine.step, statements)
+  require 0 <= number < machine.domain.size, machine.domain.state(number) == before
+  require allows(statements, set, before), machine.steps(before).has(next)
+  claim is_allowed_inside(machine, statements, set, next.after)
+
+  state = machine.domain.state(number)
+  prove are_alike(machine.step, statements, before, state) by {
+    unfold treats_equals_alike(machine.step, statements)
+  }
+
+  prove allows(statements, set, state)
+  prove machine.steps(state).has(next)
+  if machine.steps(state).first_where(each => each == next) is some(same) {
+    prove keeps(machine, statements, set, statements.size)
+    prove machine.domain.has(same.after)
+    prove every n: Int {
+      if set.has(n) { not fails_in(machine, statements, n, same.after) }
+    }
+
+    equals_are_allowed(machine, statements, set, same.after, next.after)
+  }
+}
+
+proof fn equals_are_allowed<State: Owned + Copy + Equal>(
+  machine: Machine<State>,
+  statements: [Statement<State>],
+  set: BitSet,
+  a: State,
+  b: State,
+) {
+  require treats_equals_alike(machine.step, statements), a == b
+  require machine.domain.has(a), allows(statements, set, a)
+  claim is_allowed_inside(machine, statements, set, b)
+
+  prove are_alike(machine.step, statements, a, b) by {
+    unfold treats_equals_alike(machine.step, statements)
+  }
+}

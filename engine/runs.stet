@@ -1,0 +1,62 @@
+// The words in which `check` makes its claims about a system's runs. They know nothing of the
+// domain or of how a check works.
+import ./machine { Statement, Step, Trace, steps_from }
+
+// The state after this many of the path's steps.
+pub spec fn state_after<State: Owned>(path: Trace<State>, count: Int) -> State {
+  if 1 <= count <= path.steps.size { path.steps[count - 1].after } else { path.start }
+}
+
+// The path starts in an initial state, and each of its steps is one that the system can take there.
+pub spec fn is_run<State: Owned + Equal>(
+  initial: [State],
+  step: fn(State) -> List<Step<State>>,
+  path: Trace<State>,
+) -> Bool {
+  initial.has(path.start)
+    and every at, next in path.steps { steps_from(step, state_after(path, at)).has(next) }
+}
+
+// No run breaks the statement.
+pub spec fn is_always_true<State: Owned + Equal>(
+  initial: [State],
+  step: fn(State) -> List<Step<State>>,
+  statement: Statement<State>,
+) -> Bool {
+  opaque
+  every path: Trace<State> {
+    if is_run(initial, step, path) { statement.is_true_in(state_after(path, path.steps.size)) }
+  }
+}
+
+// States that are `==` get the same answers, and the same steps in any order. This can only be
+// false if equal states can be told apart, as by the order of a Set or the sign of a zero.
+pub spec fn treats_equals_alike<State: Owned + Equal>(
+  step: fn(State) -> List<Step<State>>,
+  statements: [Statement<State>],
+) -> Bool {
+  opaque
+  every a: State {
+    every b: State {
+      if a == b { are_alike(step, statements, a, b) }
+    }
+  }
+}
+
+pub spec fn are_alike<State: Owned + Equal>(
+  step: fn(State) -> List<Step<State>>,
+  statements: [Statement<State>],
+  a: State,
+  b: State,
+) -> Bool {
+  (every statement in statements { statement.is_true_in(a) == statement.is_true_in(b) })
+    and every next in steps_from(step, a) { steps_from(step, b).has(next) }
+}
+
+// So that condition asks nothing of a system whose equal states are identical, such as Ints.
+pub proof fn ints_are_treated_alike(
+  step: fn(Int) -> List<Step<Int>>,
+  statements: [Statement<Int>],
+) {
+  claim treats_equals_alike(step, statements)
+}
