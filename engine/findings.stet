@@ -1,10 +1,14 @@
 // Runs a check, and turns the engine's numbers back into names and states.
 import bitset { BitSet }
 import ./elimination { Elimination, Removal, eliminate, is_inductive }
-import ./lemmas { inductive_sets_survive, survivors_are_always_true }
+import ./lemmas { inductive_sets_survive, surviving_sets_are_inductive, survivors_are_always_true }
 import ./machine { Machine, Statement, Trace }
-import ./meaning { has_distinct_names, is_true }
+import ./meaning {
+  has_distinct_names, holds_at_start, is_all_noted, is_minimal_proof, is_named, is_proof, is_true,
+  is_truthful, survives,
+}
 import ./problem { Problem }
+import ./promises { has_largest_survivors, has_minimal_proof, lists, misses_no_proof }
 import ./reach { Route }
 import ./report {
   Counterexample, Coverage, Dropped, Example, Invariant, Proof, Report, Support, Survivors, Verdict,
@@ -23,6 +27,9 @@ type Findings<State: Owned + Copy + Equal> {
   elimination: Elimination,
 }
   claim is_inductive(@survey.log.effects, @elimination.survivors)
+  claim is_truthful(@machine, @statements, @survey.log)
+  claim if @survey.is_complete { is_all_noted(@machine, @statements, @survey.log.effects) }
+  claim holds_at_start(@machine, @statements, @elimination.survivors)
 
 pub fn investigate<State: Owned + Copy + Equal>(
   machine: Machine<State>,
@@ -45,6 +52,10 @@ pub fn investigate<State: Owned + Copy + Equal>(
     }
   }
 
+  claim if succeeds { has_largest_survivors(machine, statements, result) }
+  claim if succeeds { misses_no_proof(machine, statements, result) }
+  claim if succeeds { has_minimal_proof(machine, statements, result.verdict) }
+
   examined = survey.run(machine, statements, budget)
   elimination = eliminate(examined.log.effects, true_at_start(machine, statements))
   spec survivors = elimination.survivors
@@ -61,6 +72,12 @@ pub fn investigate<State: Owned + Copy + Equal>(
     }
   } by {
     survivors_are_always_true(machine, statements, survivors, n)
+  }
+
+  prove every set: BitSet {
+    if survives(machine, statements, set) { survivors.has_all(set) }
+  } by {
+    surviving_sets_are_inductive(machine, statements, examined.log, set)
   }
 
   Findings { machine, statements, survey: examined, elimination }.report()
@@ -97,8 +114,11 @@ fn Findings.report(self) -> Report<State> fails Problem {
   }
 
   claim if succeeds {
-    (result.survivors is :invariants(_)) == @is_confirmed() and @lists_survivors(result.survivors)
+    (result.survivors is :invariants(_)) == @is_confirmed()
+      and lists(@statements, result.survivors, @elimination.survivors)
   }
+
+  claim if succeeds { has_minimal_proof(@machine, @statements, result.verdict) }
 
   escape = @counterexample_to(@in_domain())
   needed = @statements_of_proof()
@@ -129,8 +149,20 @@ fn Findings.statements_of_proof(self) -> BitSet? {
     is_inductive(@survey.log.effects, numbers) and numbers.has(safety) and numbers.has(@in_domain())
   }
 
+  claim if result is some(numbers) { is_minimal_proof(@machine, @statements, numbers) }
+
   if not @is_confirmed() or not @elimination.survivors.has(safety) { return none }
-  minimal_proof(@survey.log.effects, @elimination.survivors, BitSet.of([safety, @in_domain()]))
+  goals = BitSet.of([safety, @in_domain()])
+  numbers = minimal_proof(@survey.log.effects, @elimination.survivors, goals)
+  proof inductive_sets_survive(@machine, @statements, @survey.log.effects, numbers)
+  prove every part: BitSet {
+    if numbers.has_all(part) and is_proof(@machine, @statements, part) { part.has_all(numbers) }
+  } by {
+    surviving_sets_are_inductive(@machine, @statements, @survey.log, part)
+    prove part.has_all(goals)
+  }
+
+  numbers
 }
 
 fn Findings.verdict(self, needed: BitSet?, escape: Counterexample<State>?) -> Verdict<State>
@@ -149,17 +181,10 @@ fn Findings.verdict(self, needed: BitSet?, escape: Counterexample<State>?) -> Ve
   }
 }
 
-spec fn Findings.lists_survivors(self, listed: Survivors<State>) -> Bool {
-  every name: Text { listed.has(name) == @is_named(@elimination.survivors, name) }
-}
-
-spec fn Findings.is_named(self, numbers: BitSet, name: Str) -> Bool {
-  any n, statement in @statements { numbers.has(n) and statement.name == name }
-}
-
 fn Findings.survivors(self, needed: BitSet?) -> Survivors<State> fails Problem {
   claim if succeeds {
-    (result is :invariants(_)) == @is_confirmed() and @lists_survivors(result)
+    (result is :invariants(_)) == @is_confirmed()
+      and lists(@statements, result, @elimination.survivors)
   }
 
   if not @is_confirmed() { return :unconfirmed(@names(@elimination.survivors)) }
@@ -193,7 +218,7 @@ fn Findings.supports(self, pool: BitSet, statement: Size) -> List<Support<State>
 
 fn Findings.names(self, numbers: BitSet) -> List<Text> {
   claim every name: Text {
-    (any each in result { each == name }) == @is_named(numbers, name)
+    (any each in result { each == name }) == is_named(@statements, numbers, name)
   }
 
   numbers.list().filter(number => number != @in_domain()).map(number => @statements[number].name)

@@ -1,8 +1,12 @@
 // Carries what's proved of the notes over to the designer's system.
 import bitset { BitSet }
+import ./effect_log { EffectLog }
 import ./elimination { Effect, is_inductive }
 import ./machine { Machine, Statement, Step, Trace }
-import ./meaning { allows, holds_at_start, is_all_noted, survives, keeps, is_true, fails_in }
+import ./meaning {
+  is_truthful, is_true_note, allows, holds_at_start, is_all_noted, survives, keeps, is_true,
+  fails_in,
+}
 import ./runs { are_alike, is_always_true, is_run, state_after, treats_equals_alike }
 
 pub proof fn inductive_sets_survive<State: Owned + Copy + Equal>(
@@ -15,6 +19,20 @@ pub proof fn inductive_sets_survive<State: Owned + Copy + Equal>(
     is_inductive(effects, set),
     holds_at_start(machine, statements, set)
   claim survives(machine, statements, set)
+}
+
+pub proof fn surviving_sets_are_inductive<State: Owned + Copy + Equal>(
+  machine: Machine<State>,
+  statements: [Statement<State>],
+  log: EffectLog,
+  set: BitSet,
+) {
+  require is_truthful(machine, statements, log), survives(machine, statements, set)
+  claim is_inductive(log.effects, set)
+
+  prove every at, effect in log.effects { effect.preserves(set) } by {
+    unfold is_true_note(machine, statements, effect, log.steps[at])
+  }
 }
 
 // Statements that survive, and keep the system in its domain, are true on every run.

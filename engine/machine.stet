@@ -29,7 +29,7 @@ pub type Machine<State: Owned + Copy + Equal> {
   pub readonly initial: List<State>,
   pub readonly step: fn(State) -> List<Step<State>>,
 }
-  claim every state in @initial { @domain.has(state) }
+  claim @initial.size > 0 and every state in @initial { @domain.has(state) }
 
 pub fn Machine.new(
   take fields: fn(edit State, edit Fields),

@@ -148,3 +148,27 @@ pub spec fn has_distinct_names<State: Owned>(statements: [Statement<State>]) -> 
     }
   }
 }
+
+// One of the statements in the set has this name.
+pub spec fn is_named<State: Owned>(statements: [Statement<State>], set: BitSet, name: Str) -> Bool {
+  any n, statement in statements { set.has(n) and statement.name == name }
+}
+
+// The set has the safety claim, keeps the system in its domain, and survives.
+pub spec fn is_proof<State: Owned + Copy + Equal>(
+  machine: Machine<State>,
+  statements: [Statement<State>],
+  set: BitSet,
+) -> Bool {
+  set.has(0) and set.has(statements.size) and survives(machine, statements, set)
+}
+
+pub spec fn is_minimal_proof<State: Owned + Copy + Equal>(
+  machine: Machine<State>,
+  statements: [Statement<State>],
+  set: BitSet,
+) -> Bool {
+  is_proof(machine, statements, set) and every part: BitSet {
+    if set.has_all(part) and is_proof(machine, statements, part) { part.has_all(set) }
+  }
+}

@@ -39,6 +39,10 @@ pub data Proof<State> {
   domain_supports: List<Support<State>>,
 }
 
+pub spec fn Proof.has(self, name: Str) -> Bool {
+  any each in @statements { each == name }
+}
+
 // The statements that weren't dropped. The safety claim comes first if it's one of them, and the
 // rest are sorted by name.
 pub type Survivors<State> =
