@@ -1,14 +1,20 @@
 // Runs a check, and turns the engine's numbers back into names and states.
 import bitset { BitSet }
 import ./elimination { Elimination, Removal, eliminate, is_inductive }
-import ./lemmas { inductive_sets_survive, surviving_sets_are_inductive, survivors_are_always_true }
+import ./lemmas {
+  inductive_sets_survive, supports_are_enough, surviving_sets_are_inductive,
+  survivors_are_always_true,
+}
 import ./machine { Machine, Statement, Trace }
 import ./meaning {
-  has_distinct_names, holds_at_start, is_all_noted, is_minimal_proof, is_named, is_proof, is_true,
-  is_truthful, survives,
+  describes, fails_in, has_distinct_names, holds_at_start, is_all_noted, is_minimal_proof, is_named,
+  is_proof, is_state_noted, is_true, is_true_note, is_truthful, survives,
 }
 import ./problem { Problem }
-import ./promises { has_largest_survivors, has_minimal_proof, lists, misses_no_proof }
+import ./promises {
+  are_all_needed, are_enough, are_supported, are_supports, has_largest_survivors, has_minimal_proof,
+  has_right_supports, is_real, lists, misses_no_proof, rules_out,
+}
 import ./reach { Route }
 import ./report {
   Counterexample, Coverage, Dropped, Example, Invariant, Proof, Report, Support, Survivors, Verdict,
@@ -55,6 +61,9 @@ pub fn investigate<State: Owned + Copy + Equal>(
   claim if succeeds { has_largest_survivors(machine, statements, result) }
   claim if succeeds { misses_no_proof(machine, statements, result) }
   claim if succeeds { has_minimal_proof(machine, statements, result.verdict) }
+  claim if succeeds and has_distinct_names(statements) {
+    has_right_supports(machine, statements, result)
+  }
 
   examined = survey.run(machine, statements, budget)
   elimination = eliminate(examined.log.effects, true_at_start(machine, statements))
@@ -119,6 +128,9 @@ fn Findings.report(self) -> Report<State> fails Problem {
   }
 
   claim if succeeds { has_minimal_proof(@machine, @statements, result.verdict) }
+  claim if succeeds and has_distinct_names(@statements) {
+    has_right_supports(@machine, @statements, result)
+  }
 
   escape = @counterexample_to(@in_domain())
   needed = @statements_of_proof()
@@ -187,6 +199,12 @@ fn Findings.survivors(self, needed: BitSet?) -> Survivors<State> fails Problem {
       and lists(@statements, result, @elimination.survivors)
   }
 
+  spec is_ready = has_distinct_names(@statements)
+    and if needed is some(numbers) { is_inductive(@survey.log.effects, numbers) }
+  claim if succeeds and is_ready and result is :invariants(all) {
+    are_supported(@machine, @statements, all)
+  }
+
   if not @is_confirmed() { return :unconfirmed(@names(@elimination.survivors)) }
 
   var invariants = List<Invariant<State>>()
@@ -196,6 +214,8 @@ fn Findings.survivors(self, needed: BitSet?) -> Survivors<State> fails Problem {
         @elimination.survivors.has(n) and @statements[n].name == name
       }
     }
+
+    invariant if is_ready { are_supported(@machine, @statements, invariants) }
 
     if not @elimination.survivors.has(number) { continue }
     pool = if needed is some(numbers) and numbers.has(number) {
@@ -212,8 +232,31 @@ fn Findings.survivors(self, needed: BitSet?) -> Survivors<State> fails Problem {
 
 // "In the domain" is true before every step, so it's never among the helpers.
 fn Findings.supports(self, pool: BitSet, statement: Size) -> List<Support<State>> fails Problem {
-  needs_of(@survey.log.effects, pool, statement)
-    .map(need => Support { name: @statements[need.helper].name, example: @example(need.effect) })
+  spec is_ready = @survey.is_complete
+    and has_distinct_names(@statements)
+    and is_inductive(@survey.log.effects, pool)
+    and pool.has(statement)
+  claim if succeeds and is_ready { are_supports(@machine, @statements, result, statement) }
+
+  needs = needs_of(@survey.log.effects, pool, statement)
+  supports = needs.map(need => Support {
+    name: @statements[need.helper].name,
+    example: @example(need.effect),
+  })
+
+  prove supports.size == needs.size
+  prove every at, need in needs {
+    need.helper < @statements.size
+      and supports[at].name == @statements[need.helper].name
+      and @shows(supports[at].example, need.effect)
+  }
+
+  proof if is_ready {
+    supports_are_enough(@machine, @statements, @survey.log.effects, supports, statement)
+  }
+
+  prove if is_ready { are_all_needed(@machine, @statements, supports, statement) }
+  supports
 }
 
 fn Findings.names(self, numbers: BitSet) -> List<Text> {
@@ -262,9 +305,22 @@ fn Findings.route_that_breaks(self, statement: Size) -> Route? {
   @survey.reached.route_through(@survey.log.steps[first])
 }
 
+// The example is a real step, which has this effect.
+spec fn Findings.shows(self, example: Example<State>, effect: Size) -> Bool {
+  effect < @survey.log.effects.size
+    and is_real(@machine, example)
+    and describes(@machine, @statements, @survey.log.effects[effect], example.before, example.after)
+}
+
 fn Findings.example(self, effect: Size) -> Example<State> fails Problem {
+  claim if succeeds { @shows(result, effect) }
+
   id = @survey.log.steps[effect]
   before = @machine.domain.state_at(id.state)
+  prove identical(before, @machine.domain.state(id.state))
+  prove is_true_note(@machine, @statements, @survey.log.effects[effect], id)
   step = @machine.step(before)[id.position]
+  prove id.position < @machine.steps(before).size
+    and identical(step, @machine.steps(before)[id.position])
   Example { before, action: step.action, after: step.after }
 }

@@ -4,9 +4,11 @@ import ./effect_log { EffectLog }
 import ./elimination { Effect, is_inductive }
 import ./machine { Machine, Statement, Step, Trace }
 import ./meaning {
-  is_truthful, is_true_note, allows, holds_at_start, is_all_noted, survives, keeps, is_true,
-  fails_in,
+  allows, fails_in, holds_at_start, is_all_noted, is_step_noted, is_true, is_true_note, is_truthful,
+  keeps, survives,
 }
+import ./promises { are_enough, rules_out }
+import ./report { Support }
 import ./runs { are_alike, is_always_true, is_run, state_after, treats_equals_alike }
 
 pub proof fn inductive_sets_survive<State: Owned + Copy + Equal>(
@@ -146,5 +148,64 @@ proof fn equals_are_allowed<State: Owned + Copy + Equal>(
 
   prove are_alike(machine.step, statements, a, b) by {
     unfold treats_equals_alike(machine.step, statements)
+  }
+}
+
+// Supports that rule out each noted step that breaks the goal do so for every real one.
+pub proof fn supports_are_enough<State: Owned + Copy + Equal>(
+  machine: Machine<State>,
+  statements: [Statement<State>],
+  effects: [Effect],
+  supports: [Support<State>],
+  goal: Size,
+) {
+  require is_all_noted(machine, statements, effects),
+    rule_out_notes(statements, effects, supports, goal)
+  claim are_enough(machine, statements, supports, goal)
+
+  prove every number in 0..machine.domain.size {
+    state = machine.domain.state(number)
+    every step in machine.steps(state) {
+      if is_true(statements, goal, state) and fails_in(machine, statements, goal, step.after) {
+        any support in supports { rules_out(statements, support.name, state) }
+      }
+    }
+  } by {
+    supports_rule_out(machine, statements, effects, supports, goal, machine.domain.state(number))
+  }
+}
+
+pub spec fn rule_out_notes<State: Owned>(
+  statements: [Statement<State>],
+  effects: [Effect],
+  supports: [Support<State>],
+  goal: Size,
+) -> Bool {
+  every effect in effects {
+    if effect.breaks(goal) {
+      any support in supports {
+        any n, statement in statements {
+          statement.name == support.name and not effect.before.has(n)
+        }
+      }
+    }
+  }
+}
+
+proof fn supports_rule_out<State: Owned + Copy + Equal>(
+  machine: Machine<State>,
+  statements: [Statement<State>],
+  effects: [Effect],
+  supports: [Support<State>],
+  goal: Size,
+  state: State,
+) {
+  require rule_out_notes(statements, effects, supports, goal)
+  claim every step in machine.steps(state) {
+    if is_step_noted(machine, statements, effects, state, step.after)
+        and is_true(statements, goal, state)
+        and fails_in(machine, statements, goal, step.after) {
+      any support in supports { rules_out(statements, support.name, state) }
+    }
   }
 }

@@ -1,8 +1,8 @@
 // What's proved of a whole report, in terms of the designer's system and its domain.
 import bitset { BitSet }
 import ./machine { Machine, Statement }
-import ./meaning { is_minimal_proof, is_named, is_proof, survives }
-import ./report { Report, Survivors, Verdict }
+import ./meaning { fails_in, is_minimal_proof, is_named, is_proof, is_true, survives }
+import ./report { Example, Invariant, Report, Support, Survivors, Verdict }
 
 // No statement that could survive is dropped, and what a complete check leaves does survive.
 pub spec fn has_largest_survivors<State: Owned + Copy + Equal>(
@@ -57,4 +57,100 @@ pub spec fn has_minimal_proof<State: Owned + Copy + Equal>(
         and every name: Text { found.has(name) == is_named(statements, set, name) }
     }
   }
+}
+
+// The example is a step that the system really takes, and it breaks this statement.
+pub spec fn shows_break<State: Owned + Copy + Equal>(
+  machine: Machine<State>,
+  statements: [Statement<State>],
+  example: Example<State>,
+  goal: Int,
+) -> Bool {
+  is_real(machine, example)
+    and is_true(statements, goal, example.before)
+    and fails_in(machine, statements, goal, example.after)
+}
+
+pub spec fn is_real<State: Owned + Copy + Equal>(
+  machine: Machine<State>,
+  example: Example<State>,
+) -> Bool {
+  opaque
+  (any number in 0..machine.domain.size { identical(machine.domain.state(number), example.before) })
+    and any step in machine.steps(example.before) {
+      step.action == example.action and identical(step.after, example.after)
+    }
+}
+
+// Each invariant has the right supports, and so does staying in the domain.
+pub spec fn has_right_supports<State: Owned + Copy + Equal>(
+  machine: Machine<State>,
+  statements: [Statement<State>],
+  report: Report<State>,
+) -> Bool {
+  (if report.verdict is :proved(found) {
+    are_supports(machine, statements, found.domain_supports, statements.size)
+  }) and if report.survivors is :invariants(all) { are_supported(machine, statements, all) }
+}
+
+pub spec fn are_supported<State: Owned + Copy + Equal>(
+  machine: Machine<State>,
+  statements: [Statement<State>],
+  all: [Invariant<State>],
+) -> Bool {
+  every each in all {
+    every n, statement in statements {
+      if statement.name == each.name { are_supports(machine, statements, each.supports, n) }
+    }
+  }
+}
+
+pub spec fn are_supports<State: Owned + Copy + Equal>(
+  machine: Machine<State>,
+  statements: [Statement<State>],
+  supports: [Support<State>],
+  goal: Int,
+) -> Bool {
+  opaque
+  are_enough(machine, statements, supports, goal)
+    and are_all_needed(machine, statements, supports, goal)
+}
+
+// Each step that breaks the goal starts in a state that some support rules out.
+pub spec fn are_enough<State: Owned + Copy + Equal>(
+  machine: Machine<State>,
+  statements: [Statement<State>],
+  supports: [Support<State>],
+  goal: Int,
+) -> Bool {
+  every number in 0..machine.domain.size {
+    state = machine.domain.state(number)
+    every step in machine.steps(state) {
+      if is_true(statements, goal, state) and fails_in(machine, statements, goal, step.after) {
+        any support in supports { rules_out(statements, support.name, state) }
+      }
+    }
+  }
+}
+
+// Each support's example breaks the goal, and only that support rules it out.
+pub spec fn are_all_needed<State: Owned + Copy + Equal>(
+  machine: Machine<State>,
+  statements: [Statement<State>],
+  supports: [Support<State>],
+  goal: Int,
+) -> Bool {
+  every support in supports {
+    shows_break(machine, statements, support.example, goal) and every other in supports {
+      rules_out(statements, other.name, support.example.before) == (other.name == support.name)
+    }
+  }
+}
+
+pub spec fn rules_out<State: Owned>(
+  statements: [Statement<State>],
+  name: Str,
+  state: State,
+) -> Bool {
+  any statement in statements { statement.name == name and not statement.is_true_in(state) }
 }
