@@ -9,7 +9,7 @@ import ./engine/machine
 import ./engine/meaning { has_distinct_names }
 import ./engine/problem
 import ./engine/report
-import ./engine/runs { is_always_true, treats_equals_alike }
+import ./engine/runs { is_always_true, is_run, treats_equals_alike }
 
 pub data System<State> {
   // Declares the values that each field can have, with one call for each field. Their combinations
@@ -55,6 +55,11 @@ pub fn check<State: Owned + Copy + Equal>(
         is_always_true(system.initial, system.step, statement)
       }
     }
+  }
+
+  // A claim is only refuted by a path that can be replayed, and that ends where it's false.
+  claim if succeeds and result.verdict is :refuted(path) and treats_equals_alike(system.step, all) {
+    is_run(system.initial, system.step, path) and not safety.is_true_in(path.end())
   }
 
   statements = in_order(safety, candidates)

@@ -1,19 +1,21 @@
 // Runs a check, and turns the engine's numbers back into names and states.
 import bitset { BitSet }
-import ./elimination { Elimination, Removal, eliminate, is_inductive }
+import ./elimination { Elimination, Removal, eliminate, is_inductive, is_justified }
 import ./lemmas {
-  inductive_sets_survive, supports_are_enough, surviving_sets_are_inductive,
+  inductive_sets_survive, replays_are_runs, supports_are_enough, surviving_sets_are_inductive,
   survivors_are_always_true,
 }
 import ./machine { Machine, Statement, Trace }
 import ./meaning {
-  describes, fails_in, has_distinct_names, holds_at_start, is_all_noted, is_minimal_proof, is_named,
-  is_proof, is_state_noted, is_true, is_true_note, is_truthful, survives,
+  describes, fails_in, has_distinct_names, has_true_arrivals, holds_at_start, is_all_noted,
+  is_minimal_proof, is_named, is_proof, is_state_noted, is_true, is_true_note, is_truthful,
+  survives,
 }
 import ./problem { Problem }
 import ./promises {
-  are_all_needed, are_enough, are_supported, are_supports, has_largest_survivors, has_minimal_proof,
-  has_right_supports, is_real, lists, misses_no_proof, rules_out,
+  are_all_needed, are_enough, are_supported, are_supports, ends_in_failure, has_largest_survivors,
+  has_minimal_proof, has_real_counterexamples, has_right_supports, is_backed, is_counterexample,
+  is_explained, is_real, lists, misses_no_proof, rules_out,
 }
 import ./reach { Route }
 import ./report {
@@ -36,6 +38,10 @@ type Findings<State: Owned + Copy + Equal> {
   claim is_truthful(@machine, @statements, @survey.log)
   claim if @survey.is_complete { is_all_noted(@machine, @statements, @survey.log.effects) }
   claim holds_at_start(@machine, @statements, @elimination.survivors)
+  claim has_true_arrivals(@machine, @survey.reached)
+  claim every removal in @elimination.removals {
+    is_justified(@survey.log.effects, @elimination.survivors, removal)
+  }
 
 pub fn investigate<State: Owned + Copy + Equal>(
   machine: Machine<State>,
@@ -59,6 +65,7 @@ pub fn investigate<State: Owned + Copy + Equal>(
   }
 
   claim if succeeds { has_largest_survivors(machine, statements, result) }
+  claim if succeeds { has_real_counterexamples(machine, statements, result) }
   claim if succeeds { misses_no_proof(machine, statements, result) }
   claim if succeeds { has_minimal_proof(machine, statements, result.verdict) }
   claim if succeeds and has_distinct_names(statements) {
@@ -127,6 +134,7 @@ fn Findings.report(self) -> Report<State> fails Problem {
       and lists(@statements, result.survivors, @elimination.survivors)
   }
 
+  claim if succeeds { has_real_counterexamples(@machine, @statements, result) }
   claim if succeeds { has_minimal_proof(@machine, @statements, result.verdict) }
   claim if succeeds and has_distinct_names(@statements) {
     has_right_supports(@machine, @statements, result)
@@ -268,8 +276,14 @@ fn Findings.names(self, numbers: BitSet) -> List<Text> {
 }
 
 fn Findings.dropped(self) -> List<Dropped<State>> fails Problem {
+  claim if succeeds {
+    every each in result { is_explained(@machine, @statements, each) }
+  }
+
   var dropped = List<Dropped<State>>()
   for number, statement in @statements {
+    invariant every each in dropped { is_explained(@machine, @statements, each) }
+
     counterexample = @counterexample_to(number) else continue
     round = @removal_of(number)?.round else 0
     dropped.push(Dropped { name: statement.name, round, counterexample })
@@ -285,6 +299,11 @@ fn Findings.removal_of(self, statement: Size) -> Removal? {
 
 // Returns none if the statement survived.
 fn Findings.counterexample_to(self, statement: Size) -> Counterexample<State>? fails Problem {
+  claim if succeeds { (result is none) == @elimination.survivors.has(statement) }
+  claim if succeeds and result is some(found) {
+    is_counterexample(@machine, @statements, found, statement)
+  }
+
   if @elimination.survivors.has(statement) { return none }
 
   removal = @removal_of(statement) else {
@@ -293,7 +312,14 @@ fn Findings.counterexample_to(self, statement: Size) -> Counterexample<State>? f
     return :reachable(Trace { start, steps: [] })
   }
 
-  if @route_that_breaks(statement) is some(route) { return :reachable(@machine.follow(route)) }
+  if @route_that_breaks(statement) is some(route) {
+    path = @machine.follow(route)
+    proof if treats_equals_alike(@machine.step, @statements) {
+      replays_are_runs(@machine, @statements, @survey.reached, route, path)
+    }
+
+    return :reachable(path)
+  }
 
   // The removal's step starts in a state that wasn't reached, so the search for paths had finished.
   example = @example(removal.effect)
@@ -301,6 +327,14 @@ fn Findings.counterexample_to(self, statement: Size) -> Counterexample<State>? f
 }
 
 fn Findings.route_that_breaks(self, statement: Size) -> Route? {
+  claim if result is some(route) {
+    last = route[route.size - 1]
+    steps = @machine.steps(@machine.domain.state(last.state))
+    @survey.reached.is_route(route)
+      and last.position < steps.size
+      and fails_in(@machine, @statements, statement, steps[last.position].after)
+  }
+
   first = try @survey.log.effects.find_where(effect => effect.breaks(statement))
   @survey.reached.route_through(@survey.log.steps[first])
 }

@@ -1,13 +1,14 @@
 // Carries what's proved of the notes over to the designer's system.
 import bitset { BitSet }
-import ./effect_log { EffectLog }
+import ./effect_log { EffectLog, StepId }
 import ./elimination { Effect, is_inductive }
 import ./machine { Machine, Statement, Step, Trace }
 import ./meaning {
-  allows, fails_in, holds_at_start, is_all_noted, is_step_noted, is_true, is_true_note, is_truthful,
-  keeps, survives,
+  allows, fails_in, has_true_arrivals, holds_at_start, is_all_noted, is_step_noted, is_true,
+  is_true_note, is_truthful, keeps, leads_to, survives,
 }
 import ./promises { are_enough, rules_out }
+import ./reach { Reached }
 import ./report { Support }
 import ./runs { are_alike, is_always_true, is_run, state_after, treats_equals_alike }
 
@@ -207,5 +208,57 @@ proof fn supports_rule_out<State: Owned + Copy + Equal>(
         and fails_in(machine, statements, goal, step.after) {
       any support in supports { rules_out(statements, support.name, state) }
     }
+  }
+}
+
+// A route that the survey found, once it's replayed, is a run of the system.
+pub proof fn replays_are_runs<State: Owned + Copy + Equal>(
+  machine: Machine<State>,
+  statements: [Statement<State>],
+  reached: Reached,
+  route: [StepId],
+  path: Trace<State>,
+) {
+  require has_true_arrivals(machine, reached),
+    reached.is_route(route),
+    machine.is_replay(path, route)
+  require treats_equals_alike(machine.step, statements)
+  claim is_run(machine.initial, machine.step, path)
+
+  prove machine.initial.has(path.start) by { unfold leads_to(machine, none, route[0].state) }
+  prove every at, next in path.steps { machine.steps(state_after(path, at)).has(next) } by {
+    if at > 0 {
+      arrives(machine, route[at - 1], path.steps[at - 1], route[at].state)
+    }
+
+    equals_share_steps(machine, statements, route[at], next, state_after(path, at))
+  }
+}
+
+proof fn arrives<State: Owned + Copy + Equal>(
+  machine: Machine<State>,
+  id: StepId,
+  step: Step<State>,
+  number: Int,
+) {
+  require leads_to(machine, id, number), machine.is_step(step, id)
+  claim machine.domain.state(number) == step.after
+
+  prove machine.domain.number(step.after) == number by { unfold leads_to(machine, id, number) }
+}
+
+proof fn equals_share_steps<State: Owned + Copy + Equal>(
+  machine: Machine<State>,
+  statements: [Statement<State>],
+  id: StepId,
+  step: Step<State>,
+  state: State,
+) {
+  require treats_equals_alike(machine.step, statements)
+  require machine.is_step(step, id), machine.domain.state(id.state) == state
+  claim machine.steps(state).has(step)
+
+  prove are_alike(machine.step, statements, machine.domain.state(id.state), state) by {
+    unfold treats_equals_alike(machine.step, statements)
   }
 }

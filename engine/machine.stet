@@ -1,5 +1,6 @@
 // A system as its designer describes it, and the statements that are made about it.
 import ./domain { Domain, Fields }
+import ./effect_log { StepId }
 import ./problem { Problem }
 import ./reach { Route }
 
@@ -67,13 +68,32 @@ pub spec fn steps_from<State: Owned>(
 // Takes a route's steps again, so that every step of the result is one that the system really
 // takes.
 pub fn Machine.follow(self, route: Route) -> Trace<State> fails Problem {
+  claim if succeeds { @is_replay(result, route) }
+
   var path = Trace<State> { start: @domain.state_at(route[0].state), steps: [] }
 
   // Each step is taken from the domain's own copy of its state. The path's end is equal to that,
   // but may list its steps in another order, as when it holds a Set.
-  for id in route {
-    path.steps.push(@step(@domain.state_at(id.state))[id.position])
+  for at, id in route {
+    invariant identical(path.start, @domain.state(route[0].state)) and path.steps.size == at
+    invariant every i in 0..at { @is_step(path.steps[i], route[i]) }
+
+    state = @domain.state_at(id.state)
+    prove identical(state, @domain.state(id.state))
+    path.steps.push(@step(state)[id.position])
   }
 
   path
+}
+
+pub spec fn Machine.is_replay(self, path: Trace<State>, route: [StepId]) -> Bool {
+  route.size > 0
+    and path.steps.size == route.size
+    and identical(path.start, @domain.state(route[0].state))
+    and every at, id in route { @is_step(path.steps[at], id) }
+}
+
+pub spec fn Machine.is_step(self, step: Step<State>, id: StepId) -> Bool {
+  steps = @steps(@domain.state(id.state))
+  id.position < steps.size and identical(step, steps[id.position])
 }

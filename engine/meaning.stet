@@ -3,6 +3,7 @@ import bitset { BitSet }
 import ./effect_log { EffectLog, StepId }
 import ./elimination { Effect }
 import ./machine { Machine, Statement }
+import ./reach { Reached }
 
 // Whether a statement is true in a state of the domain. The number after the last statement's
 // stands for "the state is in the domain".
@@ -170,5 +171,29 @@ pub spec fn is_minimal_proof<State: Owned + Copy + Equal>(
 ) -> Bool {
   is_proof(machine, statements, set) and every part: BitSet {
     if set.has_all(part) and is_proof(machine, statements, part) { part.has_all(set) }
+  }
+}
+
+// The step exists and ends in the state with this number. With no step, that's an initial state.
+pub spec fn leads_to<State: Owned + Copy + Equal>(
+  machine: Machine<State>,
+  arrival: StepId?,
+  number: Int,
+) -> Bool {
+  opaque
+  if arrival is some(id) {
+    steps = machine.steps(machine.domain.state(id.state))
+    id.position < steps.size and machine.domain.number(steps[id.position].after) == number
+  } else {
+    any state in machine.initial { machine.domain.number(state) == number }
+  }
+}
+
+pub spec fn has_true_arrivals<State: Owned + Copy + Equal>(
+  machine: Machine<State>,
+  reached: Reached,
+) -> Bool {
+  every number: Int {
+    if reached.arrivals.get(number) is some(arrival) { leads_to(machine, arrival, number) }
   }
 }

@@ -1,8 +1,9 @@
 // What's proved of a whole report, in terms of the designer's system and its domain.
 import bitset { BitSet }
-import ./machine { Machine, Statement }
+import ./machine { Machine, Statement, Trace }
 import ./meaning { fails_in, is_minimal_proof, is_named, is_proof, is_true, survives }
-import ./report { Example, Invariant, Report, Support, Survivors, Verdict }
+import ./report { Counterexample, Dropped, Example, Invariant, Report, Support, Survivors, Verdict }
+import ./runs { is_run, state_after, treats_equals_alike }
 
 // No statement that could survive is dropped, and what a complete check leaves does survive.
 pub spec fn has_largest_survivors<State: Owned + Copy + Equal>(
@@ -57,6 +58,70 @@ pub spec fn has_minimal_proof<State: Owned + Copy + Equal>(
         and every name: Text { found.has(name) == is_named(statements, set, name) }
     }
   }
+}
+
+// Each failure in the report comes with a real step or run that shows it.
+pub spec fn has_real_counterexamples<State: Owned + Copy + Equal>(
+  machine: Machine<State>,
+  statements: [Statement<State>],
+  report: Report<State>,
+) -> Bool {
+  is_backed(machine, statements, report.verdict)
+    and (if report.escape is some(escape) {
+      is_counterexample(machine, statements, escape, statements.size)
+    })
+    and every each in report.dropped { is_explained(machine, statements, each) }
+}
+
+pub spec fn is_backed<State: Owned + Copy + Equal>(
+  machine: Machine<State>,
+  statements: [Statement<State>],
+  verdict: Verdict<State>,
+) -> Bool {
+  match verdict {
+    :refuted(path) => ends_in_failure(machine, statements, path, 0)
+    :too_weak(example) => shows_break(machine, statements, example, 0)
+    :leaves_domain(escape) => is_counterexample(machine, statements, escape, statements.size)
+    :proved(_) | :out_of_budget => true
+  }
+}
+
+pub spec fn is_explained<State: Owned + Copy + Equal>(
+  machine: Machine<State>,
+  statements: [Statement<State>],
+  dropped: Dropped<State>,
+) -> Bool {
+  opaque
+  any n, statement in statements {
+    statement.name == dropped.name
+      and is_counterexample(machine, statements, dropped.counterexample, n)
+  }
+}
+
+pub spec fn is_counterexample<State: Owned + Copy + Equal>(
+  machine: Machine<State>,
+  statements: [Statement<State>],
+  found: Counterexample<State>,
+  goal: Int,
+) -> Bool {
+  match found {
+    :reachable(path) => ends_in_failure(machine, statements, path, goal)
+    :unreachable(example) | :unknown(example) => shows_break(machine, statements, example, goal)
+  }
+}
+
+// The path can be replayed from an initial state, and this statement is false where it ends.
+pub spec fn ends_in_failure<State: Owned + Copy + Equal>(
+  machine: Machine<State>,
+  statements: [Statement<State>],
+  path: Trace<State>,
+  goal: Int,
+) -> Bool {
+  opaque
+  fails_in(machine, statements, goal, state_after(path, path.steps.size))
+    and if treats_equals_alike(machine.step, statements) {
+      is_run(machine.initial, machine.step, path)
+    }
 }
 
 // The example is a step that the system really takes, and it breaks this statement.

@@ -8,7 +8,8 @@ import ./effect_log { EffectLog, StepId }
 import ./elimination { Effect }
 import ./machine { Machine, Statement }
 import ./meaning {
-  describes, is_all_noted, is_state_noted, is_step_noted, is_true, is_true_note, is_truthful,
+  describes, has_true_arrivals, is_all_noted, is_state_noted, is_step_noted, is_true, is_true_note,
+  is_truthful, leads_to,
 }
 import ./problem { Problem }
 import ./reach { Reached }
@@ -39,10 +40,15 @@ pub fn run<State: Owned + Copy + Equal>(
   // Every note is true of its step, and a complete survey has missed no step of the domain.
   claim if succeeds { is_truthful(machine, statements, result.log) }
   claim if succeeds and result.is_complete { is_all_noted(machine, statements, result.log.effects) }
+  claim if succeeds { has_true_arrivals(machine, result.reached) }
 
   var survey = Survey { budget }
   for state in machine.initial {
+    invariant has_true_arrivals(machine, survey.reached)
+
     number = machine.domain.number_of(state) else panic("initial states are in the domain")
+    prove machine.domain.number(state) == number
+    prove leads_to(machine, none, number)
     survey.reached.add(number, none)
   }
 
@@ -50,6 +56,7 @@ pub fn run<State: Owned + Copy + Equal>(
   // first step in the log that breaks a statement ends a shortest path to its failure, if any does.
   while survey.reached.next_to_examine() is some(number) {
     invariant is_truthful(machine, statements, survey.log)
+      and has_true_arrivals(machine, survey.reached)
     invariant every n: Int {
       if survey.reached.is_taken(n) { is_state_noted(machine, statements, survey.log.effects, n) }
     }
@@ -59,6 +66,7 @@ pub fn run<State: Owned + Copy + Equal>(
 
   for number in 0..machine.domain.size {
     invariant is_truthful(machine, statements, survey.log)
+      and has_true_arrivals(machine, survey.reached)
     invariant every n: Int {
       if 0 <= n < number or survey.reached.has(n) {
         is_state_noted(machine, statements, survey.log.effects, n)
@@ -92,6 +100,8 @@ fn Survey.examine<State: Owned + Copy + Equal>(
     }
   }
 
+  claim if has_true_arrivals(machine, old @reached) { has_true_arrivals(machine, @reached) }
+
   // No state is passed off as examined because this one was.
   claim every n: Int {
     if @reached.is_taken(n) { (old @reached).is_taken(n) }
@@ -114,6 +124,7 @@ fn Survey.examine<State: Owned + Copy + Equal>(
       is_truthful(machine, statements, @log)
     }
 
+    invariant if has_true_arrivals(machine, old @reached) { has_true_arrivals(machine, @reached) }
     invariant every done in steps[..position] {
       is_step_noted(machine, statements, @log.effects, state, done.after)
     }
@@ -124,7 +135,8 @@ fn Survey.examine<State: Owned + Copy + Equal>(
     id = StepId { state: number, position }
     var after = copy before
     if machine.domain.number_of(step.after) is some(target) {
-      prove machine.domain.has(step.after)
+      prove machine.domain.number(step.after) == target
+      prove leads_to(machine, id, target)
       after.retain_all(true_in(statements, step.after))
       if is_reached { @reached.add(target, id) }
     } else {
