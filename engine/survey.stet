@@ -37,6 +37,12 @@ pub fn run<State: Owned + Copy + Equal>(
   claim if succeeds { result.budget == budget }
   claim if succeeds and not result.is_complete { result.states + result.steps == budget }
 
+  // The counts are of the work that's really done.
+  claim if succeeds {
+    true_in.calls.size <= result.states + result.steps
+      and EffectLog.record.calls.size == result.steps
+  }
+
   // Every note is true of its step, and a complete survey has missed no step of the domain.
   claim if succeeds { is_truthful(machine, statements, result.log) }
   claim if succeeds and result.is_complete { is_all_noted(machine, statements, result.log.effects) }
@@ -90,6 +96,10 @@ fn Survey.examine<State: Owned + Copy + Equal>(
 ) -> Bool fails Problem {
   claim @budget == old @budget and @is_complete == old @is_complete
   claim if succeeds and not result { @states + @steps == @budget }
+  claim if succeeds {
+    true_in.calls.size <= @states + @steps - old @states - old @steps
+      and EffectLog.record.calls.size == @steps - old @steps
+  }
 
   // Every note is true of its step, and every step of this state reaches the notes.
   claim if is_truthful(machine, statements, old @log) { is_truthful(machine, statements, @log) }

@@ -1,4 +1,4 @@
-import invariants { Coverage, Example, check }
+import invariants { Coverage, Example, Fields, Statement, Step, System, check }
 import ./counter { counter, even, is_not }
 
 test "a true claim is too weak alone, and a stronger statement proves it" {
@@ -65,4 +65,32 @@ test "two statements can't share a name" {
   system = counter(0, [8, 9])
   expect check(system, even(), [is_not(1), even()], 9) fails :duplicate_name("even")
   expect check(system, even(), [is_not(1), is_not(1)], 9) fails :duplicate_name("not 1")
+}
+
+fn declare_count(edit n: Int, edit fields: Fields) { fields.number(edit n, 0, 99) }
+
+// This and `is_asked_within` panic if they're asked about a state beyond the last.
+fn count_up(n: Int, last: Int) -> List<Step<Int>> {
+  require n <= last
+
+  [Step { action: "count", after: n + 1 }]
+}
+
+fn is_asked_within(n: Int, last: Int) -> Bool {
+  require n <= last
+
+  true
+}
+
+test "the designer's functions aren't asked about a state that the budget doesn't reach" {
+  // Each state and its one step take two, and only a step's end is looked at before its turn.
+  budget = each(0..8)
+  system = System<Int> {
+    fields: declare_count,
+    initial: [0],
+    step: count_up(_, (budget + 1) / 2 - 1),
+  }
+
+  safety = Statement<Int> { name: "true", holds: is_asked_within(_, budget / 2) }
+  expect check(system, safety, [], budget).verdict == :out_of_budget
 }
