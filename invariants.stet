@@ -6,7 +6,7 @@ pub module
 import ./engine/domain
 import ./engine/findings
 import ./engine/machine
-import ./engine/meaning { has_distinct_names }
+import ./engine/ordering { in_order }
 import ./engine/problem
 import ./engine/report
 import ./engine/runs { is_always_true, is_run, treats_equals_alike }
@@ -71,39 +71,11 @@ pub fn check<State: Owned + Copy + Equal>(
   }
 
   checked = machine.Machine<State>.new(system.fields, system.initial, system.step)
+
+  // The investigation's claims are about this copy of the safety claim.
+  prove is_always_true(checked.initial, checked.step, statements[0])
+    == is_always_true(system.initial, system.step, safety)
   findings.investigate(checked, statements, budget)
-}
-
-// Sorting makes the whole report independent of the candidates' order, and not just the survivors.
-fn in_order<State: Owned + Copy>(
-  safety: Statement<State>,
-  candidates: [Statement<State>],
-) -> List<Statement<State>> fails Problem {
-  claim if succeeds {
-    result.size > 0 and identical(result[0], safety) and has_distinct_names(result)
-  }
-
-  claim if succeeds {
-    every a in candidates {
-      any b in result { identical(a, b) }
-    }
-  }
-
-  claim if succeeds {
-    every i in 1..result.size {
-      any b in candidates { identical(result[i], b) }
-    }
-  }
-
-  var statements = candidates.sorted_by(candidate => candidate.name[..])
-  statements.insert(0, safety)
-
-  var names = Set<Text>()
-  for statement in statements {
-    if not names.add(statement.name) { fail :duplicate_name(statement.name) }
-  }
-
-  statements
 }
 
 // What the designer writes.
