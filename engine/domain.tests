@@ -72,3 +72,22 @@ test "fields that vary from state to state are refused" {
   expect domain.state_at(1) fails :varying_fields
   expect domain.number_of(Lamp { is_on: true }) fails :varying_fields
 }
+
+type Count = Int where 1 <= it <= 4
+type Ranges = List<(i32, Count)> where it.size <= 4
+
+fn dial_fields(edit dials: List<Int>, edit fields: Fields, ranges: [(i32, Count)]) {
+  for at, (low, count) in ranges { fields.number(edit dials[at], low, Int(low) + count - 1) }
+}
+
+test "the states of any fields are just the combinations of their values" (ranges: Ranges) {
+  var combinations: List<List<Int>> = [[]]
+  for (low, count) in ranges {
+    combinations = combinations.flat_map(dials => List.filled_by(count, n => dials + [low + n]))
+  }
+
+  domain = Domain<List<Int>>.new(dial_fields(_, _, ranges), combinations[0])
+  states = List.filled_by(domain.size, number => domain.state_at(number))
+  expect states.sorted() == combinations.sorted()
+  for number, state in states { expect domain.number_of(state) == number }
+}

@@ -1,4 +1,4 @@
-import invariants { Coverage, Example, Fields, Statement, Step, System, check }
+import invariants { Coverage, Example, Fields, Report, Statement, Step, System, check }
 import ./counter { counter, even, is_not }
 
 test "a true claim is too weak alone, and a stronger statement proves it" {
@@ -93,4 +93,19 @@ test "the designer's functions aren't asked about a state that the budget doesn'
 
   safety = Statement<Int> { name: "true", holds: is_asked_within(_, budget / 2) }
   expect check(system, safety, [], budget).verdict == :out_of_budget
+}
+
+fn declare_listed(edit n: Int, edit fields: Fields, values: [Int]) { fields.one_of(edit n, values) }
+
+test "a value that's listed twice only changes the counts" {
+  digits = List.filled_by(10, n => n)
+  once = System { ..counter(0, [8, 9]), fields: declare_listed(_, _, digits) }
+  twice = System { ..once, fields: declare_listed(_, _, digits + [each(0..8)]) }
+  safety = is_not(each(0..10))
+  candidates = [even()][..each(0, 1)]
+  expected = check(once, safety, candidates, 100)
+  expect check(twice, safety, candidates, 100) == Report {
+    ..expected,
+    coverage: Coverage { states: 11, steps: 9, domain_size: 11, is_complete: true },
+  }
 }
