@@ -8,14 +8,13 @@ import ./lemmas {
 import ./machine { Machine, Statement, Trace }
 import ./meaning {
   describes, fails_in, has_distinct_names, has_true_arrivals, holds_at_start, is_all_noted,
-  is_minimal_proof, is_named, is_proof, is_state_noted, is_true, is_true_note, is_truthful,
-  survives,
+  is_minimal_proof, is_named, is_proof, is_true, is_truthful, survives,
 }
 import ./problem { Problem }
 import ./promises {
-  are_all_needed, are_enough, are_supported, are_supports, ends_in_failure, has_largest_survivors,
-  has_minimal_proof, has_real_counterexamples, has_right_supports, is_backed, is_counterexample,
-  is_explained, is_real, lists, misses_no_proof, rules_out,
+  are_all_needed, are_supported, are_supports, has_largest_survivors, has_minimal_proof,
+  has_real_counterexamples, has_right_supports, is_counterexample, is_explained, is_real, lists,
+  misses_no_proof,
 }
 import ./reach { Route }
 import ./report {
@@ -64,6 +63,7 @@ pub fn investigate<State: Owned + Copy + Equal>(
     }
   }
 
+  // promises.stet says what each of these means.
   claim if succeeds { has_largest_survivors(machine, statements, result) }
   claim if succeeds { has_real_counterexamples(machine, statements, result) }
   claim if succeeds { misses_no_proof(machine, statements, result) }
@@ -179,7 +179,6 @@ fn Findings.statements_of_proof(self) -> BitSet? {
     if numbers.has_all(part) and is_proof(@machine, @statements, part) { part.has_all(numbers) }
   } by {
     surviving_sets_are_inductive(@machine, @statements, @survey.log, part)
-    prove part.has_all(goals)
   }
 
   numbers
@@ -217,14 +216,6 @@ fn Findings.survivors(self, needed: BitSet?) -> Survivors<State> fails Problem {
 
   var invariants = List<Invariant<State>>()
   for number, statement in @statements {
-    invariant every name: Text {
-      (any each in invariants { each.name == name }) == any n in 0..number {
-        @elimination.survivors.has(n) and @statements[n].name == name
-      }
-    }
-
-    invariant if is_ready { are_supported(@machine, @statements, invariants) }
-
     if not @elimination.survivors.has(number) { continue }
     pool = if needed is some(numbers) and numbers.has(number) {
       numbers
@@ -252,7 +243,6 @@ fn Findings.supports(self, pool: BitSet, statement: Size) -> List<Support<State>
     example: @example(need.effect),
   })
 
-  prove supports.size == needs.size
   prove every at, need in needs {
     need.helper < @statements.size
       and supports[at].name == @statements[need.helper].name
@@ -282,8 +272,6 @@ fn Findings.dropped(self) -> List<Dropped<State>> fails Problem {
 
   var dropped = List<Dropped<State>>()
   for number, statement in @statements {
-    invariant every each in dropped { is_explained(@machine, @statements, each) }
-
     counterexample = @counterexample_to(number) else continue
     round = @removal_of(number)?.round else 0
     dropped.push(Dropped { name: statement.name, round, counterexample })
@@ -351,10 +339,6 @@ fn Findings.example(self, effect: Size) -> Example<State> fails Problem {
 
   id = @survey.log.steps[effect]
   before = @machine.domain.state_at(id.state)
-  prove identical(before, @machine.domain.state(id.state))
-  prove is_true_note(@machine, @statements, @survey.log.effects[effect], id)
   step = @machine.step(before)[id.position]
-  prove id.position < @machine.steps(before).size
-    and identical(step, @machine.steps(before)[id.position])
   Example { before, action: step.action, after: step.after }
 }

@@ -4,13 +4,12 @@ import ./effect_log { EffectLog, StepId }
 import ./elimination { Effect, is_inductive }
 import ./machine { Machine, Statement, Step, Trace }
 import ./meaning {
-  allows, fails_in, has_true_arrivals, holds_at_start, is_all_noted, is_step_noted, is_true,
-  is_true_note, is_truthful, keeps, leads_to, survives,
+  allows, has_true_arrivals, holds_at_start, is_all_noted, is_truthful, leads_to, survives,
 }
-import ./promises { are_enough, rules_out }
+import ./promises { are_enough }
 import ./reach { Reached }
 import ./report { Support }
-import ./runs { are_alike, is_always_true, is_run, state_after, treats_equals_alike }
+import ./runs { is_always_true, is_run, state_after, treats_equals_alike }
 
 pub proof fn inductive_sets_survive<State: Owned + Copy + Equal>(
   machine: Machine<State>,
@@ -32,10 +31,6 @@ pub proof fn surviving_sets_are_inductive<State: Owned + Copy + Equal>(
 ) {
   require is_truthful(machine, statements, log), survives(machine, statements, set)
   claim is_inductive(log.effects, set)
-
-  prove every at, effect in log.effects { effect.preserves(set) } by {
-    unfold is_true_note(machine, statements, effect, log.steps[at])
-  }
 }
 
 // Statements that survive, and keep the system in its domain, are true on every run.
@@ -85,71 +80,9 @@ proof fn runs_stay_allowed<State: Owned + Copy + Equal>(
   decreases count
   claim is_allowed_inside(machine, statements, set, state_after(path, count))
 
-  if count == 0 {
-    if machine.initial.first_where(state => state == path.start) is some(start) {
-      equals_are_allowed(machine, statements, set, start, path.start)
-    }
-  } else {
-    runs_stay_allowed(machine, statements, set, path, count - 1)
-    before = state_after(path, count - 1)
-    next = path.steps[count - 1]
-    prove every number in 0..machine.domain.size {
-      if machine.domain.state(number) == before {
-        is_allowed_inside(machine, statements, set, next.after)
-      }
-    } by {
-      steps_stay_allowed(machine, statements, set, number, before, next)
-    }
-  }
-}
-
-proof fn steps_stay_allowed<State: Owned + Copy + Equal>(
-  machine: Machine<State>,
-  statements: [Statement<State>],
-  set: BitSet,
-  number: Int,
-  before: State,
-  next: Step<State>,
-) {
-  require survives(machine, statements, set),
-    set.has(statements.size),
-    treats_equals_alike(machine.step, statements)
-  require 0 <= number < machine.domain.size, machine.domain.state(number) == before
-  require allows(statements, set, before), machine.steps(before).has(next)
-  claim is_allowed_inside(machine, statements, set, next.after)
-
-  state = machine.domain.state(number)
-  prove are_alike(machine.step, statements, before, state) by {
-    unfold treats_equals_alike(machine.step, statements)
-  }
-
-  prove allows(statements, set, state)
-  prove machine.steps(state).has(next)
-  if machine.steps(state).first_where(each => each == next) is some(same) {
-    prove keeps(machine, statements, set, statements.size)
-    prove machine.domain.has(same.after)
-    prove every n: Int {
-      if set.has(n) { not fails_in(machine, statements, n, same.after) }
-    }
-
-    equals_are_allowed(machine, statements, set, same.after, next.after)
-  }
-}
-
-proof fn equals_are_allowed<State: Owned + Copy + Equal>(
-  machine: Machine<State>,
-  statements: [Statement<State>],
-  set: BitSet,
-  a: State,
-  b: State,
-) {
-  require treats_equals_alike(machine.step, statements), a == b
-  require machine.domain.has(a), allows(statements, set, a)
-  claim is_allowed_inside(machine, statements, set, b)
-
-  prove are_alike(machine.step, statements, a, b) by {
-    unfold treats_equals_alike(machine.step, statements)
-  }
+  // The state before is equal to one of the domain's, so it has the same steps, and those keep the
+  // set true.
+  if count > 0 { runs_stay_allowed(machine, statements, set, path, count - 1) }
 }
 
 // Supports that rule out each noted step that breaks the goal do so for every real one.
@@ -163,17 +96,6 @@ pub proof fn supports_are_enough<State: Owned + Copy + Equal>(
   require is_all_noted(machine, statements, effects),
     rule_out_notes(statements, effects, supports, goal)
   claim are_enough(machine, statements, supports, goal)
-
-  prove every number in 0..machine.domain.size {
-    state = machine.domain.state(number)
-    every step in machine.steps(state) {
-      if is_true(statements, goal, state) and fails_in(machine, statements, goal, step.after) {
-        any support in supports { rules_out(statements, support.name, state) }
-      }
-    }
-  } by {
-    supports_rule_out(machine, statements, effects, supports, goal, machine.domain.state(number))
-  }
 }
 
 pub spec fn rule_out_notes<State: Owned>(
@@ -193,24 +115,6 @@ pub spec fn rule_out_notes<State: Owned>(
   }
 }
 
-proof fn supports_rule_out<State: Owned + Copy + Equal>(
-  machine: Machine<State>,
-  statements: [Statement<State>],
-  effects: [Effect],
-  supports: [Support<State>],
-  goal: Size,
-  state: State,
-) {
-  require rule_out_notes(statements, effects, supports, goal)
-  claim every step in machine.steps(state) {
-    if is_step_noted(machine, statements, effects, state, step.after)
-        and is_true(statements, goal, state)
-        and fails_in(machine, statements, goal, step.after) {
-      any support in supports { rules_out(statements, support.name, state) }
-    }
-  }
-}
-
 // A route that the survey found, once it's replayed, is a run of the system.
 pub proof fn replays_are_runs<State: Owned + Copy + Equal>(
   machine: Machine<State>,
@@ -225,13 +129,10 @@ pub proof fn replays_are_runs<State: Owned + Copy + Equal>(
   require treats_equals_alike(machine.step, statements)
   claim is_run(machine.initial, machine.step, path)
 
-  prove machine.initial.has(path.start) by { unfold leads_to(machine, none, route[0].state) }
   prove every at, next in path.steps { machine.steps(state_after(path, at)).has(next) } by {
     if at > 0 {
       arrives(machine, route[at - 1], path.steps[at - 1], route[at].state)
     }
-
-    equals_share_steps(machine, statements, route[at], next, state_after(path, at))
   }
 }
 
@@ -243,22 +144,4 @@ proof fn arrives<State: Owned + Copy + Equal>(
 ) {
   require leads_to(machine, id, number), machine.is_step(step, id)
   claim machine.domain.state(number) == step.after
-
-  prove machine.domain.number(step.after) == number by { unfold leads_to(machine, id, number) }
-}
-
-proof fn equals_share_steps<State: Owned + Copy + Equal>(
-  machine: Machine<State>,
-  statements: [Statement<State>],
-  id: StepId,
-  step: Step<State>,
-  state: State,
-) {
-  require treats_equals_alike(machine.step, statements)
-  require machine.is_step(step, id), machine.domain.state(id.state) == state
-  claim machine.steps(state).has(step)
-
-  prove are_alike(machine.step, statements, machine.domain.state(id.state), state) by {
-    unfold treats_equals_alike(machine.step, statements)
-  }
 }

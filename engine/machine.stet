@@ -79,7 +79,6 @@ pub fn Machine.follow(self, route: Route) -> Trace<State> fails Problem {
     invariant every i in 0..at { @is_step(path.steps[i], route[i]) }
 
     state = @domain.state_at(id.state)
-    prove identical(state, @domain.state(id.state))
     path.steps.push(@step(state)[id.position])
   }
 

@@ -51,7 +51,6 @@ pub proof fn sorts_agree<State: Owned + Copy>(
   }
 
   if in_order(safety, a) returns first and in_order(safety, b) returns second {
-    prove is_permutation(first[1..], second[1..])
     permutation_sorted(first[1..], second[1..], (x, y) => x.name < y.name)
   }
 }

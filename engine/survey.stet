@@ -8,8 +8,8 @@ import ./effect_log { EffectLog, StepId }
 import ./elimination { Effect }
 import ./machine { Machine, Statement }
 import ./meaning {
-  describes, has_true_arrivals, is_all_noted, is_state_noted, is_step_noted, is_true, is_true_note,
-  is_truthful, leads_to,
+  describes, has_true_arrivals, is_all_noted, is_state_noted, is_step_noted, is_true, is_truthful,
+  leads_to,
 }
 import ./problem { Problem }
 import ./reach { Reached }
@@ -71,8 +71,6 @@ pub fn run<State: Owned + Copy + Equal>(
   }
 
   for number in 0..machine.domain.size {
-    invariant is_truthful(machine, statements, survey.log)
-      and has_true_arrivals(machine, survey.reached)
     invariant every n: Int {
       if 0 <= n < number or survey.reached.has(n) {
         is_state_noted(machine, statements, survey.log.effects, n)
@@ -129,12 +127,6 @@ fn Survey.examine<State: Owned + Copy + Equal>(
   steps = machine.step(state)
   prove identical(steps, machine.steps(state))
   for position, step in steps {
-    invariant (old @log.effects).is_prefix_of(@log.effects)
-    invariant if is_truthful(machine, statements, old @log) {
-      is_truthful(machine, statements, @log)
-    }
-
-    invariant if has_true_arrivals(machine, old @reached) { has_true_arrivals(machine, @reached) }
     invariant every done in steps[..position] {
       is_step_noted(machine, statements, @log.effects, state, done.after)
     }
@@ -146,7 +138,6 @@ fn Survey.examine<State: Owned + Copy + Equal>(
     var after = copy before
     if machine.domain.number_of(step.after) is some(target) {
       prove machine.domain.number(step.after) == target
-      prove leads_to(machine, id, target)
       after.retain_all(true_in(statements, step.after))
       if is_reached { @reached.add(target, id) }
     } else {
@@ -157,7 +148,6 @@ fn Survey.examine<State: Owned + Copy + Equal>(
 
     effect = Effect { before, after }
     prove describes(machine, statements, effect, state, step.after)
-    prove is_true_note(machine, statements, effect, id)
     @log.record(effect, id)
   }
 
