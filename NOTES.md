@@ -4,6 +4,7 @@
 - **Who supplies a path?** "A breaking state is called reachable only when a path from an initial state is supplied" doesn't say. Here the package searches for one, and supplies it in the report.
 - **What if a step leaves the declared domain?** The spec is silent. Here, if such a step starts in a state that the survivors allow, nothing is proved and the report shows the step. Ignoring it could prove a false claim.
 - **May the safety claim help to prove itself?** Here it may: it's treated as one more candidate, so it can be assumed before a step, can support the others, and is listed among the survivors or the dropped.
+- **What if two states are `==` but behave differently,** as when a step only takes the first item of a Set? The spec is silent. Here they're one state, and only the copy that the fields give is stepped from. The package can't tell them apart, so rules 1 and 5 depend on the designer not doing so.
 
 ## Rules that must always hold
 1. If I'm told that my claim is proved, no run of my system ever breaks it.

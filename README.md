@@ -47,7 +47,7 @@ Proved by never 5 and even
 demo/main.stet does the same for Peterson's lock.
 
 ## Describing a system
-- **A state** is any type of your own. States that are `==` are taken to be the same state.
+- **A state** is any type of your own. States that are `==` are taken to be the same state, so what can happen next and what's true mustn't depend on the order of a Set or a Map, or on the sign of a zero.
 - **`fields`** makes one call for each field: `flag(edit x)`, `number(edit x, low, high)` or `one_of(edit x, values)`. Their combinations are the *domain*. One field's values can't depend on another's, and a field that you leave out has to stay constant.
 - **`step`** lists all that can happen next, which may be nothing. It and the statements are asked about every state in the domain, even an absurd one, and about no other.
 - **The budget** counts the states and the steps that are examined. A proof takes one for each state of the domain and one for each step from it. Reachable states go first, so a budget that's too small for a proof can still refute a claim.
@@ -68,15 +68,32 @@ demo/main.stet does the same for Peterson's lock.
 On one core, a million states with 5.4 million steps and two statements take about half a second. 118,000 states with 238 statements take about three seconds.
 
 ## What's proved, and what's tested
-The package notes what each step does to the statements, and then works from those notes. These are proved of the parts that do that work, for calls that return:
-- The survivors survive every noted step together, and include every subset of the candidates that does. That set is unique, so no order can change it.
-- A statement is only removed for a noted step that breaks it, from a state where all the survivors are true.
-- Leaving repeated and harmless steps out of the notes never changes which sets survive.
-- The statements chosen as a proof include the claim and survive every noted step, and no smaller part of them does both while keeping the system in its domain.
-- Given a set that survives, the supports chosen from it for one of its members are enough, and each has a noted step that only it rules out.
-- The notes only count as complete once every state number in the domain has been examined, and the verdict is only `:proved` in a report that says it's complete.
-- The reported count of states and steps never exceeds the budget, and equals it if the check stopped early.
+`stet prove` proves these of every check that returns a report:
+- No run of your system breaks a claim that's `:proved`, or a survivor that's listed in `:invariants`.
+- A report is only complete once every step from every numbered state has been taken into account, and the verdict is only `:proved` in a complete report.
+- The reported count of states and steps never exceeds the budget, and equals it if the check stopped early. Apart from the initial states, the statements are asked about no more states than that count.
+- The survivors include every set of statements that holds at the start and survives every step. After a complete check they're such a set themselves, and the claim is `:proved` if any set proves it.
+- Two reports on the same candidates in different orders are identical.
+- Every path can be replayed from an initial state, and ends where its statement is false or outside the domain, whichever it's shown for.
+- Every before-and-after example is a real step, and breaks the statement that it's shown for or, likewise, leaves the domain.
+- A proof's statements are enough, and no smaller part of them would do. A statement's supports rule out every step that breaks it, and each has an example that no other rules out.
 
-The last two are proved for the state types in this project, which are Int and two records.
+The claims are on `check` and `investigate`, and in proved.stet. engine/runs.stet, engine/promises.stet and engine/meaning.stet define their words.
 
-The rest is only tested: numbering the states, counting each step and noting its effect, dropping what's false at the start, finding paths, passing one part's results to the next, and turning the results into a report with names and examples. So the whole of "a proved claim holds on every run" is tested and not proved, and so is the whole report's independence of candidate order. The tests compare every part of the report with a brute-force model, on thousands of six-state systems with varied budgets and orders.
+**Where the proofs stop**
+- They cover any system whose state is an Int, whatever its fields, steps and statements. All but the one about order also cover this project's two systems of records. Other types run the same code, which isn't proved for them here.
+- What's said of runs and paths assumes that states which are `==` get the same answers from your statements, and the same steps in any order. Nothing checks that.
+- They don't say that a check returns. That it doesn't panic or loop, and only fails with a `Problem` when it should, is only tested.
+- Except for the claim's verdict, the invariants' truth, the reported count and the order, they're about `investigate`. That `check` hands it your fields and all your statements is only tested.
+- They take "the domain" to be the states that get a number. That those are all the combinations of your fields' values is only tested.
+
+**Checked at run time:** that a state's number gives that state back, or else it's outside the domain, and that the fields declare the same number of states each time.
+
+**Also only tested**
+- That a path is a shortest one, and that no run breaks a statement whose counterexample is `:unreachable`.
+- That `dropped` lists each of the other statements once, with the right round, and that its example starts in a state that the survivors allow.
+- Which verdict an unproved claim gets, and when the survivors of one count as `:invariants`.
+- That supports are survivors, and that a proof's members only use each other.
+- The separate counts of states and steps, that `step` isn't called beyond the budget, and the printed report.
+
+The tests compare whole reports with two models that use none of the package's code. One tries every subset of five statements, on thousands of six-state systems. The other follows the rounds plainly, on 40 random systems of 1,320 states in four fields with up to 140 statements. Both vary the budget and the order. test/large.stet runs the second on systems of up to a million states or 238 statements.
