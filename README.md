@@ -71,20 +71,20 @@ On one core, a million states with 5.4 million steps and two statements take abo
 `stet prove` proves these of every check that returns a report:
 - No run of your system breaks a claim that's `:proved`, or a survivor that's listed in `:invariants`.
 - A report is only complete once every step from every numbered state has been taken into account, and the verdict is only `:proved` in a complete report.
-- The reported count of states and steps never exceeds the budget, and equals it if the check stopped early. Apart from the initial states, the statements are asked about no more states than that count.
+- The reported count of states and steps never exceeds the budget, and equals it if the check stopped early. The survey of the steps calls `true_in`, which asks the statements about a state, no more often than that.
 - The survivors include every set of statements that holds at the start and survives every step. After a complete check they're such a set themselves, and the claim is `:proved` if any set proves it.
 - Two reports on the same candidates in different orders are identical.
 - Every path can be replayed from an initial state, and ends where its statement is false or outside the domain, whichever it's shown for.
 - Every before-and-after example is a real step, and breaks the statement that it's shown for or, likewise, leaves the domain.
 - A proof's statements are enough, and no smaller part of them would do. A statement's supports rule out every step that breaks it, and each has an example that no other rules out.
 
-The claims are on `check` and `investigate`, and in proved.stet. engine/runs.stet, engine/promises.stet and engine/meaning.stet define their words.
+The claims are on `check`, `investigate` and `survey.run`, and in proved.stet. engine/runs.stet, engine/promises.stet and engine/meaning.stet define their words.
 
 **Where the proofs stop**
 - They cover any system whose state is an Int, whatever its fields, steps and statements. All but the one about order also cover this project's two systems of records. Other types run the same code, which isn't proved for them here.
 - What's said of runs and paths assumes that states which are `==` get the same answers from your statements, and the same steps in any order. Nothing checks that.
 - They don't say that a check returns. That it doesn't panic or loop, and only fails with a `Problem` when it should, is only tested.
-- Except for the claim's verdict, the invariants' truth, the reported count and the order, they're about `investigate`. That `check` hands it your fields and all your statements is only tested.
+- Those that depend on the domain are about `investigate`, which does the work for `check`. That `check` hands it your fields and all your statements is only tested.
 - They take "the domain" to be the states that get a number. That those are all the combinations of your fields' values is only tested.
 
 **Checked at run time:** that a state's number gives that state back, or else it's outside the domain, and that the fields declare the same number of states each time.
@@ -94,6 +94,6 @@ The claims are on `check` and `investigate`, and in proved.stet. engine/runs.ste
 - That `dropped` lists each of the other statements once, with the right round, and that its example starts in a state that the survivors allow.
 - Which verdict an unproved claim gets, and when the survivors of one count as `:invariants`.
 - That supports are survivors, and that a proof's members only use each other.
-- The separate counts of states and steps, that `step` isn't called beyond the budget, and the printed report.
+- The separate counts of states and steps, that your `step` and statements aren't called beyond the budget in any other way, and the printed report.
 
 The tests compare whole reports with two models that use none of the package's code. One tries every subset of five statements, on thousands of six-state systems. The other follows the rounds plainly, on 40 random systems of 1,320 states in four fields with up to 140 statements. Both vary the budget and the order. test/large.stet runs the second on systems of up to a million states or 238 statements.
