@@ -22,3 +22,5 @@
 - If the claim fails and a step also leaves the domain, the verdict is about the claim, and the step is in the report's `escape`. The exception is when a run really leaves the domain and no path to the claim's failure was found, which gives `:leaves_domain`.
 - States that are `==` may list their steps in different orders, as a loop over a Set does.
 - A value that's listed twice in `one_of` only makes its states be counted and examined twice.
+- Fields that depend on each other are refused once the check meets a state that shows it, which a small budget may not reach. They're let through where that does no harm, as when a range only shifts with an earlier field.
+- A NaN is outside the domain even if `one_of` lists it, since it isn't `==` to itself.

@@ -87,7 +87,7 @@ The claims are on `check`, `investigate` and `survey.run`, and in proved.stet. e
 - Those that depend on the domain are about `investigate`, which does the work for `check`. That `check` hands it your fields and all your statements is only tested.
 - They take "the domain" to be the states that get a number. That those are all the combinations of your fields' values is only tested.
 
-**Checked at run time:** that a state's number gives that state back, or else it's outside the domain, and that the fields declare the same number of states each time.
+**Checked at run time:** that a state's number gives that state back, or else it's outside the domain. Also that in each state that's examined, the fields declare the same number of states, and give that state the same values again.
 
 **Also only tested**
 - That a path is a shortest one, and that no run breaks a statement whose counterexample is `:unreachable`.

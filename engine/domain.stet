@@ -32,7 +32,7 @@ pub fn Fields.number(edit self, edit field: Int, low: Int, high: Int) {
 // Declares a field that has one of these values, such as a variant's `all`.
 pub fn Fields.one_of<T: Equal + Copy + Owned>(edit self, edit field: T, values: [T]) {
   if values.is_empty() { return @stop_for(:empty_field) }
-  current = values.find(field)
+  current = if @is_writing { none } else { values.find(field) }
   if @visit(values.size, current) is some(digit) { field = values[digit] }
 }
 
@@ -73,9 +73,20 @@ pub fn Domain.new(take declare: fn(edit State, edit Fields), take template: Stat
 }
 
 pub fn Domain.state_at(self, number: Int) -> State fails Problem {
+  claim if succeeds { identical(result, @state(number)) }
+
+  state = @with_digits(@template, number)
+
+  // Each field was declared while the later ones still had the template's values. If it depends on
+  // one of those, it comes out differently now. A state with a NaN always would, so it's let off.
+  if @with_digits(state, number) != state and state == state { fail :varying_fields }
+  state
+}
+
+fn Domain.with_digits(self, take state: State, number: Int) -> State fails Problem {
   require 0 <= number < @size
 
-  var state = @template, fields = Fields { is_writing: true, state_number: number }
+  var fields = Fields { is_writing: true, state_number: number }
   @declare(edit state, edit fields)
 
   // If one field's range depended on another's value, the numbers could miss some states.
@@ -96,7 +107,7 @@ pub spec fn Domain.number(self, state: State) -> Int? {
 
 pub spec fn Domain.state(self, number: Int) -> State {
   opaque
-  if 0 <= number < @size and @state_at(number) returns state { return state }
+  if 0 <= number < @size and @with_digits(@template, number) returns state { return state }
   @template
 }
 
@@ -113,5 +124,10 @@ pub fn Domain.number_of(self, state: State) -> Int? fails Problem {
   if fields.stop is not none or fields.place_value != @size { fail :varying_fields }
 
   // The digits say nothing of a part that wasn't declared, so the whole state is compared.
-  if @state_at(fields.state_number) == state { fields.state_number } else { none }
+  number = fields.state_number
+  if @with_digits(@template, number) == state { return number }
+
+  // This fails if the difference is the fault of the fields, and not of the state.
+  _ = @state_at(number)
+  none
 }

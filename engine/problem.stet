@@ -12,7 +12,7 @@ Problem is Shown {
   fn text(self) -> Text {
     match self {
       :empty_field => "a field is declared with no values"
-      :varying_fields => "the fields don't declare the same number of values in every state"
+      :varying_fields => "the fields don't declare the same values in every state"
       :too_many_states => "the fields declare more states than an Int can count"
       :no_initial_states => "the system has no initial states"
       :initial_outside_domain(index) =>

@@ -8,8 +8,8 @@ import ./effect_log { EffectLog, StepId }
 import ./elimination { Effect }
 import ./machine { Machine, Statement }
 import ./meaning {
-  describes, has_true_arrivals, is_all_noted, is_state_noted, is_step_noted, is_true, is_truthful,
-  leads_to,
+  describes, has_true_arrivals, is_all_noted, is_state_noted, is_step_noted, is_true, is_true_note,
+  is_truthful, leads_to,
 }
 import ./problem { Problem }
 import ./reach { Reached }
@@ -148,6 +148,7 @@ fn Survey.examine<State: Owned + Copy + Equal>(
 
     effect = Effect { before, after }
     prove describes(machine, statements, effect, state, step.after)
+    prove is_true_note(machine, statements, effect, id)
     @log.record(effect, id)
   }
 
