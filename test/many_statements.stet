@@ -5,21 +5,28 @@ import invariants { Fields, Report, Statement, Step, System, check }
 // A check takes a few times as long as the asking. The rest is room for a noisy machine.
 const most_times_longer = 50
 
+// That makes 40,401 states and 400 guesses.
+const top = 200
+
 data Pair { x: Int = 0, y: Int = 0 }
 
-fn declare(edit pair: Pair, edit fields: Fields, top: Int) {
+fn declare(edit pair: Pair, edit fields: Fields) {
   fields.number(edit pair.x, 0, top)
   fields.number(edit pair.y, 0, top)
 }
 
-// Nothing ever leaves (0, 0), so every guess below survives.
-type Motion = add | count
+// Nothing ever leaves (0, 0), so every guess below survives. A step may break one guess or many,
+// and what it breaks may be near what rules it out, or far from it.
+type Motion = add | count | count_down | double | scatter
 
-fn steps(pair: Pair, motion: Motion, top: Int) -> List<Step<Pair>> {
+fn steps(pair: Pair, motion: Motion) -> List<Step<Pair>> {
   Pair { x, y } = pair
   (next_x, next_y) = match motion {
     :add => (x + y, x + y)
     :count => (x + x.sign(), y + y.sign())
+    :count_down => (max(x - 1, 0), max(y - 1, 0))
+    :double => (2 * x, 2 * y)
+    :scatter => ((31 * x + y) % (top + 1), (x + 17 * y) % (top + 1))
   }
 
   [
@@ -28,17 +35,19 @@ fn steps(pair: Pair, motion: Motion, top: Int) -> List<Step<Pair>> {
   ]
 }
 
-type Guess = below | other_than
+// A state is ruled out by many guesses, by one, or by a few that can stand in for each other.
+type Guess = below | other_than | not_just_above
 
 fn holds(pair: Pair, is_x: Bool, guess: Guess, n: Int) -> Bool {
   value = if is_x { pair.x } else { pair.y }
   match guess {
     :below => value < n
     :other_than => value != n
+    :not_just_above => not (n <= value <= n + 2)
   }
 }
 
-fn guesses(guess: Guess, top: Int) -> List<Statement<Pair>> {
+fn guesses(guess: Guess) -> List<Statement<Pair>> {
   [true, false].flat_map(is_x => List.filled_by(top, n => Statement<Pair> {
     name: "{if is_x { "x" } else { "y" }} is {guess.name} {n + 1}",
     holds: holds(_, is_x, guess, n + 1),
@@ -46,7 +55,7 @@ fn guesses(guess: Guess, top: Int) -> List<Statement<Pair>> {
 }
 
 // Returns how many of the answers were true.
-fn ask_everything(system: System<Pair>, statements: [Statement<Pair>], top: Int) -> Int {
+fn ask_everything(system: System<Pair>, statements: [Statement<Pair>]) -> Int {
   var count = 0
   for x in 0..=top {
     for y in 0..=top {
@@ -60,18 +69,16 @@ fn ask_everything(system: System<Pair>, statements: [Statement<Pair>], top: Int)
   count
 }
 
-fn is_quick(motion: Motion, guess: Guess, top: Int) -> Bool {
-  system = System<Pair> {
-    fields: declare(_, _, top),
-    initial: [Pair {}],
-    step: steps(_, motion, top),
-  }
+fn is_quick(motion: Motion, guess: Guess) -> Bool {
+  system = System<Pair> { fields: declare, initial: [Pair {}], step: steps(_, motion) }
 
-  safety = Statement<Pair> { name: "x never fills", holds: holds(_, true, guess, top) }
-  candidates = guesses(guess, top)
+  // The claim is about the far end of any chain.
+  goal = if motion is :count_down { 1 } else { top }
+  safety = Statement<Pair> { name: "safe", holds: holds(_, true, guess, goal) }
+  candidates = guesses(guess)
 
   start = Clock.monotonic()
-  if ask_everything(system, candidates, top) == 0 { panic("the guesses are never true") }
+  if ask_everything(system, candidates) == 0 { panic("the guesses are never true") }
   asked = Clock.monotonic()
   report = check(system, safety, candidates, Int.max_value())
   (asking, checking) = (asked - start, Clock.monotonic() - asked)
@@ -82,6 +89,6 @@ fn is_quick(motion: Motion, guess: Guess, top: Int) -> Bool {
 }
 
 fn main() -> u8 {
-  results = [is_quick(:add, :below, 200), is_quick(:count, :other_than, 200)]
+  results = Motion.all.flat_map(motion => Guess.all.map(guess => is_quick(motion, guess)))
   if results.has(false) { 1 } else { 0 }
 }
