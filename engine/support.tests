@@ -1,4 +1,5 @@
-import ./samples { effect }
+import ./elimination { eliminate }
+import ./samples { Mask, effect, effects_of, set_of }
 
 // Statement 0 needs 1 or 2, statement 2 needs 3, and nothing needs 4.
 fn effects() -> List<Effect> { [effect([0, 3, 4], [3, 4]), effect([0, 1, 2, 4], [0, 1, 4])] }
@@ -24,4 +25,34 @@ test "a statement can need two helpers at once" {
   both = [effect([0, 1], [1]), effect([0, 2], [2])]
   expect needs_of(both, BitSet.of([0, 1, 2]), 0)
     == [Need { helper: 1, effect: 1 }, Need { helper: 2, effect: 0 }]
+}
+
+fn less(statements: BitSet, statement: Size) -> BitSet {
+  BitSet.of(statements.list().filter(n => n != statement))
+}
+
+test "where there's a choice, the lower numbers go first" (steps: [(Mask, Mask)], goals: Mask) {
+  noted = effects_of(steps)
+  invariants = eliminate(noted, set_of(15)).survivors
+
+  var kept = copy invariants
+  for statement in invariants.list() {
+    rest = eliminate(noted, less(kept, statement)).survivors
+    if rest.has_all(set_of(goals)) { kept = rest }
+  }
+
+  expect minimal_proof(noted, invariants, set_of(goals)).list() == kept.list()
+
+  for statement in invariants.list() {
+    var helpers = copy invariants, needs = List<Need>()
+    for helper in invariants.list() {
+      rest = less(helpers, helper)
+      match noted.find_where(each => each.breaks(statement) and each.before.has_all(rest)) {
+        some(position) => needs.push(Need { helper, effect: position })
+        none => helpers = rest
+      }
+    }
+
+    expect needs_of(noted, invariants, statement) == needs
+  }
 }
