@@ -74,7 +74,9 @@ pub fn needs_of(effects: [Effect], invariants: BitSet, statement: Size) -> List<
     }
   }
 
-  threats = steps_that_break(effects, statement)
+  // Helpers are tried in ascending order, so a step can only get through when the last one that
+  // rules it out is left out. That's the one time that it has to be looked at.
+  threats = threats_by_last_helper(effects, invariants, statement)
   statements = invariants.list()
   var helpers = copy invariants, needs = List<Need>()
   for at, helper in statements {
@@ -82,8 +84,8 @@ pub fn needs_of(effects: [Effect], invariants: BitSet, statement: Size) -> List<
       helpers.has(n) == (statements[at..].has(n) or any need in needs { need.helper == n })
     }
 
-    invariant if is_member {
-      every threat in threats { not effects[threat].before.has_all(helpers) }
+    invariant every effect in effects {
+      if is_member and effect.breaks(statement) { not effect.before.has_all(helpers) }
     }
 
     invariant every need in needs {
@@ -95,7 +97,24 @@ pub fn needs_of(effects: [Effect], invariants: BitSet, statement: Size) -> List<
     prove every later in at + 1..statements.size { statements[later] > helper }
 
     helpers.remove(helper)
-    if threats.first_where(threat => effects[threat].before.has_all(helpers)) is some(effect) {
+    prove every n: Int {
+      if n > helper and invariants.has(n) { helpers.has(n) }
+    }
+
+    prove every effect in effects {
+      if is_member and effect.breaks(statement) and effect.before.has_all(helpers) {
+        is_last_to_rule_out(effect, invariants, helper)
+      }
+    }
+
+    prove every position, effect in effects {
+      if is_member and effect.breaks(statement) and effect.before.has_all(helpers) {
+        threats.get(helper) is some(positions) and positions.has(position)
+      }
+    }
+
+    exposed = threats.get(helper) else continue
+    if exposed.first_where(threat => effects[threat].before.has_all(helpers)) is some(effect) {
       helpers.add(helper)
       needs.push(Need { helper, effect })
     }
@@ -114,19 +133,63 @@ spec fn is_needed(effects: [Effect], statement: Size, helpers: BitSet, need: Nee
     }
 }
 
-fn steps_that_break(effects: [Effect], statement: Size) -> List<Size> {
-  claim every position in result {
-    position < effects.size and effects[position].breaks(statement)
+// Returns the positions of the steps that break a statement, each under the highest of the
+// invariants that rules it out.
+fn threats_by_last_helper(
+  effects: [Effect],
+  invariants: BitSet,
+  statement: Size,
+) -> Map<Size, List<Size>> {
+  claim every _, positions in result {
+    every position in positions {
+      position < effects.size and effects[position].breaks(statement)
+    }
   }
 
   claim every position, effect in effects {
-    if effect.breaks(statement) { result.has(position) }
+    if effect.breaks(statement) { is_listed(result, position, effect, invariants) }
   }
 
-  var positions = List<Size>()
+  var threats = Map<Size, List<Size>>()
   for position, effect in effects {
-    if effect.breaks(statement) { positions.push(position) }
+    invariant every done in 0..position {
+      if effects[done].breaks(statement) { is_listed(threats, done, effects[done], invariants) }
+    }
+
+    if not effect.breaks(statement) { continue }
+    threats.get_or_insert(last_to_rule_out(effect, invariants), []).push(position)
   }
 
-  positions
+  threats
+}
+
+spec fn is_listed(
+  threats: Map<Size, List<Size>>,
+  position: Size,
+  effect: Effect,
+  invariants: BitSet,
+) -> Bool {
+  any helper: Size {
+    is_last_to_rule_out(effect, invariants, helper)
+      and threats.get(helper) is some(positions)
+      and positions.has(position)
+  }
+}
+
+spec fn is_last_to_rule_out(effect: Effect, invariants: BitSet, helper: Size) -> Bool {
+  invariants.has(helper) and not effect.before.has(helper) and every n: Int {
+    if n > helper and invariants.has(n) { effect.before.has(n) }
+  }
+}
+
+fn last_to_rule_out(effect: Effect, invariants: BitSet) -> Size {
+  claim is_last_to_rule_out(effect, invariants, result)
+
+  var against = copy invariants
+  against.remove_all(effect.before)
+  last = against.last() else panic("an inductive set rules out each step that breaks a member")
+
+  // Proofs don't know what `last` returns.
+  if not against.has(last) or against.first_from(last + 1) is not none { panic("it isn't last") }
+  last
 }
