@@ -9,7 +9,7 @@ import ./engine/machine
 import ./engine/ordering { in_order }
 import ./engine/problem
 import ./engine/report
-import ./engine/runs { is_always_true, is_run, treats_equals_alike }
+import ./engine/runs { copies_agree, is_always_true, is_run, treats_equals_alike }
 
 pub data System<State> {
   // Declares the values that each field can have, with one call for each field. Their combinations
@@ -72,9 +72,23 @@ pub fn check<State: Owned + Copy + Equal>(
 
   checked = machine.Machine<State>.new(system.fields, system.initial, system.step)
 
-  // The investigation's claims are about this copy of the safety claim.
-  prove is_always_true(checked.initial, checked.step, statements[0])
-    == is_always_true(system.initial, system.step, safety)
+  // The investigation's claims are about these copies of the initial states and the statements.
+  proof copies_agree(system.initial, checked.initial, system.step, safety, statements[0])
+  prove every given in all {
+    every copied in statements {
+      if identical(given, copied) and is_always_true(checked.initial, system.step, copied) {
+        is_always_true(system.initial, system.step, given)
+      }
+    }
+  } by {
+    copies_agree(system.initial, checked.initial, system.step, given, copied)
+  }
+
+  prove every copied in statements {
+    is_always_true(checked.initial, checked.step, copied)
+      == is_always_true(checked.initial, system.step, copied)
+  }
+
   findings.investigate(checked, statements, budget)
 }
 

@@ -272,9 +272,13 @@ fn Findings.dropped(self) -> List<Dropped<State>> fails Problem {
 
   var dropped = List<Dropped<State>>()
   for number, statement in @statements {
+    invariant every each in dropped { is_explained(@machine, @statements, each) }
+
     counterexample = @counterexample_to(number) else continue
     round = @removal_of(number)?.round else 0
-    dropped.push(Dropped { name: statement.name, round, counterexample })
+    entry = Dropped { name: statement.name, round, counterexample }
+    prove is_explained(@machine, @statements, entry)
+    dropped.push(entry)
   }
 
   dropped.sorted_by(each => each.round)

@@ -29,6 +29,24 @@ pub spec fn is_always_true<State: Owned + Equal>(
   }
 }
 
+// What's always true of copies is always true of what they were copied from.
+pub proof fn copies_agree<State: Owned + Equal>(
+  initial: [State],
+  copied_initial: [State],
+  step: fn(State) -> List<Step<State>>,
+  given: Statement<State>,
+  copied: Statement<State>,
+) {
+  require identical(initial, copied_initial)
+  claim if identical(given, copied) and is_always_true(copied_initial, step, copied) {
+    is_always_true(initial, step, given)
+  }
+
+  prove every state: State {
+    if identical(given, copied) { given.is_true_in(state) == copied.is_true_in(state) }
+  }
+}
+
 // States that are `==` get the same answers, and the same steps in any order. This can only be
 // false if equal states can be told apart, as by the order of a Set or the sign of a zero.
 pub spec fn treats_equals_alike<State: Owned + Equal>(

@@ -1,6 +1,7 @@
 // Works out which of the surviving statements are needed, and by which others.
 import bitset { BitSet }
-import ./elimination { Effect, eliminate, is_inductive }
+import ./cascade { Cascade }
+import ./elimination { Effect, is_inductive }
 
 // A statement that another needs. `effect` is the position of a step that shows why: it breaks the
 // other, from a state that only this helper rules out.
@@ -27,6 +28,7 @@ pub fn minimal_proof(effects: [Effect], invariants: BitSet, goals: BitSet) -> Bi
 
   var kept = invariants
   statements = invariants.list()
+  cascade = Cascade.new(effects, statements)
   for at, statement in statements {
     invariant invariants.has_all(kept)
     invariant if invariants.has_all(goals) { kept.has_all(goals) }
@@ -36,9 +38,7 @@ pub fn minimal_proof(effects: [Effect], invariants: BitSet, goals: BitSet) -> Bi
     }
 
     if not kept.has(statement) { continue }
-    var others = copy kept
-    others.remove(statement)
-    survivors = eliminate(effects, others).survivors
+    survivors = cascade.without(kept, statement)
     if survivors.has_all(goals) { kept = survivors }
   }
 
