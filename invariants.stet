@@ -72,21 +72,16 @@ pub fn check<State: Owned + Copy + Equal>(
 
   checked = machine.Machine<State>.new(system.fields, system.initial, system.step)
 
-  // The investigation's claims are about these copies of the initial states and the statements.
-  proof copies_agree(system.initial, checked.initial, system.step, safety, statements[0])
+  // The investigation's claims are about these copies of the statements.
+  proof copies_agree(system.initial, system.step, safety, statements[0])
   prove every given in all {
     every copied in statements {
-      if identical(given, copied) and is_always_true(checked.initial, system.step, copied) {
+      if identical(given, copied) and is_always_true(system.initial, system.step, copied) {
         is_always_true(system.initial, system.step, given)
       }
     }
   } by {
-    copies_agree(system.initial, checked.initial, system.step, given, copied)
-  }
-
-  prove every copied in statements {
-    is_always_true(checked.initial, checked.step, copied)
-      == is_always_true(checked.initial, system.step, copied)
+    copies_agree(system.initial, system.step, given, copied)
   }
 
   findings.investigate(checked, statements, budget)

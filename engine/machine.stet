@@ -3,6 +3,7 @@ import ./domain { Domain, Fields }
 import ./effect_log { StepId }
 import ./problem { Problem }
 import ./reach { Route }
+import ./runs { is_always_true }
 
 // One thing that can happen next. `action` is only a label for people to read.
 pub data Step<State> { action: Text, after: State }
@@ -39,6 +40,14 @@ pub fn Machine.new(
 ) -> Machine<State> fails Problem {
   claim if succeeds {
     identical(result.initial, initial) and identical(result.step, step)
+  }
+
+  // That implies this, but callers would take a long search to see it.
+  claim if succeeds {
+    every statement: Statement<State> {
+      is_always_true(result.initial, result.step, statement)
+        == is_always_true(initial, step, statement)
+    }
   }
 
   // With nowhere to start, any claim at all could be proved.

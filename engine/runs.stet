@@ -29,16 +29,14 @@ pub spec fn is_always_true<State: Owned + Equal>(
   }
 }
 
-// What's always true of copies is always true of what they were copied from.
+// A statement is always true if its copy is.
 pub proof fn copies_agree<State: Owned + Equal>(
   initial: [State],
-  copied_initial: [State],
   step: fn(State) -> List<Step<State>>,
   given: Statement<State>,
   copied: Statement<State>,
 ) {
-  require identical(initial, copied_initial)
-  claim if identical(given, copied) and is_always_true(copied_initial, step, copied) {
+  claim if identical(given, copied) and is_always_true(initial, step, copied) {
     is_always_true(initial, step, given)
   }
 
