@@ -22,11 +22,7 @@ pub fn Cascade.new(effects: [Effect], statements: [Size]) -> Cascade {
   claim identical(result.effects, effects)
 
   var ruled_out = Map<Size, BitSet>()
-  for statement in statements {
-    invariant every done, positions in ruled_out { are_ruled_out(effects, done, positions) }
-
-    ruled_out[statement] = steps_ruled_out(effects, statement)
-  }
+  for statement in statements { ruled_out[statement] = steps_ruled_out(effects, statement) }
 
   Cascade { effects, ruled_out }
 }

@@ -272,6 +272,7 @@ fn Findings.dropped(self) -> List<Dropped<State>> fails Problem {
 
   var dropped = List<Dropped<State>>()
   for number, statement in @statements {
+    // Each entry is explained as it's added. Without these two steps, that takes a long search.
     invariant every each in dropped { is_explained(@machine, @statements, each) }
 
     counterexample = @counterexample_to(number) else continue

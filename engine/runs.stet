@@ -40,6 +40,7 @@ pub proof fn copies_agree<State: Owned + Equal>(
     is_always_true(initial, step, given)
   }
 
+  // A copy gives the same answer in every state.
   prove every state: State {
     if identical(given, copied) { given.is_true_in(state) == copied.is_true_in(state) }
   }
