@@ -4,7 +4,9 @@
 - **Who supplies a path?** "A breaking state is called reachable only when a path from an initial state is supplied" doesn't say. Here the package searches for one, and supplies it in the report.
 - **What if a step leaves the declared domain?** The spec is silent. Here, if such a step starts in a state that the survivors allow, nothing is proved and the report shows the step. Ignoring it could prove a false claim.
 - **May the safety claim help to prove itself?** Here it may: it's treated as one more candidate, so it can be assumed before a step, can support the others, and is listed among the survivors or the dropped.
-- **What if two states are `==` but behave differently,** as when a step only takes the first item of a Set? The spec is silent. Here they're one state, and only the copy that the fields give is stepped from. The package can't tell them apart, so rules 1 and 5 depend on the designer not doing so.
+- **What if two states are `==` but behave differently,** as when a step only takes the first item of a Set? The spec is silent. Here they're one state, and only the copy that the fields give is stepped from. The package can't tell them apart, so rules 1 and 5 depend on the designer not doing so, and a false claim can be called proved. The alternative is to require `State: Key`, so that a state with a Set, a Map or a float doesn't compile. That would also turn away the systems that use those rightly.
+- **What if a step changes the length of a list whose items are fields?** The spec is silent. Here `fields` is run on the result, so the check fails with `:varying_fields`, or panics if `fields` indexes past the end, even if the survivors rule that step out. The alternative is to report a step out of the domain, which would hide fields that really vary and couldn't stop the panic.
+- **Should `one_of` be fast for a long list?** Here it only asks for `==`, so it searches the list at every step, and a field with n values takes time in proportion to n². The alternative is a second kind of field, whose values have to be keys or sorted.
 
 ## Rules that must always hold
 1. If I'm told that my claim is proved, no run of my system ever breaks it.

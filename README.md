@@ -47,8 +47,8 @@ Proved by never 5 and even
 demo/main.stet does the same for Peterson's lock.
 
 ## Describing a system
-- **A state** is any type of your own. States that are `==` are taken to be the same state, so what can happen next and what's true mustn't depend on the order of a Set or a Map, or on the sign of a zero.
-- **`fields`** makes one call for each field: `flag(edit x)`, `number(edit x, low, high)` or `one_of(edit x, values)`. Their combinations are the *domain*. One field's values can't depend on another's, and a field that you leave out has to stay constant.
+- **A state** is any type of your own. States that are `==` are taken to be the same state, so what can happen next and what's true mustn't depend on the order of a Set or a Map, the sign of a zero, or anything that your own `equals` ignores. Nothing checks that, and if you break it, **a false claim can be called proved**. Where order matters, use a List.
+- **`fields`** makes one call for each field: `flag(edit x)`, `number(edit x, low, high)` or `one_of(edit x, values)`. Their combinations are the *domain*. One field's values can't depend on another's, and a field that you leave out has to stay constant. `fields` is also run on the state where each step ends, even outside the domain, so a step mustn't change the length of a list whose items it declares.
 - **`step`** lists all that can happen next, which may be nothing. It and the statements are asked about every state in the domain, even an absurd one, and about no other.
 - **The budget** counts the states and the steps that are examined. A proof takes one for each state of the domain and one for each step from it. Reachable states go first, so a budget that's too small for a proof can still refute a claim.
 
@@ -65,7 +65,7 @@ demo/main.stet does the same for Peterson's lock.
 
 `survivors` is `:invariants(…)`, each with its `supports`, or `:unconfirmed(…)` if the budget ran out or a step leaves the domain. `dropped` has a counterexample for each of the other statements. Look at the earliest round first, since later ones may only have failed for lack of it. engine/report.stet describes every field.
 
-On one core, a million states with 5.4 million steps and two statements take about half a second. 118,000 states with 238 statements take about three seconds.
+On one core, a million states with 5.4 million steps and two statements take about half a second. 118,000 states with 238 statements take about three seconds, and 90,000 with 600 statements, 300 of them in the proof, take about five. `one_of` searches its list at every step, so keep that short: one field with 90,000 values takes 15 seconds.
 
 ## What's proved, and what's tested
 `stet prove` proves these of every check that returns a report:
@@ -81,19 +81,19 @@ On one core, a million states with 5.4 million steps and two statements take abo
 The claims are on `check`, `investigate` and `survey.run`, and in proved.stet. engine/runs.stet, engine/promises.stet and engine/meaning.stet define their words.
 
 **Where the proofs stop**
-- They cover any system whose state is an Int, whatever its fields, steps and statements. All but the one about order also cover this project's two systems of records. Other types run the same code, which isn't proved for them here.
+- They cover any system whose state is an Int, whatever its fields, steps and statements. All but the one about order also cover this project's three systems of records. Other types run the same code, which isn't proved for them here.
 - What's said of runs and paths assumes that states which are `==` get the same answers from your statements, and the same steps in any order. Nothing checks that.
 - They don't say that a check returns. That it doesn't panic or loop, and only fails with a `Problem` when it should, is only tested.
 - Those that depend on the domain are about `investigate`, which does the work for `check`. That `check` hands it your fields and all your statements is only tested.
 - They take "the domain" to be the states that get a number. That those are all the combinations of your fields' values is only tested.
 
-**Checked at run time:** that a state's number gives that state back, or else it's outside the domain. Also that in each state that's examined, the fields declare the same number of states, and give that state the same values again.
+**Checked at run time:** that a state's number gives that state back, or else it's outside the domain. Also that in each state that's examined, the fields declare the same number of states, and give that state the same values again. The proof about supports relies on `BitSet.last`, whose answer is checked on every call.
 
 **Also only tested**
 - That a path is a shortest one, and that no run breaks a statement whose counterexample is `:unreachable`.
 - That `dropped` lists each of the other statements once, with the right round, and that its example starts in a state that the survivors allow.
 - Which verdict an unproved claim gets, and when the survivors of one count as `:invariants`.
-- That supports are survivors, and that a proof's members only use each other.
+- That supports are survivors, that a proof's members only use each other, and which are chosen when several would do.
 - The separate counts of states and steps, that your `step` and statements aren't called beyond the budget in any other way, and the printed report.
 
-The tests compare whole reports with two models that use none of the package's code. One tries every subset of five statements, on thousands of six-state systems. The other follows the rounds plainly, on 40 random systems of 1,320 states in four fields with up to 140 statements. Both vary the budget and the order. test/large.stet runs the second on systems of up to a million states or 238 statements.
+The tests compare whole reports with two models that use none of the package's code. One tries every subset of five statements, on thousands of six-state systems. The other follows the rounds plainly, on 40 random systems of 1,320 states in four fields with up to 140 statements. Both vary the budget and the order. test/large.stet runs the second on systems of up to a million states or 238 statements. test/many_statements.stet checks that finding a proof and its supports stays quick, on 15 systems with 400 guesses each.

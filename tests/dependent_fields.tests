@@ -101,3 +101,14 @@ test "a report is about just the states that the fields declare, or they're refu
     expect report.verdict is :proved(_) and report.coverage.states == states.size
   }
 }
+
+fn declare_items(edit items: List<Int>, edit fields: Fields) {
+  for edit item in items { fields.number(edit item, 0, 1) }
+}
+
+test "a step that changes how many fields there are is refused" {
+  after: List<Int> = each([0], [0, 0, 0])
+  system = System<List<Int>> { fields: declare_items, initial: [[0, 0]], step: go_to(_, [after]) }
+  safety = Statement<List<Int>> { name: "at the start", holds: is_declared(_, [[0, 0]]) }
+  expect check(system, safety, [], 100) fails :varying_fields
+}
