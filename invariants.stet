@@ -9,7 +9,7 @@ import ./engine/machine
 import ./engine/ordering { in_order }
 import ./engine/problem
 import ./engine/report
-import ./engine/runs { copies_agree, is_always_true, is_run, treats_equals_alike }
+import ./engine/runs { copies_agree, is_always_true, is_run }
 
 pub data System<State> {
   // Declares the values that each field can have, with one call for each field. Their combinations
@@ -43,13 +43,11 @@ pub fn check<State: Owned + Copy + Equal>(
 
   // No run breaks a claim that's proved, or a survivor that's called an invariant.
   spec all = [safety] + candidates
-  claim if succeeds and result.verdict is :proved(_) and treats_equals_alike(system.step, all) {
+  claim if succeeds and result.verdict is :proved(_) {
     is_always_true(system.initial, system.step, safety)
   }
 
-  claim if succeeds
-      and result.survivors is :invariants(_)
-      and treats_equals_alike(system.step, all) {
+  claim if succeeds and result.survivors is :invariants(_) {
     every statement in all {
       if result.survivors.has(statement.name) {
         is_always_true(system.initial, system.step, statement)
@@ -58,18 +56,11 @@ pub fn check<State: Owned + Copy + Equal>(
   }
 
   // A claim is only refuted by a path that can be replayed, and that ends where it's false.
-  claim if succeeds and result.verdict is :refuted(path) and treats_equals_alike(system.step, all) {
+  claim if succeeds and result.verdict is :refuted(path) {
     is_run(system.initial, system.step, path) and not safety.is_true_in(path.end())
   }
 
   statements = in_order(safety, candidates)
-  prove if treats_equals_alike(system.step, all) {
-    treats_equals_alike(system.step, statements)
-  } by {
-    unfold treats_equals_alike(system.step, all)
-    unfold treats_equals_alike(system.step, statements)
-  }
-
   checked = machine.Machine<State>.new(system.fields, system.initial, system.step)
 
   // The investigation's claims are about these copies of the statements.

@@ -20,7 +20,7 @@ import ./reach { Route }
 import ./report {
   Counterexample, Coverage, Dropped, Example, Invariant, Proof, Report, Support, Survivors, Verdict,
 }
-import ./runs { is_always_true, treats_equals_alike }
+import ./runs { is_always_true }
 import ./support { minimal_proof, needs_of }
 import ./survey { Survey, true_in }
 
@@ -52,10 +52,7 @@ pub fn investigate<State: Owned + Copy + Equal>(
     result.survivors is :invariants(_) and result.survivors.has(statements[safety].name)
   }
 
-  claim if succeeds
-      and result.survivors is :invariants(_)
-      and has_distinct_names(statements)
-      and treats_equals_alike(machine.step, statements) {
+  claim if succeeds and result.survivors is :invariants(_) and has_distinct_names(statements) {
     every statement in statements {
       if result.survivors.has(statement.name) {
         is_always_true(machine.initial, machine.step, statement)
@@ -80,10 +77,7 @@ pub fn investigate<State: Owned + Copy + Equal>(
   }
 
   prove every n in 0..statements.size {
-    if examined.is_complete
-        and survivors.has(statements.size)
-        and survivors.has(n)
-        and treats_equals_alike(machine.step, statements) {
+    if examined.is_complete and survivors.has(statements.size) and survivors.has(n) {
       is_always_true(machine.initial, machine.step, statements[n])
     }
   } by {
@@ -307,10 +301,7 @@ fn Findings.counterexample_to(self, statement: Size) -> Counterexample<State>? f
 
   if @route_that_breaks(statement) is some(route) {
     path = @machine.follow(route)
-    proof if treats_equals_alike(@machine.step, @statements) {
-      replays_are_runs(@machine, @statements, @survey.reached, route, path)
-    }
-
+    proof replays_are_runs(@machine, @survey.reached, route, path)
     return :reachable(path)
   }
 

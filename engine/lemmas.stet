@@ -9,7 +9,7 @@ import ./meaning {
 import ./promises { are_enough }
 import ./reach { Reached }
 import ./report { Support }
-import ./runs { is_always_true, is_run, state_after, treats_equals_alike }
+import ./runs { is_always_true, is_run, state_after }
 
 pub proof fn inductive_sets_survive<State: Owned + Copy + Equal>(
   machine: Machine<State>,
@@ -40,9 +40,7 @@ pub proof fn survivors_are_always_true<State: Owned + Copy + Equal>(
   set: BitSet,
   n: Size,
 ) {
-  require survives(machine, statements, set),
-    set.has(statements.size),
-    treats_equals_alike(machine.step, statements)
+  require survives(machine, statements, set), set.has(statements.size)
   require set.has(n), n < statements.size
   claim is_always_true(machine.initial, machine.step, statements[n])
 
@@ -73,9 +71,7 @@ proof fn runs_stay_allowed<State: Owned + Copy + Equal>(
   path: Trace<State>,
   count: Int,
 ) {
-  require survives(machine, statements, set),
-    set.has(statements.size),
-    treats_equals_alike(machine.step, statements)
+  require survives(machine, statements, set), set.has(statements.size)
   require is_run(machine.initial, machine.step, path), 0 <= count <= path.steps.size
   decreases count
   claim is_allowed_inside(machine, statements, set, state_after(path, count))
@@ -118,7 +114,6 @@ pub spec fn rule_out_notes<State: Owned>(
 // A route that the survey found, once it's replayed, is a run of the system.
 pub proof fn replays_are_runs<State: Owned + Copy + Equal>(
   machine: Machine<State>,
-  statements: [Statement<State>],
   reached: Reached,
   route: [StepId],
   path: Trace<State>,
@@ -126,7 +121,6 @@ pub proof fn replays_are_runs<State: Owned + Copy + Equal>(
   require has_true_arrivals(machine, reached),
     reached.is_route(route),
     machine.is_replay(path, route)
-  require treats_equals_alike(machine.step, statements)
   claim is_run(machine.initial, machine.step, path)
 
   prove every at, next in path.steps { machine.steps(state_after(path, at)).has(next) } by {

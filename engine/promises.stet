@@ -3,7 +3,7 @@ import bitset { BitSet }
 import ./machine { Machine, Statement, Trace }
 import ./meaning { fails_in, is_minimal_proof, is_named, is_proof, is_true, survives }
 import ./report { Counterexample, Dropped, Example, Invariant, Report, Support, Survivors, Verdict }
-import ./runs { is_run, state_after, treats_equals_alike }
+import ./runs { is_run, state_after }
 
 // No statement that could survive is dropped, and what a complete check leaves does survive.
 pub spec fn has_largest_survivors<State: Owned + Copy + Equal>(
@@ -119,9 +119,7 @@ pub spec fn ends_in_failure<State: Owned + Copy + Equal>(
 ) -> Bool {
   opaque
   fails_in(machine, statements, goal, state_after(path, path.steps.size))
-    and if treats_equals_alike(machine.step, statements) {
-      is_run(machine.initial, machine.step, path)
-    }
+    and is_run(machine.initial, machine.step, path)
 }
 
 // The example is a step that the system really takes, and it breaks this statement.

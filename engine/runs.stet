@@ -45,35 +45,3 @@ pub proof fn copies_agree<State: Owned + Equal>(
     if identical(given, copied) { given.is_true_in(state) == copied.is_true_in(state) }
   }
 }
-
-// States that are `==` get the same answers, and the same steps in any order. This can only be
-// false if equal states can be told apart, as by the order of a Set or the sign of a zero.
-pub spec fn treats_equals_alike<State: Owned + Equal>(
-  step: fn(State) -> List<Step<State>>,
-  statements: [Statement<State>],
-) -> Bool {
-  opaque
-  every a: State {
-    every b: State {
-      if a == b { are_alike(step, statements, a, b) }
-    }
-  }
-}
-
-pub spec fn are_alike<State: Owned + Equal>(
-  step: fn(State) -> List<Step<State>>,
-  statements: [Statement<State>],
-  a: State,
-  b: State,
-) -> Bool {
-  (every statement in statements { statement.is_true_in(a) == statement.is_true_in(b) })
-    and every next in steps_from(step, a) { steps_from(step, b).has(next) }
-}
-
-// So that condition asks nothing of a system whose equal states are identical, such as Ints.
-pub proof fn ints_are_treated_alike(
-  step: fn(Int) -> List<Step<Int>>,
-  statements: [Statement<Int>],
-) {
-  claim treats_equals_alike(step, statements)
-}
