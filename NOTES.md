@@ -4,16 +4,15 @@
 - **Who supplies a path?** "A breaking state is called reachable only when a path from an initial state is supplied" doesn't say. Here the package searches for one, and supplies it in the report.
 - **What if a step leaves the declared domain?** The spec is silent. Here, if such a step starts in a state that the survivors allow, nothing is proved and the report shows the step. Ignoring it could prove a false claim.
 - **May the safety claim help to prove itself?** Here it may: it's treated as one more candidate, so it can be assumed before a step, can support the others, and is listed among the survivors or the dropped.
-- **What if two states are `==` but behave differently,** as when a step only takes the first item of a Set? The spec is silent. Here they're one state, and only the copy that the fields give is stepped from. The package can't tell them apart, so rules 1 and 5 depend on the designer not doing so, and a false claim can be called proved. The alternative is to require `State: Key`, so that a state with a Set, a Map or a float doesn't compile. That would also turn away the systems that use those rightly.
 - **What if a step changes the length of a list whose items are fields?** The spec is silent. Here `fields` is run on the result, so the check fails with `:varying_fields`, or panics if `fields` indexes past the end, even if the survivors rule that step out. The alternative is to report a step out of the domain, which would hide fields that really vary and couldn't stop the panic.
 - **Should `one_of` be fast for a long list?** Here it only asks for `==`, so it searches the list at every step, and a field with n values takes time in proportion to n². The alternative is a second kind of field, whose values have to be keys or sorted.
 
 ## Rules that must always hold
-1. If I'm told that my claim is proved, no run of my system ever breaks it.
+1. If I'm told that my claim is proved, no run of my system ever breaks it, whatever type my state has.
 2. I'm never told that something is proved while a state or a step of my domain is unchecked, and the check never goes over my budget.
 3. The survivors are the largest set of my statements that holds at the start and survives every step, so none is dropped without need.
 4. The order in which I list my candidates changes nothing.
-5. A state is only called reachable if I'm given a path to it that I can replay from an initial state.
+5. A state is only called reachable if I'm given a path to it that I can replay from an initial state, whatever type my state has.
 6. Every before-and-after example is a real step of my system, and breaks the statement that it's shown for.
 7. The statements listed as a proof, or as another's support, are enough, and none of them can be left out.
 
@@ -22,7 +21,5 @@
 - The budget doesn't cover asking the statements about the initial states, or taking a step again to show it in the report.
 - A step that leaves the domain drops no statement, since none is asked about the state that it ends in.
 - If the claim fails and a step also leaves the domain, the verdict is about the claim, and the step is in the report's `escape`. The exception is when a run really leaves the domain and no path to the claim's failure was found, which gives `:leaves_domain`.
-- States that are `==` may list their steps in different orders, as a loop over a Set does.
 - A value that's listed twice in `one_of` only makes its states be counted and examined twice.
 - Fields that depend on each other are refused once the check meets a state that shows it, which a small budget may not reach. They're let through where that does no harm, as when a range only shifts with an earlier field.
-- A NaN is outside the domain even if `one_of` lists it, since it isn't `==` to itself.

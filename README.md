@@ -47,7 +47,7 @@ Proved by never 5 and even
 demo/main.stet does the same for Peterson's lock.
 
 ## Describing a system
-- **A state** is any type of your own. States that are `==` are taken to be the same state, so what can happen next and what's true mustn't depend on the order of a Set or a Map, the sign of a zero, or anything that your own `equals` ignores. Nothing checks that, and if you break it, **a false claim can be called proved**. Where order matters, use a List.
+- **A state** is any type that can be a key, such as a record or a variant of whole numbers, Bools, Texts, Lists, arrays, tuples and optionals. A program that checks any other doesn't compile, and there's no way to opt out. That turns away a state that holds a Set, a Map, a Deque, a float or a record with its own `equals`, at any depth. Instead, write a flag for each possible member of a set, a sorted List, or a plain List where order matters.
 - **`fields`** makes one call for each field: `flag(edit x)`, `number(edit x, low, high)` or `one_of(edit x, values)`. Their combinations are the *domain*. One field's values can't depend on another's, and a field that you leave out has to stay constant. `fields` is also run on the state where each step ends, even outside the domain, so a step mustn't change the length of a list whose items it declares.
 - **`step`** lists all that can happen next, which may be nothing. It and the statements are asked about every state in the domain, even an absurd one, and about no other.
 - **The budget** counts the states and the steps that are examined. A proof takes one for each state of the domain and one for each step from it. Reachable states go first, so a budget that's too small for a proof can still refute a claim.
@@ -82,7 +82,6 @@ The claims are on `check`, `investigate` and `survey.run`, and in proved.stet. e
 
 **Where the proofs stop**
 - They cover any system whose state is an Int, whatever its fields, steps and statements. All but the one about order also cover this project's three systems of records. Other types run the same code, which isn't proved for them here.
-- What's said of runs and paths assumes that states which are `==` get the same answers from your statements, and the same steps in any order. Nothing checks that.
 - They don't say that a check returns. That it doesn't panic or loop, and only fails with a `Problem` when it should, is only tested.
 - Those that depend on the domain are about `investigate`, which does the work for `check`. That `check` hands it your fields and all your statements is only tested.
 - They take "the domain" to be the states that get a number. That those are all the combinations of your fields' values is only tested.

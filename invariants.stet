@@ -27,7 +27,10 @@ pub type Budget = Int where it >= 0
 // Drops each statement that's false at the start or that a step breaks, until the rest survive
 // together. The safety claim is treated as one more candidate, and is proved if it survives a
 // complete check. Every statement needs a name of its own.
-pub fn check<State: Owned + Copy + Equal>(
+//
+// A state has to be a Key, because only one of any equal states is examined. Equal keys are the
+// same value, but equal Sets, Maps or floats can be told apart, and so could take different steps.
+pub fn check<State: Owned + Copy + Key>(
   system: System<State>,
   safety: Statement<State>,
   candidates: [Statement<State>],

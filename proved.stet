@@ -3,7 +3,7 @@ import ./engine/ordering { sorts_agree }
 import ./invariants { Budget, Statement, System, check }
 
 // The order of the candidates changes nothing in the report.
-pub proof fn order_is_ignored<State: Owned + Copy + Equal>(
+pub proof fn order_is_ignored<State: Owned + Copy + Key>(
   system: System<State>,
   safety: Statement<State>,
   a: [Statement<State>],

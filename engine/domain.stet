@@ -55,7 +55,7 @@ fn Fields.stop_for(edit self, reason: Stop) {
   if @stop is none { @stop = reason }
 }
 
-pub type Domain<State: Owned + Copy + Equal> {
+pub type Domain<State: Owned + Copy + Key> {
   declare: fn(edit State, edit Fields),
 
   // Gives its value to any part of a state that isn't declared.
@@ -78,8 +78,8 @@ pub fn Domain.state_at(self, number: Int) -> State fails Problem {
   state = @with_digits(@template, number)
 
   // Each field was declared while the later ones still had the template's values. If it depends on
-  // one of those, it comes out differently now. A state with a NaN always would, so it's let off.
-  if @with_digits(state, number) != state and state == state { fail :varying_fields }
+  // one of those, it comes out differently now.
+  if @with_digits(state, number) != state { fail :varying_fields }
   state
 }
 

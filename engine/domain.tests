@@ -91,12 +91,3 @@ test "the states of any fields are just the combinations of their values" (range
   expect states.sorted() == combinations.sorted()
   for number, state in states { expect domain.number_of(state) == number }
 }
-
-fn reading_fields(edit reading: F64, edit fields: Fields) {
-  fields.one_of(edit reading, [1.0, 0.0 / 0.0])
-}
-
-test "a NaN equals no value, so it's outside the domain even if it's listed" {
-  domain = Domain<F64>.new(reading_fields, 1.0)
-  expect domain.number_of(domain.state_at(1)) is none
-}

@@ -27,7 +27,7 @@ import ./survey { Survey, true_in }
 // The safety claim is the first of the statements.
 const safety: Size = 0
 
-type Findings<State: Owned + Copy + Equal> {
+type Findings<State: Owned + Copy + Key> {
   machine: read Machine<State>,
   statements: [Statement<State>],
   survey: Survey,
@@ -42,7 +42,7 @@ type Findings<State: Owned + Copy + Equal> {
     is_justified(@survey.log.effects, @elimination.survivors, removal)
   }
 
-pub fn investigate<State: Owned + Copy + Equal>(
+pub fn investigate<State: Owned + Copy + Key>(
   machine: Machine<State>,
   statements: [Statement<State>],
   budget: Int,
@@ -93,7 +93,7 @@ pub fn investigate<State: Owned + Copy + Equal>(
   Findings { machine, statements, survey: examined, elimination }.report()
 }
 
-fn true_at_start<State: Owned + Copy + Equal>(
+fn true_at_start<State: Owned + Copy + Key>(
   machine: Machine<State>,
   statements: [Statement<State>],
 ) -> BitSet {

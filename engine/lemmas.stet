@@ -11,7 +11,7 @@ import ./reach { Reached }
 import ./report { Support }
 import ./runs { is_always_true, is_run, state_after }
 
-pub proof fn inductive_sets_survive<State: Owned + Copy + Equal>(
+pub proof fn inductive_sets_survive<State: Owned + Copy + Key>(
   machine: Machine<State>,
   statements: [Statement<State>],
   effects: [Effect],
@@ -23,7 +23,7 @@ pub proof fn inductive_sets_survive<State: Owned + Copy + Equal>(
   claim survives(machine, statements, set)
 }
 
-pub proof fn surviving_sets_are_inductive<State: Owned + Copy + Equal>(
+pub proof fn surviving_sets_are_inductive<State: Owned + Copy + Key>(
   machine: Machine<State>,
   statements: [Statement<State>],
   log: EffectLog,
@@ -34,7 +34,7 @@ pub proof fn surviving_sets_are_inductive<State: Owned + Copy + Equal>(
 }
 
 // Statements that survive, and keep the system in its domain, are true on every run.
-pub proof fn survivors_are_always_true<State: Owned + Copy + Equal>(
+pub proof fn survivors_are_always_true<State: Owned + Copy + Key>(
   machine: Machine<State>,
   statements: [Statement<State>],
   set: BitSet,
@@ -54,7 +54,7 @@ pub proof fn survivors_are_always_true<State: Owned + Copy + Equal>(
 }
 
 // The set allows the state, which is equal to one of the domain's.
-spec fn is_allowed_inside<State: Owned + Copy + Equal>(
+spec fn is_allowed_inside<State: Owned + Copy + Key>(
   machine: Machine<State>,
   statements: [Statement<State>],
   set: BitSet,
@@ -64,7 +64,7 @@ spec fn is_allowed_inside<State: Owned + Copy + Equal>(
     and any number in 0..machine.domain.size { machine.domain.state(number) == state }
 }
 
-proof fn runs_stay_allowed<State: Owned + Copy + Equal>(
+proof fn runs_stay_allowed<State: Owned + Copy + Key>(
   machine: Machine<State>,
   statements: [Statement<State>],
   set: BitSet,
@@ -82,7 +82,7 @@ proof fn runs_stay_allowed<State: Owned + Copy + Equal>(
 }
 
 // Supports that rule out each noted step that breaks the goal do so for every real one.
-pub proof fn supports_are_enough<State: Owned + Copy + Equal>(
+pub proof fn supports_are_enough<State: Owned + Copy + Key>(
   machine: Machine<State>,
   statements: [Statement<State>],
   effects: [Effect],
@@ -112,7 +112,7 @@ pub spec fn rule_out_notes<State: Owned>(
 }
 
 // A route that the survey found, once it's replayed, is a run of the system.
-pub proof fn replays_are_runs<State: Owned + Copy + Equal>(
+pub proof fn replays_are_runs<State: Owned + Copy + Key>(
   machine: Machine<State>,
   reached: Reached,
   route: [StepId],
@@ -130,7 +130,7 @@ pub proof fn replays_are_runs<State: Owned + Copy + Equal>(
   }
 }
 
-proof fn arrives<State: Owned + Copy + Equal>(
+proof fn arrives<State: Owned + Copy + Key>(
   machine: Machine<State>,
   id: StepId,
   step: Step<State>,

@@ -26,7 +26,7 @@ pub spec fn Statement.is_true_in(self, state: State) -> Bool {
   false
 }
 
-pub type Machine<State: Owned + Copy + Equal> {
+pub type Machine<State: Owned + Copy + Key> {
   pub readonly domain: Domain<State>,
   pub readonly initial: List<State>,
   pub readonly step: fn(State) -> List<Step<State>>,
@@ -81,8 +81,6 @@ pub fn Machine.follow(self, route: Route) -> Trace<State> fails Problem {
 
   var path = Trace<State> { start: @domain.state_at(route[0].state), steps: [] }
 
-  // Each step is taken from the domain's own copy of its state. The path's end is equal to that,
-  // but may list its steps in another order, as when it holds a Set.
   for at, id in route {
     invariant identical(path.start, @domain.state(route[0].state)) and path.steps.size == at
     invariant every i in 0..at { @is_step(path.steps[i], route[i]) }

@@ -12,7 +12,7 @@ pub spec fn is_true<State: Owned>(statements: [Statement<State>], n: Int, state:
 }
 
 // Whether a statement is false where a step ends. Outside the domain, only the last one is.
-pub spec fn fails_in<State: Owned + Copy + Equal>(
+pub spec fn fails_in<State: Owned + Copy + Key>(
   machine: Machine<State>,
   statements: [Statement<State>],
   n: Int,
@@ -22,7 +22,7 @@ pub spec fn fails_in<State: Owned + Copy + Equal>(
 }
 
 // The effect says just what's true before a step between these states, and which of that is left.
-pub spec fn describes<State: Owned + Copy + Equal>(
+pub spec fn describes<State: Owned + Copy + Key>(
   machine: Machine<State>,
   statements: [Statement<State>],
   effect: Effect,
@@ -37,7 +37,7 @@ pub spec fn describes<State: Owned + Copy + Equal>(
 }
 
 // The step exists, and the effect describes it.
-pub spec fn is_true_note<State: Owned + Copy + Equal>(
+pub spec fn is_true_note<State: Owned + Copy + Key>(
   machine: Machine<State>,
   statements: [Statement<State>],
   effect: Effect,
@@ -50,7 +50,7 @@ pub spec fn is_true_note<State: Owned + Copy + Equal>(
     and describes(machine, statements, effect, state, machine.steps(state)[id.position].after)
 }
 
-pub spec fn is_truthful<State: Owned + Copy + Equal>(
+pub spec fn is_truthful<State: Owned + Copy + Key>(
   machine: Machine<State>,
   statements: [Statement<State>],
   log: EffectLog,
@@ -60,7 +60,7 @@ pub spec fn is_truthful<State: Owned + Copy + Equal>(
 
 // For each statement that this step breaks, some effect breaks it too, from a state that's no
 // easier to rule out.
-pub spec fn is_step_noted<State: Owned + Copy + Equal>(
+pub spec fn is_step_noted<State: Owned + Copy + Key>(
   machine: Machine<State>,
   statements: [Statement<State>],
   effects: [Effect],
@@ -78,7 +78,7 @@ pub spec fn is_step_noted<State: Owned + Copy + Equal>(
   }
 }
 
-pub spec fn is_state_noted<State: Owned + Copy + Equal>(
+pub spec fn is_state_noted<State: Owned + Copy + Key>(
   machine: Machine<State>,
   statements: [Statement<State>],
   effects: [Effect],
@@ -90,7 +90,7 @@ pub spec fn is_state_noted<State: Owned + Copy + Equal>(
   }
 }
 
-pub spec fn is_all_noted<State: Owned + Copy + Equal>(
+pub spec fn is_all_noted<State: Owned + Copy + Key>(
   machine: Machine<State>,
   statements: [Statement<State>],
   effects: [Effect],
@@ -108,7 +108,7 @@ pub spec fn allows<State: Owned>(
   }
 }
 
-pub spec fn holds_at_start<State: Owned + Copy + Equal>(
+pub spec fn holds_at_start<State: Owned + Copy + Key>(
   machine: Machine<State>,
   statements: [Statement<State>],
   set: BitSet,
@@ -117,7 +117,7 @@ pub spec fn holds_at_start<State: Owned + Copy + Equal>(
 }
 
 // No step breaks the goal, from a state of the domain that the assumed statements allow.
-pub spec fn keeps<State: Owned + Copy + Equal>(
+pub spec fn keeps<State: Owned + Copy + Key>(
   machine: Machine<State>,
   statements: [Statement<State>],
   assumed: BitSet,
@@ -132,7 +132,7 @@ pub spec fn keeps<State: Owned + Copy + Equal>(
 }
 
 // The statements hold at the start, and survive every step together.
-pub spec fn survives<State: Owned + Copy + Equal>(
+pub spec fn survives<State: Owned + Copy + Key>(
   machine: Machine<State>,
   statements: [Statement<State>],
   set: BitSet,
@@ -156,7 +156,7 @@ pub spec fn is_named<State: Owned>(statements: [Statement<State>], set: BitSet, 
 }
 
 // The set has the safety claim, keeps the system in its domain, and survives.
-pub spec fn is_proof<State: Owned + Copy + Equal>(
+pub spec fn is_proof<State: Owned + Copy + Key>(
   machine: Machine<State>,
   statements: [Statement<State>],
   set: BitSet,
@@ -164,7 +164,7 @@ pub spec fn is_proof<State: Owned + Copy + Equal>(
   set.has(0) and set.has(statements.size) and survives(machine, statements, set)
 }
 
-pub spec fn is_minimal_proof<State: Owned + Copy + Equal>(
+pub spec fn is_minimal_proof<State: Owned + Copy + Key>(
   machine: Machine<State>,
   statements: [Statement<State>],
   set: BitSet,
@@ -175,7 +175,7 @@ pub spec fn is_minimal_proof<State: Owned + Copy + Equal>(
 }
 
 // The step exists and ends in the state with this number. With no step, that's an initial state.
-pub spec fn leads_to<State: Owned + Copy + Equal>(
+pub spec fn leads_to<State: Owned + Copy + Key>(
   machine: Machine<State>,
   arrival: StepId?,
   number: Int,
@@ -189,7 +189,7 @@ pub spec fn leads_to<State: Owned + Copy + Equal>(
   }
 }
 
-pub spec fn has_true_arrivals<State: Owned + Copy + Equal>(
+pub spec fn has_true_arrivals<State: Owned + Copy + Key>(
   machine: Machine<State>,
   reached: Reached,
 ) -> Bool {

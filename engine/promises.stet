@@ -6,7 +6,7 @@ import ./report { Counterexample, Dropped, Example, Invariant, Report, Support, 
 import ./runs { is_run, state_after }
 
 // No statement that could survive is dropped, and what a complete check leaves does survive.
-pub spec fn has_largest_survivors<State: Owned + Copy + Equal>(
+pub spec fn has_largest_survivors<State: Owned + Copy + Key>(
   machine: Machine<State>,
   statements: [Statement<State>],
   report: Report<State>,
@@ -34,7 +34,7 @@ pub spec fn lists<State: Owned>(
 }
 
 // A complete check finds a proof if the statements have one.
-pub spec fn misses_no_proof<State: Owned + Copy + Equal>(
+pub spec fn misses_no_proof<State: Owned + Copy + Key>(
   machine: Machine<State>,
   statements: [Statement<State>],
   report: Report<State>,
@@ -47,7 +47,7 @@ pub spec fn misses_no_proof<State: Owned + Copy + Equal>(
 }
 
 // The statements of a proof are enough, and none of them can be left out.
-pub spec fn has_minimal_proof<State: Owned + Copy + Equal>(
+pub spec fn has_minimal_proof<State: Owned + Copy + Key>(
   machine: Machine<State>,
   statements: [Statement<State>],
   verdict: Verdict<State>,
@@ -61,7 +61,7 @@ pub spec fn has_minimal_proof<State: Owned + Copy + Equal>(
 }
 
 // Each failure in the report comes with a real step or run that shows it.
-pub spec fn has_real_counterexamples<State: Owned + Copy + Equal>(
+pub spec fn has_real_counterexamples<State: Owned + Copy + Key>(
   machine: Machine<State>,
   statements: [Statement<State>],
   report: Report<State>,
@@ -73,7 +73,7 @@ pub spec fn has_real_counterexamples<State: Owned + Copy + Equal>(
     and every each in report.dropped { is_explained(machine, statements, each) }
 }
 
-pub spec fn is_backed<State: Owned + Copy + Equal>(
+pub spec fn is_backed<State: Owned + Copy + Key>(
   machine: Machine<State>,
   statements: [Statement<State>],
   verdict: Verdict<State>,
@@ -86,7 +86,7 @@ pub spec fn is_backed<State: Owned + Copy + Equal>(
   }
 }
 
-pub spec fn is_explained<State: Owned + Copy + Equal>(
+pub spec fn is_explained<State: Owned + Copy + Key>(
   machine: Machine<State>,
   statements: [Statement<State>],
   dropped: Dropped<State>,
@@ -98,7 +98,7 @@ pub spec fn is_explained<State: Owned + Copy + Equal>(
   }
 }
 
-pub spec fn is_counterexample<State: Owned + Copy + Equal>(
+pub spec fn is_counterexample<State: Owned + Copy + Key>(
   machine: Machine<State>,
   statements: [Statement<State>],
   found: Counterexample<State>,
@@ -111,7 +111,7 @@ pub spec fn is_counterexample<State: Owned + Copy + Equal>(
 }
 
 // The path can be replayed from an initial state, and this statement is false where it ends.
-pub spec fn ends_in_failure<State: Owned + Copy + Equal>(
+pub spec fn ends_in_failure<State: Owned + Copy + Key>(
   machine: Machine<State>,
   statements: [Statement<State>],
   path: Trace<State>,
@@ -123,7 +123,7 @@ pub spec fn ends_in_failure<State: Owned + Copy + Equal>(
 }
 
 // The example is a step that the system really takes, and it breaks this statement.
-pub spec fn shows_break<State: Owned + Copy + Equal>(
+pub spec fn shows_break<State: Owned + Copy + Key>(
   machine: Machine<State>,
   statements: [Statement<State>],
   example: Example<State>,
@@ -134,7 +134,7 @@ pub spec fn shows_break<State: Owned + Copy + Equal>(
     and fails_in(machine, statements, goal, example.after)
 }
 
-pub spec fn is_real<State: Owned + Copy + Equal>(
+pub spec fn is_real<State: Owned + Copy + Key>(
   machine: Machine<State>,
   example: Example<State>,
 ) -> Bool {
@@ -146,7 +146,7 @@ pub spec fn is_real<State: Owned + Copy + Equal>(
 }
 
 // Each invariant has the right supports, and so does staying in the domain.
-pub spec fn has_right_supports<State: Owned + Copy + Equal>(
+pub spec fn has_right_supports<State: Owned + Copy + Key>(
   machine: Machine<State>,
   statements: [Statement<State>],
   report: Report<State>,
@@ -156,7 +156,7 @@ pub spec fn has_right_supports<State: Owned + Copy + Equal>(
   }) and if report.survivors is :invariants(all) { are_supported(machine, statements, all) }
 }
 
-pub spec fn are_supported<State: Owned + Copy + Equal>(
+pub spec fn are_supported<State: Owned + Copy + Key>(
   machine: Machine<State>,
   statements: [Statement<State>],
   all: [Invariant<State>],
@@ -168,7 +168,7 @@ pub spec fn are_supported<State: Owned + Copy + Equal>(
   }
 }
 
-pub spec fn are_supports<State: Owned + Copy + Equal>(
+pub spec fn are_supports<State: Owned + Copy + Key>(
   machine: Machine<State>,
   statements: [Statement<State>],
   supports: [Support<State>],
@@ -180,7 +180,7 @@ pub spec fn are_supports<State: Owned + Copy + Equal>(
 }
 
 // Each step that breaks the goal starts in a state that some support rules out.
-pub spec fn are_enough<State: Owned + Copy + Equal>(
+pub spec fn are_enough<State: Owned + Copy + Key>(
   machine: Machine<State>,
   statements: [Statement<State>],
   supports: [Support<State>],
@@ -197,7 +197,7 @@ pub spec fn are_enough<State: Owned + Copy + Equal>(
 }
 
 // Each support's example breaks the goal, and only that support rules it out.
-pub spec fn are_all_needed<State: Owned + Copy + Equal>(
+pub spec fn are_all_needed<State: Owned + Copy + Key>(
   machine: Machine<State>,
   statements: [Statement<State>],
   supports: [Support<State>],

@@ -8,7 +8,7 @@ pub spec fn state_after<State: Owned>(path: Trace<State>, count: Int) -> State {
 }
 
 // The path starts in an initial state, and each of its steps is one that the system can take there.
-pub spec fn is_run<State: Owned + Equal>(
+pub spec fn is_run<State: Owned + Key>(
   initial: [State],
   step: fn(State) -> List<Step<State>>,
   path: Trace<State>,
@@ -18,7 +18,7 @@ pub spec fn is_run<State: Owned + Equal>(
 }
 
 // No run breaks the statement.
-pub spec fn is_always_true<State: Owned + Equal>(
+pub spec fn is_always_true<State: Owned + Key>(
   initial: [State],
   step: fn(State) -> List<Step<State>>,
   statement: Statement<State>,
@@ -30,7 +30,7 @@ pub spec fn is_always_true<State: Owned + Equal>(
 }
 
 // A statement is always true if its copy is.
-pub proof fn copies_agree<State: Owned + Equal>(
+pub proof fn copies_agree<State: Owned + Key>(
   initial: [State],
   step: fn(State) -> List<Step<State>>,
   given: Statement<State>,

@@ -28,7 +28,7 @@ pub type Survey {
 }
   claim 0 <= @states and 0 <= @steps and @states + @steps <= @budget
 
-pub fn run<State: Owned + Copy + Equal>(
+pub fn run<State: Owned + Copy + Key>(
   machine: Machine<State>,
   statements: [Statement<State>],
   budget: Int,
@@ -86,7 +86,7 @@ pub fn run<State: Owned + Copy + Equal>(
 }
 
 // Examines a state and all its steps. Returns false if the budget runs out first.
-fn Survey.examine<State: Owned + Copy + Equal>(
+fn Survey.examine<State: Owned + Copy + Key>(
   edit self,
   machine: Machine<State>,
   statements: [Statement<State>],

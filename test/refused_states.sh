@@ -11,7 +11,7 @@ failures=0
 refuses() {
   cat > "$program"
   if said=$(stet check "$program" 2>&1) \
-      || ! echo "$said" | grep -q "error: unmet-trait: \`check.* \`$1\` can't be one"; then
+      || ! echo "$said" | grep -qF "\`check\` needs a key, and \`$1\` can't be one"; then
     printf '%s\n' "This isn't refused for its \`$1\`:" "$(cat "$program")" "$said"
     failures=$((failures + 1))
   fi
