@@ -3,7 +3,7 @@ import ./domain { Domain, Fields }
 import ./effect_log { StepId }
 import ./problem { Problem }
 import ./reach { Route }
-import ./runs { is_always_true }
+import ./runs { is_always_true, is_run }
 
 // One thing that can happen next. `action` is only a label for people to read.
 pub data Step<State> { action: Text, after: State }
@@ -42,11 +42,17 @@ pub fn Machine.new(
     identical(result.initial, initial) and identical(result.step, step)
   }
 
-  // That implies this, but callers would take a long search to see it.
+  // That implies these, but callers would take a long search to see them.
   claim if succeeds {
     every statement: Statement<State> {
       is_always_true(result.initial, result.step, statement)
         == is_always_true(initial, step, statement)
+    }
+  }
+
+  claim if succeeds {
+    every path: Trace<State> {
+      is_run(result.initial, result.step, path) == is_run(initial, step, path)
     }
   }
 
