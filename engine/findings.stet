@@ -266,12 +266,14 @@ fn Findings.dropped(self) -> List<Dropped<State>> fails Problem {
 
   var dropped = List<Dropped<State>>()
   for number, statement in @statements {
-    // Each entry is explained as it's added. Without these two steps, that takes a long search.
+    // Each entry is explained as it's added.
     invariant every each in dropped { is_explained(@machine, @statements, each) }
 
     counterexample = @counterexample_to(number) else continue
     round = @removal_of(number)?.round else 0
     entry = Dropped { name: statement.name, round, counterexample }
+
+    // Without this step, the invariant takes a long search.
     prove is_explained(@machine, @statements, entry)
     dropped.push(entry)
   }

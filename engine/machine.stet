@@ -60,8 +60,6 @@ pub fn Machine.new(
   template = initial.first() else fail :no_initial_states
   domain = Domain<State>.new(fields, template)
   for index, state in initial {
-    invariant every done in initial[..index] { domain.has(done) }
-
     if domain.number_of(state) is none { fail :initial_outside_domain(index) }
   }
 
@@ -89,6 +87,8 @@ pub fn Machine.follow(self, route: Route) -> Trace<State> fails Problem {
 
   for at, id in route {
     invariant identical(path.start, @domain.state(route[0].state)) and path.steps.size == at
+
+    // The path so far is the route so far.
     invariant every i in 0..at { @is_step(path.steps[i], route[i]) }
 
     state = @domain.state_at(id.state)

@@ -50,10 +50,7 @@ pub fn run<State: Owned + Copy + Key>(
 
   var survey = Survey { budget }
   for state in machine.initial {
-    invariant has_true_arrivals(machine, survey.reached)
-
     number = machine.domain.number_of(state) else panic("initial states are in the domain")
-    prove machine.domain.number(state) == number
     prove leads_to(machine, none, number)
     survey.reached.add(number, none)
   }
@@ -61,6 +58,7 @@ pub fn run<State: Owned + Copy + Key>(
   // Reachable states come first, nearest first. So a small budget still finds short paths, and the
   // first step in the log that breaks a statement ends a shortest path to its failure, if any does.
   while survey.reached.next_to_examine() is some(number) {
+    // All that's been noted is true, and each state that's been taken is noted in full.
     invariant is_truthful(machine, statements, survey.log)
       and has_true_arrivals(machine, survey.reached)
     invariant every n: Int {
