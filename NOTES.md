@@ -1,12 +1,5 @@
 # Notes
 
-## Open questions about the spec
-- **Who supplies a path?** "A breaking state is called reachable only when a path from an initial state is supplied" doesn't say. Here the package searches for one, and supplies it in the report.
-- **What if a step leaves the declared domain?** The spec is silent. Here, if such a step starts in a state that the survivors allow, nothing is proved and the report shows the step. Ignoring it could prove a false claim.
-- **May the safety claim help to prove itself?** Here it may: it's treated as one more candidate, so it can be assumed before a step, can support the others, and is listed among the survivors or the dropped.
-- **What if a step changes the length of a list whose items are fields?** The spec is silent. Here `fields` is run on the result, so the check fails with `:varying_fields`, or panics if `fields` indexes past the end, even if the survivors rule that step out. The alternative is to report a step out of the domain, which would hide fields that really vary and couldn't stop the panic.
-- **Should `one_of` be fast for a long list?** Here it only asks for `==`, so it searches the list at every step, and a field with n values takes time in proportion to n². The alternative is a second kind of field, whose values have to be keys or sorted.
-
 ## Rules that must always hold
 1. If I'm told that my claim is proved, no run of my system ever breaks it, whatever type my state has.
 2. I'm never told that something is proved while a state or a step of my domain is unchecked, and the check never goes over my budget.
@@ -17,6 +10,11 @@
 7. The statements listed as a proof, or as another's support, are enough, and none of them can be left out.
 
 ## Other rules
+- The package finds each path, and supplies it in the report.
+- A step out of the domain, from a state that the survivors allow, blocks a proof, and the report shows that step.
+- The safety claim counts as a candidate. So it can be assumed before a step, can support the others, and is listed among the survivors or the dropped.
+- A step mustn't change the length of a list whose items are declared as fields. If one does, the check fails with `:varying_fields`, or panics if `fields` indexes past the end, even if the survivors rule that step out.
+- `one_of` only asks for `==`, and searches its list at every step, so a field with n values takes time in proportion to n².
 - Where several proofs or sets of supports would do, the choice goes by the statements' names. It's one that can't be shrunk, which may not be the one with the fewest statements.
 - The budget doesn't cover asking the statements about the initial states, or taking a step again to show it in the report.
 - A step that leaves the domain drops no statement, since none is asked about the state that it ends in.

@@ -48,7 +48,7 @@ demo/main.stet does the same for Peterson's lock.
 
 ## Describing a system
 - **A state** is any type that can be a key, such as a record or a variant of whole numbers, Bools, Texts, Lists, arrays, tuples and optionals. A program that checks any other doesn't compile, and there's no way to opt out. That turns away a state that holds a Set, a Map, a Deque, a float or a record with its own `equals`, at any depth. Instead, write a flag for each possible member of a set, a sorted List, or a plain List where order matters.
-- **`fields`** makes one call for each field: `flag(edit x)`, `number(edit x, low, high)` or `one_of(edit x, values)`. Their combinations are the *domain*. One field's values can't depend on another's, and a field that you leave out has to stay constant. `fields` is also run on the state where each step ends, even outside the domain, so a step mustn't change the length of a list whose items it declares.
+- **`fields`** makes one call for each field: `flag(edit x)`, `number(edit x, low, high)` or `one_of(edit x, values)`. Their combinations are the *domain*. One field's values can't depend on another's, and a field that you leave out has to stay constant. `fields` is also run on the state where each step ends, even outside the domain, so a step mustn't change the length of a list whose items it declares. A short queue can be declared whole, as in `one_of(edit queue, [[], [0], [1], [0, 0], [0, 1], [1, 0], [1, 1]])`.
 - **`step`** lists all that can happen next, which may be nothing. It and the statements are asked about every state in the domain, even an absurd one, and about no other.
 - **The budget** counts the states and the steps that are examined. A proof takes one for each state of the domain and one for each step from it. Reachable states go first, so a budget that's too small for a proof can still refute a claim.
 
