@@ -78,7 +78,7 @@ On one core, a million states with 5.4 million steps and two statements take abo
 - Every before-and-after example is a real step, and breaks the statement that it's shown for or, likewise, leaves the domain.
 - A proof's statements are enough, and no smaller part of them would do. A statement's supports rule out every step that breaks it, and each has an example that no other rules out.
 
-The claims are on `check`, `investigate` and `survey.run`, and in proved.stet. engine/runs.stet, engine/promises.stet and engine/meaning.stet define their words.
+The claims are on `check`, `investigate` and `survey.run`, and in proved.stet. engine/runs.stet, engine/promises.stet and engine/meaning.stet define their words. None has a condition about equal states. Only one of any states that are `==` is examined, but equal keys are the same value, so your `step` and statements can't tell them apart.
 
 **Where the proofs stop**
 - They cover any system whose state is an Int, whatever its fields, steps and statements. All but the one about order also cover this project's three systems of records. Other types run the same code, which isn't proved for them here.
@@ -95,4 +95,4 @@ The claims are on `check`, `investigate` and `survey.run`, and in proved.stet. e
 - That supports are survivors, that a proof's members only use each other, and which are chosen when several would do.
 - The separate counts of states and steps, that your `step` and statements aren't called beyond the budget in any other way, and the printed report.
 
-The tests compare whole reports with two models that use none of the package's code. One tries every subset of five statements, on thousands of six-state systems. The other follows the rounds plainly, on 40 random systems of 1,320 states in four fields with up to 140 statements. Both vary the budget and the order. test/large.stet runs the second on systems of up to a million states or 238 statements. test/many_statements.stet checks that finding a proof and its supports stays quick, on 15 systems with 400 guesses each.
+The tests compare whole reports with two models that use none of the package's code. One tries every subset of five statements, on thousands of six-state systems. The other follows the rounds plainly, on 40 random systems of 1,320 states in four fields with up to 140 statements. Both vary the budget and the order. test/large.stet runs the second on systems of up to a million states or 238 statements. test/many_statements.stet checks that finding a proof and its supports stays quick, on 15 systems with 400 guesses each. test/refused_states.sh checks that a state which can't be a key doesn't compile.
