@@ -1,13 +1,19 @@
 # Notes
 
+## Open questions
+- Does a lookalike always mean that a new fact is needed? The ticket says so, and with no candidates it's true. But a candidate may rule out the sticking step's first state, and only be rescued at a greater width. For now the lookalike is given all the same, as the ticket asks, and the answer advises a new fact without saying that nothing else could help.
+
 ## Rules that must always hold
 1. If I'm told that my claim is proved, no run of my system ever breaks it, whatever type my state has.
 2. I'm never told that something is proved while a state or a step of my domain is unchecked, and the check never goes over my budget.
 3. The survivors are the largest set of my statements that holds at the start and survives every step, so none is dropped without need.
-4. The order in which I list my candidates changes nothing.
+4. The order in which I list my candidates or my facts changes nothing.
 5. A state is only called reachable if I'm given a path to it that I can replay from an initial state, whatever type my state has.
 6. Every before-and-after example is a real step of my system, and breaks the statement that it's shown for.
 7. The statements listed as a proof, or as another's support, are enough, and none of them can be left out.
+8. If I'm given suggestions, the ordinary check proves my claim with them and my candidates, and no run breaks any of them.
+9. If the budget covers my domain, and some set of guesses proves my claim with my candidates, I get a proof.
+10. A lookalike always comes with a path that I can replay.
 
 ## Other rules
 - The package finds each path, and supplies it in the report.
@@ -21,3 +27,9 @@
 - If the claim fails and a step also leaves the domain, the verdict is about the claim, and the step is in the report's `escape`. The exception is when a run really leaves the domain and no path to the claim's failure was found, which gives `:leaves_domain`.
 - A value that's listed twice in `one_of` only makes its states be counted and examined twice.
 - Fields that depend on each other are refused once the check meets a state that shows it, which a small budget may not reach. They're let through where that does no harm, as when a range only shifts with an earlier field.
+- `suggest` goes over the domain up to four times, and the budget counts each state and step once. It only goes past the first time if that was complete, so it never asks about a state that `check` wouldn't.
+- If a run is found to fail before the budget runs out, `suggest` says that a run fails.
+- A width outside 1 to 4 is refused by its type, as a negative budget is, and isn't a `Problem`.
+- Two facts with one name fail even if no suggestion is needed. If the system or the statements are wrong too, that's the failure that I get.
+- A suggestion's name is taken if the claim, a candidate or another suggestion has it. A fact's name takes nothing.
+- Where several sets of suggestions or several sticking steps would do, the choice goes by the names and the order of the domain. The set is one that can't be shrunk, which may not be the smallest, and the step may have no lookalike although another has.
