@@ -1,0 +1,38 @@
+fn plain(fact: Size) -> Term { Term { fact, is_plain: true } }
+fn negated(fact: Size) -> Term { Term { fact, is_plain: false } }
+
+fn shown(states: [[Bool; 4]], width: Int) -> Guesses {
+  var guesses = Guesses.new(width)
+  for answers in states { guesses.admit(answers) }
+
+  guesses
+}
+
+test "a broken guess is widened, if there's room" {
+  states = [[true, false, false, false], [false, true, false, false]]
+  neither = [false, false, false, false]
+  expect shown(states, 1).allow(neither)
+  expect shown(states, 2).against(neither) == [plain(0), plain(1)]
+  expect shown(states, 2).against([false, false, false, true]) == [negated(3)]
+}
+
+fn all_guesses(width: Int) -> List<Guess> {
+  var all: List<Guess> = [[]]
+  for fact in 0..4 {
+    all += all.flat_map(guess => [guess + [plain(fact)], guess + [negated(fact)]])
+  }
+
+  all.filter(guess => guess.size <= width)
+}
+
+test "what stands is each guess that's always been true, and needs all its terms" (
+  states: List<[Bool; 4]>,
+) {
+  width = each(1..=4)
+  always_true = all_guesses(width).filter(guess => states.all(answers => is_met(guess, answers)))
+  expected = always_true.filter(guess => {
+    always_true.count(other => other.all(term => guess.has(term))) == 1
+  })
+
+  expect shown(states, width).standing == Set.of(expected)
+}
