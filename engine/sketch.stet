@@ -1,0 +1,73 @@
+// All that a search for suggestions needs to know of a system, taken in one pass over its domain.
+//
+// States that give the same answers are of one kind, since no candidate or guess can tell them
+// apart. Every proof assumes the claim, so a state where that's false is left out.
+import ./effect_log { StepId }
+import ./machine { Machine, Statement }
+import ./problem { Problem }
+
+// What's asked about each state. The candidates and the facts are known by their positions.
+pub data Questions<State: Owned> {
+  safety: Statement<State>,
+  candidates: List<Statement<State>>,
+  facts: List<Statement<State>>,
+}
+
+pub data Answers { candidates: List<Bool>, facts: List<Bool> }
+
+pub fn Questions.answers(self, state: State) -> Answers {
+  Answers { candidates: ask(@candidates, state), facts: ask(@facts, state) }
+}
+
+pub fn ask<State: Owned>(statements: [Statement<State>], state: State) -> List<Bool> {
+  statements.map(statement => statement.holds(state))
+}
+
+pub data Kind {
+  answers: Answers,
+
+  // The first step from a state of this kind that breaks the claim or leaves the domain.
+  failure: StepId? = none,
+
+  // The kinds that the other steps lead to.
+  next: Set<Size> = Set(),
+}
+
+// A kind's number is its position.
+pub data Sketch { kinds: List<Kind> = [], starts: Set<Size> = Set() }
+
+// This has no budget, so it's only for a system that a check has examined completely.
+pub fn draw<State: Owned + Copy + Key>(
+  machine: Machine<State>,
+  questions: Questions<State>,
+) -> Sketch fails Problem {
+  var sketch = Sketch {}, numbers = Map<Answers, Size>()
+  for state in machine.initial {
+    start = sketch.number_of(questions.answers(state), edit numbers)
+    sketch.starts.add(start)
+  }
+
+  for number in 0..machine.domain.size {
+    state = machine.domain.state_at(number)
+    if not questions.safety.holds(state) { continue }
+    from = sketch.number_of(questions.answers(state), edit numbers)
+    for position, step in machine.step(state) {
+      if machine.domain.number_of(step.after) is not none and questions.safety.holds(step.after) {
+        to = sketch.number_of(questions.answers(step.after), edit numbers)
+        sketch.kinds[from].next.add(to)
+      } else if sketch.kinds[from].failure is none {
+        sketch.kinds[from].failure = StepId { state: number, position }
+      }
+    }
+  }
+
+  sketch
+}
+
+// Returns the number of the kind that gives these answers, and adds it if it's new.
+fn Sketch.number_of(edit self, take answers: Answers, edit numbers: Map<Answers, Size>) -> Size {
+  if numbers.get(answers) is some(known) { return known }
+  numbers[answers] = @kinds.size
+  @kinds.push(Kind { answers })
+  @kinds.size - 1
+}
