@@ -1,15 +1,19 @@
 // Checks which proposed invariants of a small system survive every step, and whether they prove a
-// safety claim. Describe a `System`, and call `check`.
+// safety claim. Describe a `System`, and call `check`, or `suggest` to have the missing statements
+// guessed for you.
 
 pub module
 
+import ./engine/answer
 import ./engine/domain
 import ./engine/findings
 import ./engine/machine
-import ./engine/ordering { in_order }
+import ./engine/ordering { facts_in_order, in_order }
 import ./engine/problem
 import ./engine/report
 import ./engine/runs { copies_agree, is_always_true, is_run }
+import ./engine/search
+import ./engine/sketch { Questions }
 
 pub data System<State> {
   // Declares the values that each field can have, with one call for each field. Their combinations
@@ -81,10 +85,55 @@ pub fn check<State: Owned + Copy + Key>(
   findings.investigate(checked, statements, budget)
 }
 
+// Checks the claim, and if the candidates don't prove it, looks for statements that would complete
+// the proof. Its guesses join up to `width` of the facts by "or", each plain or negated.
+//
+// The budget counts each state and step once, so one that completes `check` completes this too.
+pub fn suggest<State: Owned + Copy + Key>(
+  system: System<State>,
+  safety: Statement<State>,
+  candidates: [Statement<State>],
+  facts: [Fact<State>],
+  width: Width,
+  budget: Budget,
+) -> Answer<State> fails Problem {
+  unaided = check(system, safety, candidates, budget)
+  questions = Questions {
+    safety,
+    candidates: in_order(safety, candidates)[1..],
+    facts: facts_in_order(facts),
+  }
+
+  checked = machine.Machine<State>.new(system.fields, system.initial, system.step)
+  outcome: Outcome<State> = match unaided.verdict {
+    :proved(_) => :none_needed
+    :refuted(_) | :leaves_domain(:reachable(_)) => :run_fails
+    _ if not unaided.coverage.is_complete => :out_of_budget
+    else => search.search(checked, questions, width)
+  }
+
+  :suggested(suggestions) = outcome else return Answer { outcome, report: unaided }
+
+  // The search only proposes them. It's the ordinary check that says that they're a proof.
+  aided = check(system, safety, candidates + suggestions, budget)
+  if not is_proved_with(aided, suggestions) { panic("the suggestions don't prove the claim") }
+  Answer { outcome, report: aided }
+}
+
+fn is_proved_with<State: Owned>(checked: Report<State>, statements: [Statement<State>]) -> Bool {
+  :invariants(all) = checked.survivors else return false
+  checked.verdict is :proved(_)
+    and statements.all(statement => all.any(each => each.name == statement.name))
+}
+
 // What the designer writes.
 pub type Fields = domain.Fields
 pub type Step<State> = machine.Step<State>
 pub type Statement<State> = machine.Statement<State>
+pub type Width = search.Width
+
+// A test of a state, from which guesses are made. It needn't be an invariant.
+pub type Fact<State> = machine.Statement<State>
 
 // What comes back.
 pub type Report<State> = report.Report<State>
@@ -98,4 +147,7 @@ pub type Counterexample<State> = report.Counterexample<State>
 pub type Example<State> = report.Example<State>
 pub type Trace<State> = machine.Trace<State>
 pub type Coverage = report.Coverage
+pub type Answer<State> = answer.Answer<State>
+pub type Outcome<State> = answer.Outcome<State>
+pub type StickingStep<State> = answer.StickingStep<State>
 pub type Problem = problem.Problem

@@ -31,13 +31,25 @@ pub fn in_order<State: Owned + Copy>(
 
   var statements = candidates.sorted_by(candidate => candidate.name[..])
   statements.insert(0, safety)
+  refuse_duplicates(statements)
+  statements
+}
+
+// Facts are numbered by name too. One may share a statement's name, but not another fact's.
+pub fn facts_in_order<State: Owned + Copy>(facts: [Statement<State>]) -> List<Statement<State>>
+    fails Problem {
+  sorted = facts.sorted_by(fact => fact.name[..])
+  refuse_duplicates(sorted)
+  sorted
+}
+
+fn refuse_duplicates<State: Owned>(statements: [Statement<State>]) fails Problem {
+  claim if succeeds { has_distinct_names(statements) }
 
   var names = Set<Text>()
   for statement in statements {
     if not names.add(statement.name) { fail :duplicate_name(statement.name) }
   }
-
-  statements
 }
 
 pub proof fn sorts_agree<State: Owned + Copy>(

@@ -1,0 +1,104 @@
+// Searches for suggestions, and turns the engine's numbers back into statements and states.
+import ./answer { Outcome, StickingStep }
+import ./effect_log { StepId }
+import ./guesses { Guess }
+import ./machine { Machine, Statement, Trace }
+import ./pool { settle }
+import ./problem { Problem }
+import ./report { Example }
+import ./selection { needed_guesses }
+import ./sketch { Questions, ask, draw }
+import ./survey
+
+pub const max_width = 4
+
+// How many facts a guess may join.
+pub type Width = Int where 1 <= it <= max_width
+
+// Returns `:suggested` or `:stuck`. It's for a system in which a complete check has found neither a
+// proof nor a run that fails.
+pub fn search<State: Owned + Copy + Key>(
+  machine: Machine<State>,
+  questions: Questions<State>,
+  width: Width,
+) -> Outcome<State> fails Problem {
+  drawn = draw(machine, questions)
+  var tried = 1
+  loop {
+    match settle(drawn, tried) {
+      :proves(survivors) =>
+        return :suggested(as_statements(needed_guesses(drawn, survivors), questions))
+      :stuck(id) => if tried == width {
+        return :stuck(sticking_step(machine, questions.facts, id, width))
+      }
+    }
+
+    tried += 1
+  }
+}
+
+// A fact, and the answer to it that makes a suggestion true.
+data Condition<State> { fact: Statement<State>, is_plain: Bool }
+
+fn meets_any<State: Owned>(state: State, conditions: [Condition<State>]) -> Bool {
+  conditions.any(each => each.fact.holds(state) == each.is_plain)
+}
+
+fn Condition.name(self) -> Text {
+  if @is_plain { "({@fact.name})" } else { "not ({@fact.name})" }
+}
+
+fn as_statements<State: Owned + Copy>(
+  guesses: [Guess],
+  questions: Questions<State>,
+) -> List<Statement<State>> {
+  var taken = Set.of([questions.safety.name] + questions.candidates.map(each => each.name))
+  var statements = List<Statement<State>>()
+  for guess in guesses {
+    conditions =
+      guess.map(term => Condition { fact: questions.facts[term.fact], is_plain: term.is_plain })
+
+    var name = conditions.map(each => each.name()).join(" or ")
+    while not taken.add(name) { name += "'" }
+    statements.push(Statement { name, holds: meets_any(_, conditions) })
+  }
+
+  statements.sorted_by(each => each.name[..])
+}
+
+fn sticking_step<State: Owned + Copy + Key>(
+  machine: Machine<State>,
+  facts: [Statement<State>],
+  id: StepId,
+  width: Width,
+) -> StickingStep<State> fails Problem {
+  before = machine.domain.state_at(id.state)
+  step = machine.step(before)[id.position]
+  StickingStep {
+    step: Example { before, action: step.action, after: step.after },
+    lookalike: path_to_answers(machine, facts, ask(facts, before)),
+    can_widen: width < min(max_width, facts.size),
+  }
+}
+
+// Returns a shortest path to a state in which the facts give these answers.
+fn path_to_answers<State: Owned + Copy + Key>(
+  machine: Machine<State>,
+  facts: [Statement<State>],
+  answers: [Bool],
+) -> Trace<State>? fails Problem {
+  if machine.initial.first_where(state => ask(facts, state) == answers) is some(start) {
+    return Trace { start, steps: [] }
+  }
+
+  // The arrivals are in the order in which they were reached, which is nearest first.
+  reached = survey.run(machine, [], Int.max_value()).reached
+  for number, arrival in reached.arrivals {
+    if arrival is some(last) and ask(facts, machine.domain.state_at(number)) == answers {
+      route = reached.route_through(last) else panic("an arrival starts in a reached state")
+      return machine.follow(route)
+    }
+  }
+
+  none
+}
