@@ -1,9 +1,14 @@
 // What a search for suggestions found.
 import ./machine { Statement, Trace }
 import ./report { Example, Report }
+import ./wording
 
 // `report` is what the ordinary check gives for the candidates and any suggestions.
 pub data Answer<State> { outcome: Outcome<State>, report: Report<State> }
+
+Answer<State: Shown + Copy> is Shown {
+  fn text(self) -> Text { wording.describe_answer(self) }
+}
 
 pub type Outcome<State> =
   // These prove the claim with the candidates. They're sorted by name, and none can be left out or

@@ -1,4 +1,5 @@
-// Writes a report for people to read.
+// Writes a report or an answer for people to read.
+import ./answer { Answer, StickingStep }
 import ./machine { Trace }
 import ./report { Counterexample, Coverage, Example, Invariant, Report, Verdict }
 
@@ -32,6 +33,32 @@ pub fn describe<State: Shown + Copy>(report: Report<State>) -> Text {
   }
 
   lines.join("\n")
+}
+
+pub fn describe_answer<State: Shown + Copy>(answer: Answer<State>) -> Text {
+  lines: List<Text> = match answer.outcome {
+    :suggested(statements) => ["Suggestions:"] + statements.map(each => "  {each.name}")
+    :none_needed => ["No suggestions are needed."]
+    :run_fails => ["No suggestion could help, because a run fails."]
+    :out_of_budget => ["No suggestions: the budget ran out."]
+    :stuck(found) => sticking_lines(found)
+  }
+
+  "{lines.join("\n")}\n\n{describe(answer.report)}"
+}
+
+fn sticking_lines<State: Shown>(found: StickingStep<State>) -> List<Text> {
+  var lines = example_lines("No suggestions: the search sticks at this step", found.step)
+  if found.lookalike is some(path) {
+    lines += path_lines("Its first state agrees on every fact with a lookalike, reachable", path)
+    lines.push("No guess can tell the two apart. Try a new fact that does.")
+  } else {
+    remedy = if found.can_widen { "a greater width, or a new fact" } else { "a new fact" }
+    lines.push("No reachable state agrees with its first state on every fact.")
+    lines.push("Try {remedy} that helps to rule that state out.")
+  }
+
+  lines
 }
 
 fn headline<State>(verdict: Verdict<State>) -> Text {
@@ -69,7 +96,7 @@ fn add_counterexample<State: Shown>(
   indent: Str,
 ) {
   explanation = match counterexample {
-    :reachable(path) => path_lines(path)
+    :reachable(path) => path_lines("reachable", path)
     :unreachable(example) => example_lines("from an unreachable state", example)
     :unknown(example) => example_lines("from a state that may or may not be reachable", example)
   }
@@ -77,8 +104,8 @@ fn add_counterexample<State: Shown>(
   for line in explanation { lines.push("{indent}{line}") }
 }
 
-fn path_lines<State: Shown>(path: Trace<State>) -> List<Text> {
-  var lines: List<Text> = ["reachable in {path.steps.size.with_noun("step", "steps")}:"]
+fn path_lines<State: Shown>(lead: Str, path: Trace<State>) -> List<Text> {
+  var lines: List<Text> = ["{lead} in {path.steps.size.with_noun("step", "steps")}:"]
   lines.push("  {path.start}  at the start")
   for step in path.steps { lines.push("  {step.after}  after {step.action}") }
 

@@ -1,5 +1,6 @@
-import invariants { check }
+import invariants { Fact, Statement, Width, check, suggest }
 import ./counter { counter, even, is_not }
+import ./suggestions { big, fact, odd, wrapping }
 
 test "a proof is printed with its supports and what was dropped" {
   expect "{check(counter(0, [8]), is_not(5), [even(), is_not(2), is_not(1)], 100)}" == """
@@ -57,4 +58,49 @@ test "a report says so whenever the budget ran out" {
     "Refuted: the claim is false in a reachable state.",
     "Examined 1 of 10 states and 1 step, and then the budget ran out.",
   ]
+}
+
+// Returns what's printed of an answer before its report, which has to be the rest.
+fn opening(safety: Statement<Int>, facts: [Fact<Int>], width: Width, budget: Int = 100) -> Text {
+  answer = suggest(wrapping(), safety, [], facts, width, budget)
+  "{answer}".strip_suffix("\n\n{answer.report}") else panic("the report doesn't follow")
+}
+
+test "an answer begins with the suggestions, or with why there are none" {
+  expect opening(is_not(5), [fact("over 5", [7, 9]), fact("1 or 3", [1, 3])], 2) == """
+    Suggestions:
+      not (1 or 3)
+      not (over 5)
+    """
+  expect opening(even(), [odd()], 2) == "No suggestions are needed."
+  expect opening(is_not(6), [odd()], 2) == "No suggestion could help, because a run fails."
+  expect opening(is_not(5), [odd()], 2, budget: 19) == "No suggestions: the budget ran out."
+}
+
+test "a sticking step is printed with its lookalike" {
+  expect opening(is_not(5), [big()], 2) == """
+    No suggestions: the search sticks at this step:
+      3  before
+      5  after add two
+    Its first state agrees on every fact with a lookalike, reachable in 2 steps:
+      0  at the start
+      2  after add two
+      4  after add two
+    No guess can tell the two apart. Try a new fact that does.
+    """
+}
+
+test "a greater width is only advised if it would make more guesses" {
+  facts = [3, 0, 2, 4, 6].map(n => fact("n is {n}", [n]))
+  expect opening(is_not(5), facts, 3) == """
+    No suggestions: the search sticks at this step:
+      3  before
+      5  after add two
+    No reachable state agrees with its first state on every fact.
+    Try a greater width, or a new fact that helps to rule that state out.
+    """
+
+  advice = "Try a new fact that helps to rule that state out."
+  expect opening(is_not(5), facts, 4).lines().last() == advice
+  expect opening(is_not(5), facts[..3], 3).lines().last() == advice
 }
