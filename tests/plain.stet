@@ -5,7 +5,7 @@ import invariants { Counterexample, Example, Proof, Report, Statement, Support, 
 // What's wrong with a report.
 pub data Fault { what: Text }
 
-fn ensure(is_right: Bool, what: Str) fails Fault {
+pub fn ensure(is_right: Bool, what: Str) fails Fault {
   if not is_right { fail Fault { what } }
 }
 
@@ -209,7 +209,7 @@ fn Model.audit_counterexample(self, found: Counterexample<State>, goal: Goal, as
     fails Fault {
   match found {
     :reachable(path) => {
-      ensure(@is_run(path), "the path for {goal} can't be replayed")
+      ensure(is_run(@system, path), "the path for {goal} can't be replayed")
       ensure(@fails_in(goal, @positions.get(path.end())), "the path doesn't break {goal}")
       ensure(@distance_to(goal) == path.steps.size, "the path for {goal} isn't a shortest one")
     }
@@ -221,14 +221,14 @@ fn Model.audit_counterexample(self, found: Counterexample<State>, goal: Goal, as
   }
 }
 
-fn Model.is_run(self, path: Trace<State>) -> Bool {
+pub fn is_run<State: Owned + Copy + Key>(system: System<State>, path: Trace<State>) -> Bool {
   var state = path.start
   for step in path.steps {
-    if not @system.step(state).has(step) { return false }
+    if not system.step(state).has(step) { return false }
     state = step.after
   }
 
-  @system.initial.has(path.start)
+  system.initial.has(path.start)
 }
 
 fn Model.audit_verdict(self, report: Report<State>) fails Fault {
