@@ -1,4 +1,6 @@
+import invariants { Fact, Width }
 import system { FakeLog, FakeStdout }
+import /tests/guessing { Puzzle }
 
 test "Peterson's lock is proved once the stronger statements are added" {
   var stdout = FakeStdout.new()
@@ -58,4 +60,42 @@ test "Peterson's lock is proved once the stronger statements are added" {
           Lock \{ phase: [inside, idle], flag: [true, false], turn: 1 }  after P0 enters
 
     """
+}
+
+fn is_in_phase(lock: Lock, me: Int, phase: Phase) -> Bool { lock.phase[me] == phase }
+fn has_flag_up(lock: Lock, me: Int) -> Bool { lock.flag[me] }
+fn is_first_turn(lock: Lock) -> Bool { lock.turn == 0 }
+
+fn puzzle() -> Puzzle<Lock> {
+  var facts: List<Fact<Lock>> = [Fact { name: "turn is 0", holds: is_first_turn }]
+  for me in 0..2 {
+    facts.push(Fact { name: "P{me}'s flag is up", holds: has_flag_up(_, me) })
+    for phase in Phase.all {
+      facts.push(Fact { name: "P{me} is {phase.name}", holds: is_in_phase(_, me, phase) })
+    }
+  }
+
+  start = Lock { phase: [:idle, :idle], flag: [false, false], turn: 0 }
+  Puzzle {
+    system: System { fields: declare, initial: [start], step: steps },
+    safety: Statement { name: "at most one is inside", holds: is_exclusive },
+    facts,
+  }
+}
+
+test "guesses of two facts can't prove Peterson's lock" {
+  expect puzzle().audited(2).outcome is :stuck(found) and found.lookalike is none
+}
+
+test "guesses of three facts prove Peterson's lock, even if four are allowed" {
+  set_time_limit(120s)
+  answer = puzzle().audited(Width(each(3, 4)))
+  expect answer.report.verdict is :proved(_)
+  expect answer.report.coverage.states == 128 and answer.report.coverage.steps == 240
+  expect answer.suggestions().map(each => each.name) == [
+    "(P0 is idle) or (P0's flag is up)",
+    "(P1 is idle) or (P1's flag is up)",
+    "not (P0 is inside) or not (P1 is waiting) or (turn is 0)",
+    "not (P0 is waiting) or not (P1 is inside) or not (turn is 0)",
+  ]
 }
