@@ -5,7 +5,7 @@ import ./lemmas {
   inductive_sets_survive, replays_are_runs, supports_are_enough, surviving_sets_are_inductive,
   survivors_are_always_true,
 }
-import ./machine { Machine, Statement, Trace }
+import ./machine { Machine, Statement, Trace, ask }
 import ./meaning {
   describes, fails_in, has_distinct_names, has_true_arrivals, holds_at_start, is_all_noted,
   is_minimal_proof, is_named, is_proof, is_true, is_truthful, survives,
@@ -296,7 +296,7 @@ fn Findings.counterexample_to(self, statement: Size) -> Counterexample<State>? f
   if @elimination.survivors.has(statement) { return none }
 
   removal = @removal_of(statement) else {
-    start = @machine.initial.first_where(state => not @statements[statement].holds(state))
+    start = @machine.initial.first_where(state => not ask(@statements[statement], state))
       else panic("a statement that no round removed was false at the start")
     return :reachable(Trace { start, steps: [] })
   }

@@ -19,10 +19,14 @@ pub fn Trace.end(self) -> read State {
 // Something that's true or false of each state. `holds` is only asked about states in the domain.
 pub data Statement<State> { name: Text, holds: fn(State) -> Bool }
 
+// The engine always asks through this. A suggestion's `holds` calls its facts' `holds`, and because
+// of that recursion, a proof can't tell that two direct calls give the same answer.
+pub fn ask<State>(statement: Statement<State>, state: State) -> Bool { statement.holds(state) }
+
 // `holds`, for claims. It's false where that would panic.
 pub spec fn Statement.is_true_in(self, state: State) -> Bool {
   opaque
-  if @holds(state) returns answer { return answer }
+  if ask(self, state) returns answer { return answer }
   false
 }
 

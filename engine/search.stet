@@ -7,7 +7,7 @@ import ./pool { settle }
 import ./problem { Problem }
 import ./report { Example }
 import ./selection { needed_guesses }
-import ./sketch { Questions, ask, draw }
+import ./sketch { Questions, ask_all, draw }
 import ./survey
 
 pub const max_width = 4
@@ -76,7 +76,7 @@ fn sticking_step<State: Owned + Copy + Key>(
   step = machine.step(before)[id.position]
   StickingStep {
     step: Example { before, action: step.action, after: step.after },
-    lookalike: path_to_answers(machine, facts, ask(facts, before)),
+    lookalike: path_to_answers(machine, facts, ask_all(facts, before)),
     can_widen: width < min(max_width, facts.size),
   }
 }
@@ -87,14 +87,14 @@ fn path_to_answers<State: Owned + Copy + Key>(
   facts: [Statement<State>],
   answers: [Bool],
 ) -> Trace<State>? fails Problem {
-  if machine.initial.first_where(state => ask(facts, state) == answers) is some(start) {
+  if machine.initial.first_where(state => ask_all(facts, state) == answers) is some(start) {
     return Trace { start, steps: [] }
   }
 
   // The arrivals are in the order in which they were reached, which is nearest first.
   reached = survey.run(machine, [], Int.max_value()).reached
   for number, arrival in reached.arrivals {
-    if arrival is some(last) and ask(facts, machine.domain.state_at(number)) == answers {
+    if arrival is some(last) and ask_all(facts, machine.domain.state_at(number)) == answers {
       route = reached.route_through(last) else panic("an arrival starts in a reached state")
       return machine.follow(route)
     }

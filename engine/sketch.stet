@@ -3,7 +3,7 @@
 // States that give the same answers are of one kind, since no candidate or guess can tell them
 // apart. Every proof assumes the claim, so a state where that's false is left out.
 import ./effect_log { StepId }
-import ./machine { Machine, Statement }
+import ./machine { Machine, Statement, ask }
 import ./problem { Problem }
 
 // What's asked about each state. The candidates and the facts are known by their positions.
@@ -16,11 +16,11 @@ pub data Questions<State: Owned> {
 pub data Answers { candidates: List<Bool>, facts: List<Bool> }
 
 pub fn Questions.answers(self, state: State) -> Answers {
-  Answers { candidates: ask(@candidates, state), facts: ask(@facts, state) }
+  Answers { candidates: ask_all(@candidates, state), facts: ask_all(@facts, state) }
 }
 
-pub fn ask<State: Owned>(statements: [Statement<State>], state: State) -> List<Bool> {
-  statements.map(statement => statement.holds(state))
+pub fn ask_all<State: Owned>(statements: [Statement<State>], state: State) -> List<Bool> {
+  statements.map(statement => ask(statement, state))
 }
 
 pub data Kind {
@@ -49,10 +49,10 @@ pub fn draw<State: Owned + Copy + Key>(
 
   for number in 0..machine.domain.size {
     state = machine.domain.state_at(number)
-    if not questions.safety.holds(state) { continue }
+    if not ask(questions.safety, state) { continue }
     from = sketch.number_of(questions.answers(state), edit numbers)
     for position, step in machine.step(state) {
-      if machine.domain.number_of(step.after) is not none and questions.safety.holds(step.after) {
+      if machine.domain.number_of(step.after) is not none and ask(questions.safety, step.after) {
         to = sketch.number_of(questions.answers(step.after), edit numbers)
         sketch.kinds[from].next.add(to)
       } else if sketch.kinds[from].failure is none {

@@ -6,7 +6,7 @@
 import bitset { BitSet }
 import ./effect_log { EffectLog, StepId }
 import ./elimination { Effect }
-import ./machine { Machine, Statement }
+import ./machine { Machine, Statement, ask }
 import ./meaning {
   describes, has_true_arrivals, is_all_noted, is_state_noted, is_step_noted, is_true, is_true_note,
   is_truthful, leads_to,
@@ -166,7 +166,7 @@ pub fn true_in<State: Owned>(statements: [Statement<State>], state: State) -> Bi
       numbers.has(n) == ((n < number or n == statements.size) and is_true(statements, n, state))
     }
 
-    holds = statement.holds(state)
+    holds = ask(statement, state)
     prove holds == statement.is_true_in(state)
     if holds { numbers.add(number) }
   }

@@ -7,7 +7,7 @@ fn declare(edit n: Int, edit fields: Fields, size: Int) { fields.number(edit n, 
 
 // The even numbers are reachable. From the odd ones, only `first` and those above it take a step.
 fn add_two(n: Int, size: Int, first: Int) -> List<Step<Int>> {
-  if n % 2 == 1 and n < first { [] } else { [Step { action: "add two", after: (n + 2) % size }] }
+  [Step<Int> { action: "add two", after: (n + 2) % size }].filter(_ => n % 2 == 0 or n >= first)
 }
 
 fn differs(n: Int, other: Int) -> Bool { n != other }

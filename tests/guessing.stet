@@ -104,11 +104,11 @@ fn Puzzle.audit_suggestions<State: Owned + Copy + Key>(
   for at, parts in chosen {
     name = suggestions[at].name
     ensure(@distance_to(state => not suggestions[at].holds(state)) is none, "a run breaks {name}")
-    others = suggestions[..at] + suggestions[at + 1..]
-    ensure(not @is_proved_with(others), "{name} isn't needed")
+    (earlier, later) = (suggestions[..at], suggestions[at + 1..])
+    ensure(not @is_proved_with(earlier + later), "{name} isn't needed")
     for lost in 0..parts.size {
       shorter = Statement { ..statement_of(parts[..lost] + parts[lost + 1..]), name }
-      ensure(not @is_proved_with(others + [shorter]), "{name} has a fact to spare")
+      ensure(not @is_proved_with(earlier + [shorter] + later), "{name} has a fact to spare")
     }
   }
 }
