@@ -7,6 +7,7 @@ pub module
 import ./engine/answer
 import ./engine/domain
 import ./engine/findings
+import ./engine/helpers { look_alike }
 import ./engine/machine
 import ./engine/ordering { facts_in_order, in_order }
 import ./engine/problem
@@ -97,6 +98,38 @@ pub fn suggest<State: Owned + Copy + Key>(
   width: Width,
   budget: Budget,
 ) -> Answer<State> fails Problem {
+  // The report is the ordinary check's, so all that's claimed of that holds here too.
+  claim if succeeds and result.outcome is :suggested(all) {
+    if check(system, safety, candidates + all, budget) returns report {
+      identical(result.report, report)
+    }
+  }
+
+  claim if succeeds and result.outcome is not :suggested(_) {
+    if check(system, safety, candidates, budget) returns report { identical(result.report, report) }
+  }
+
+  // Suggestions only come with a proof, and no run breaks them.
+  claim if succeeds and result.outcome is :suggested(all) {
+    result.report.verdict is :proved(_)
+      and every statement in all { is_always_true(system.initial, system.step, statement) }
+  }
+
+  // With enough budget, the only ways to get no proof are a run that fails and a sticking step.
+  claim if succeeds {
+    verdict = result.report.verdict
+    match result.outcome {
+      :suggested(_) | :none_needed => verdict is :proved(_)
+      :run_fails => verdict is :refuted(_) | :leaves_domain(:reachable(_))
+      :out_of_budget => not result.report.coverage.is_complete
+      :stuck(_) => result.report.coverage.is_complete and verdict is not :proved(_)
+    }
+  }
+
+  claim if succeeds and result.outcome is :stuck(found) and found.lookalike is some(path) {
+    is_run(system.initial, system.step, path) and look_alike(facts, path.end(), found.step.before)
+  }
+
   unaided = check(system, safety, candidates, budget)
   questions = Questions {
     safety,

@@ -38,6 +38,11 @@ pub fn in_order<State: Owned + Copy>(
 // Facts are numbered by name too. One may share a statement's name, but not another fact's.
 pub fn facts_in_order<State: Owned + Copy>(facts: [Statement<State>]) -> List<Statement<State>>
     fails Problem {
+  claim if succeeds {
+    is_permutation(result, facts)
+      and every i in 1..result.size { result[i - 1].name < result[i].name }
+  }
+
   sorted = facts.sorted_by(fact => fact.name[..])
   refuse_duplicates(sorted)
   sorted

@@ -2,12 +2,18 @@
 import ./answer { Outcome, StickingStep }
 import ./effect_log { StepId }
 import ./guesses { Guess }
-import ./machine { Machine, Statement, Trace }
-import ./pool { settle }
+import ./helpers {
+  Helpers, answers_decide, are_answers, is_failure, is_faithful, is_sticking, look_alike,
+  survivors_carry_over,
+}
+import ./lemmas { replays_are_runs }
+import ./machine { Machine, Statement, Step, Trace }
+import ./pool { is_unavoidable, settle }
 import ./problem { Problem }
 import ./report { Example }
+import ./runs { is_run }
 import ./selection { needed_guesses }
-import ./sketch { Questions, ask_all, draw }
+import ./sketch { Questions, Sketch, ask_all, draw }
 import ./survey
 
 pub const max_width = 4
@@ -22,6 +28,23 @@ pub fn search<State: Owned + Copy + Key>(
   questions: Questions<State>,
   width: Width,
 ) -> Outcome<State> fails Problem {
+  claim if succeeds { result is :suggested(_) or result is :stuck(_) }
+  claim if succeeds and result is :stuck(found) {
+    is_sticking(machine, questions, width, found.step)
+  }
+
+  // It never gives up if some choice of candidates and guesses is a proof.
+  claim if succeeds {
+    every helpers: Helpers {
+      if helpers.fit(width) and helpers.are_proof(machine, questions) { result is :suggested(_) }
+    }
+  }
+
+  claim if succeeds and result is :stuck(found) and found.lookalike is some(path) {
+    is_run(machine.initial, machine.step, path)
+      and look_alike(questions.facts, path.end(), found.step.before)
+  }
+
   drawn = draw(machine, questions)
   var tried = 1
   loop {
@@ -29,6 +52,7 @@ pub fn search<State: Owned + Copy + Key>(
       :proves(survivors) =>
         return :suggested(as_statements(needed_guesses(drawn, survivors), questions))
       :stuck(id) => if tried == width {
+        proof is_never_ruled_out(machine, questions, drawn, width, id)
         return :stuck(sticking_step(machine, questions.facts, id, width))
       }
     }
@@ -72,6 +96,16 @@ fn sticking_step<State: Owned + Copy + Key>(
   id: StepId,
   width: Width,
 ) -> StickingStep<State> fails Problem {
+  claim if succeeds {
+    identical(result.step.before, machine.domain.state(id.state))
+      and machine.is_step(Step { action: result.step.action, after: result.step.after }, id)
+  }
+
+  claim if succeeds and result.lookalike is some(path) {
+    is_run(machine.initial, machine.step, path)
+      and look_alike(facts, path.end(), result.step.before)
+  }
+
   before = machine.domain.state_at(id.state)
   step = machine.step(before)[id.position]
   StickingStep {
@@ -87,6 +121,10 @@ fn path_to_answers<State: Owned + Copy + Key>(
   facts: [Statement<State>],
   answers: [Bool],
 ) -> Trace<State>? fails Problem {
+  claim if succeeds and result is some(path) {
+    is_run(machine.initial, machine.step, path) and are_answers(facts, path.end(), answers)
+  }
+
   if machine.initial.first_where(state => ask_all(facts, state) == answers) is some(start) {
     return Trace { start, steps: [] }
   }
@@ -96,9 +134,36 @@ fn path_to_answers<State: Owned + Copy + Key>(
   for number, arrival in reached.arrivals {
     if arrival is some(last) and ask_all(facts, machine.domain.state_at(number)) == answers {
       route = reached.route_through(last) else panic("an arrival starts in a reached state")
-      return machine.follow(route)
+      path = machine.follow(route)
+      proof replays_are_runs(machine, reached, route, path)
+      return path
     }
   }
 
   none
+}
+
+proof fn is_never_ruled_out<State: Owned + Copy + Key>(
+  machine: Machine<State>,
+  questions: Questions<State>,
+  drawn: Sketch,
+  width: Int,
+  id: StepId,
+) {
+  require is_faithful(machine, questions, drawn)
+  require any number, kind in drawn.kinds {
+    kind.failure == id and is_unavoidable(drawn, width, number)
+  }
+
+  claim every helpers: Helpers {
+    if helpers.fit(width) and helpers.survive(machine, questions) {
+      helpers.allow(questions, machine.domain.state(id.state))
+    }
+  } by {
+    survivors_carry_over(machine, questions, drawn, helpers)
+    if drawn.kinds.first_where(kind => kind.failure == id and helpers.accept(kind.answers))
+        is some(kind) {
+      answers_decide(questions, helpers, machine.domain.state(id.state), kind.answers)
+    }
+  }
 }
