@@ -130,6 +130,16 @@ pub fn suggest<State: Owned + Copy + Key>(
     is_run(system.initial, system.step, path) and look_alike(facts, path.end(), found.step.before)
   }
 
+  // The search's claims are about what it's given, which is all that was given here.
+  claim before search.search<State>(searched, asked, widest) {
+    identical(searched.initial, system.initial)
+      and identical(searched.step, system.step)
+      and identical(asked.safety, safety)
+      and is_permutation(asked.candidates, candidates)
+      and is_permutation(asked.facts, facts)
+      and widest == width
+  }
+
   unaided = check(system, safety, candidates, budget)
   questions = Questions {
     safety,
