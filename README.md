@@ -1,5 +1,5 @@
 # invariants
-The Invariant Strength Workbench, a Stet package. You describe a small system, a safety claim and some candidate invariants. It examines the system's steps within a budget, and keeps dropping the statements that a step breaks. You get the survivors, the subset that proves the claim, which statements support which, and a before-and-after example wherever a stronger statement is needed.
+The Invariant Strength Workbench, a Stet package. You describe a small system, a safety claim and some candidate invariants. It examines the system's steps within a budget, and keeps dropping the statements that a step breaks. You get the survivors, the subset that proves the claim, which statements support which, and a before-and-after example wherever a stronger statement is needed. It can also suggest the statements that your proof is missing.
 
 ## Using it
 Add it to your project with `stet add PATH/TO/THIS/FOLDER me/invariants`.
@@ -67,6 +67,86 @@ demo/main.stet does the same for Peterson's lock.
 
 On one core, a million states with 5.4 million steps and two statements take about half a second. 118,000 states with 238 statements take about three seconds, and 90,000 with 600 statements, 300 of them in the proof, take about five. `one_of` searches its list at every step, so keep that short: one field with 90,000 values takes 15 seconds.
 
+## Asking for suggestions
+`suggest` takes all that `check` does, and also some *facts* and a *width*. A fact is a named test of a state, which needn't be an invariant. A *guess* joins different facts by "or", from one up to the width, each plain or negated, as in `not (P0 is inside) or (turn is 0)`. If any guesses complete your proof, you get some that do.
+
+```stet
+import me/invariants { Fact, Fields, Statement, Step, System, suggest }
+
+fn declare(edit n: Int, edit fields: Fields) { fields.number(edit n, 0, 9) }
+fn steps(n: Int) -> List<Step<Int>> { [Step { action: "add two", after: (n + 2) % 10 }] }
+
+fn is_not(n: Int, other: Int) -> Bool { n != other }
+fn is_big(n: Int) -> Bool { n > 2 }
+fn is_odd(n: Int) -> Bool { n % 2 == 1 }
+
+fn main() {
+  system = System<Int> { fields: declare, initial: [0], step: steps }
+  safety = Statement<Int> { name: "never 5", holds: is_not(_, 5) }
+  big = Fact<Int> { name: "big", holds: is_big }
+  odd = Fact<Int> { name: "odd", holds: is_odd }
+
+  Console.print("{suggest(system, safety, [], [big], width: 2, budget: 1_000)}")
+  Console.print("\n--- With one more fact ---\n")
+  Console.print("{suggest(system, safety, [], [big, odd], width: 2, budget: 1_000)}")
+}
+```
+```text
+No suggestions: the search sticks at this step:
+  3  before
+  5  after add two
+Its first state agrees on every fact with a lookalike, reachable in 2 steps:
+  0  at the start
+  2  after add two
+  4  after add two
+No guess can tell the two apart. Try a new fact that does.
+
+Not proved: a stronger statement is needed.
+Examined 10 of 10 states and 10 steps.
+
+Dropped:
+  never 5 (round 1)
+    from an unreachable state:
+      3  before
+      5  after add two
+
+--- With one more fact ---
+
+Suggestions:
+  not (odd)
+
+Proved: the claim is true in every reachable state.
+Examined 10 of 10 states and 10 steps.
+
+The proof:
+  never 5
+    needs not (odd)
+  not (odd)
+```
+
+An answer has an `outcome` and a `report`. The report is the one that `check` gives for your candidates plus `answer.suggestions()`, on the same budget.
+
+| `outcome` | Meaning |
+|-|-|
+| `:suggested(statements)` | These prove the claim with your candidates, and can be passed to `check`. They're sorted by name, and no wider than a proof needs. None can be left out or lose a fact. If a name was taken, `'` is added until it's free. |
+| `:none_needed` | Your own statements prove the claim. |
+| `:run_fails` | A run breaks the claim or leaves the domain, so nothing could help. The report has its path. |
+| `:out_of_budget` | No run has failed yet, and nothing is proved. |
+| `:stuck(found)` | No set of guesses gives a proof. `found.step` breaks the claim or leaves the domain, from a state that no surviving candidate or guess rules out. `found.lookalike` is a shortest path to a state that agrees with that one on every fact, if any is reachable. No guess can tell the two apart, so add a fact that does. With no lookalike, a greater width may be enough. |
+
+Facts are only asked about states in the domain. Two with one name fail with `:duplicate_name`, but a fact may share a statement's name. A `Width` is from 1 to 4. Any other number doesn't compile, or panics if it's only known at run time, so use `Width.of(n)` on one that comes from outside.
+
+**What it costs.** The budget counts each state and step once, so one that completes `check` completes `suggest`. The time is that of two checks, one pass that asks every fact about every state and step, and the search. Unlike `check`, it keeps a record of each different way in which the states answer your facts and candidates, and of the steps between those, so its memory grows with the domain.
+
+With n facts, there are about (2n)^w / w! guesses of width w. So twice the facts make 2^w times the guesses, and each further width multiplies them by about 2n / w. 23 facts give 46, 1,058, 15,226 and 156,906 guesses, up to each width. At worst, the search takes time in proportion to the guesses times the states. It usually takes far less, since it stops at the least width that gives a proof, and only widens a guess that a state breaks. On one core:
+
+| System | States | Facts | Widths tried | Time | Memory |
+|-|-|-|-|-|-|
+| Two-phase commit (test/two_phase_commit.stet) | 49,152 | 23 | 1 to 3 | 0.2 s | 20 MB |
+| The same, with a fourth worker | 786,432 | 29 | 1 to 3 | 4.5 s | 200 MB |
+| Random facts that give no proof | 2,000 | 40 | 1 to 4 | 0.4 s | |
+| The same, with more facts | 2,000 | 70 | 1 to 4 | 5 s | 170 MB |
+
 ## What's proved, and what's tested
 `stet prove` proves these of every check that returns a report:
 - No run of your system breaks a claim that's `:proved`, or a survivor that's listed in `:invariants`.
@@ -80,13 +160,21 @@ On one core, a million states with 5.4 million steps and two statements take abo
 
 The claims are on `check`, `investigate` and `survey.run`, and in proved.stet. engine/runs.stet, engine/promises.stet and engine/meaning.stet define their words. None has a condition about equal states. Only one of any states that are `==` is examined, but equal keys are the same value, so your `step` and statements can't tell them apart.
 
+It proves these of every call of `suggest` that returns an answer:
+- The report is exactly what `check` gives for your candidates plus any suggestions, so all of the above holds of it.
+- If the report is complete and has no run that fails, you get a proof or a sticking step. The search never sticks if some choice of your candidates and the guesses up to your width is a proof.
+- A sticking step is a real step that breaks the claim or leaves the domain. It starts where the claim is true, and so is every set of candidates and guesses that holds at the start and survives every step.
+- A lookalike's path can be replayed from an initial state, and ends in a state that agrees on every fact with the sticking step's first.
+
+Those claims are on `suggest` and `search.search`, and engine/helpers.stet defines their words.
+
 **Where the proofs stop**
-- They cover any system whose state is an Int, whatever its fields, steps and statements. All but the one about order also cover this project's three systems of records. Other types run the same code, which isn't proved for them here.
+- They cover any system whose state is an Int, whatever its fields, steps and statements. Those about `check`, except the one about order, also cover this project's four systems of records, and those about `suggest` cover two-phase commit's. Other types run the same code, which isn't proved for them here.
 - They don't say that a check returns. That it doesn't panic or loop, and only fails with a `Problem` when it should, is only tested.
-- Those that depend on the domain are about `investigate`, which does the work for `check`. That `check` hands it your fields and all your statements is only tested.
+- Those that depend on the domain are about `investigate`, which does the work for `check`, and `search.search`, which does it for `suggest`. That `check` hands over your fields and all your statements is only tested, and so is that `suggest` hands over your fields and returns what the search found.
 - They take "the domain" to be the states that get a number. That those are all the combinations of your fields' values is only tested.
 
-**Checked at run time:** that a state's number gives that state back, or else it's outside the domain. Also that in each state that's examined, the fields declare the same number of states, and give that state the same values again. The proof about supports relies on `BitSet.last`, whose answer is checked on every call.
+**Checked at run time:** that a state's number gives that state back, or else it's outside the domain. Also that in each state that's examined, the fields declare the same number of states, and give that state the same values again. The proof about supports relies on `BitSet.last`, whose answer is checked on every call. So are suggestions: `suggest` only returns them once `check` has proved the claim with them and listed each as an invariant, from which it's proved that no run breaks them. It would panic otherwise, and that it never does is only tested.
 
 **Also only tested**
 - That a path is a shortest one, and that no run breaks a statement whose counterexample is `:unreachable`.
@@ -94,5 +182,10 @@ The claims are on `check`, `investigate` and `survey.run`, and in proved.stet. e
 - Which verdict an unproved claim gets, and when the survivors of one count as `:invariants`.
 - That supports are survivors, that a proof's members only use each other, and which are chosen when several would do.
 - The separate counts of states and steps, that your `step` and statements aren't called beyond the budget in any other way, and the printed report.
+- That suggestions are guesses with the right names, are sorted, are no wider than they need be, and can't be left out or lose a fact. That there are none if your own statements are a proof.
+- That a lookalike is found whenever there is one, by a shortest path, and that a run that fails is never given a sticking step instead.
+- That the order of facts and candidates changes nothing in an answer, that `suggest` asks about no state outside the domain or beyond the budget, and the printed answer.
 
 The tests compare whole reports with two models that use none of the package's code. One tries every subset of five statements, on thousands of six-state systems. The other follows the rounds plainly, on 40 random systems of 1,320 states in four fields with up to 140 statements. Both vary the budget and the order. test/large.stet runs the second on systems of up to a million states or 238 statements. test/many_statements.stet checks that finding a proof and its supports stays quick, on 15 systems with 400 guesses each. test/refused_states.sh checks that a state which can't be a key doesn't compile.
+
+Answers of `suggest` are compared with what `check` says when it's handed every guess, on 2,000 random systems of 32 states and on Peterson's lock. test/two_phase_commit.stet checks that each of its suggestions is needed, and the time. test/many_facts.stet tries up to 1,000 facts and a million states, and test/refused_widths.sh checks that a wrong width is refused.

@@ -1,13 +1,20 @@
 #!/bin/sh
-# README.md's example prints what README.md says. This runs in the package's folder.
+# README.md's examples print what README.md says. This runs in the package's folder.
 set -eu
 
 mkdir -p tmp
 trap 'rm -f tmp/readme.stet tmp/readme.txt' EXIT
 
-# Prints README.md's block of code in the given language.
-block() { sed -n "/^\`\`\`$1\$/,/^\`\`\`\$/p" README.md | sed '1d;$d'; }
+# Prints one of README.md's blocks of code, given its language and which of those it is.
+block() {
+  awk -v fence="\`\`\`$1" -v wanted="$2" '
+    /^```/ { is_inside = $0 == fence && ++count == wanted; next }
+    is_inside
+  ' README.md
+}
 
-block stet | sed 's|^import me/|import |' > tmp/readme.stet
-stet run tmp/readme.stet > tmp/readme.txt
-block text | diff - tmp/readme.txt
+for example in $(seq "$(grep -c '^```stet$' README.md)"); do
+  block stet "$example" | sed 's|^import me/|import |' > tmp/readme.stet
+  stet run tmp/readme.stet > tmp/readme.txt
+  block text "$example" | diff - tmp/readme.txt
+done

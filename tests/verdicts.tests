@@ -1,4 +1,4 @@
-import invariants { Coverage, Example, Fields, Report, Statement, Step, System, check }
+import invariants { Coverage, Example, Fields, Report, Statement, Step, System, check, suggest }
 import ./counter { counter, even, is_not }
 
 test "a true claim is too weak alone, and a stronger statement proves it" {
@@ -93,6 +93,7 @@ test "the designer's functions aren't asked about a state that the budget doesn'
 
   safety = Statement<Int> { name: "true", holds: is_asked_within(_, budget / 2) }
   expect check(system, safety, [], budget).verdict == :out_of_budget
+  expect suggest(system, safety, [], [safety], 4, budget).outcome is :out_of_budget
 }
 
 fn declare_listed(edit n: Int, edit fields: Fields, values: [Int]) { fields.one_of(edit n, values) }
