@@ -27,7 +27,7 @@
 - If the claim fails and a step also leaves the domain, the verdict is about the claim, and the step is in the report's `escape`. The exception is when a run really leaves the domain and no path to the claim's failure was found, which gives `:leaves_domain`.
 - A value that's listed twice in `one_of` only makes its states be counted and examined twice.
 - Fields that depend on each other are refused once the check meets a state that shows it, which a small budget may not reach. They're let through where that does no harm, as when a range only shifts with an earlier field.
-- `suggest` goes over the domain up to four times, and the budget counts each state and step once. It only goes past the first time if that was complete, so it never asks about a state that `check` wouldn't.
+- `suggest` goes over the domain up to three times, and the budget counts each state and step once. It only goes past the first time if that was complete, so it never asks about a state that `check` wouldn't.
 - If a run is found to fail before the budget runs out, `suggest` says that a run fails.
 - A width outside 1 to 4 is refused by its type, as a negative budget is, and isn't a `Problem`.
 - Two facts with one name fail even if no suggestion is needed. If the system or the statements are wrong too, that's the failure that I get.
