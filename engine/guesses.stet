@@ -81,14 +81,10 @@ pub fn Guesses.admit(edit self, answers: [Bool]) {
   }
 
   broken = @broken_by(answers)
-  for guess in broken {
-    invariant every kept in old @standing { @standing.has(kept) or broken.has(kept) }
-
-    _ = @standing.swap_remove(guess)
-  }
+  for guess in broken { _ = @standing.swap_remove(guess) }
 
   for at, guess in broken {
-    invariant @width == old @width
+    // A true guess that has lost its standing part gets a new one, as that part is widened.
     invariant every kept in old @standing { @standing.has(kept) or broken.has(kept) }
     invariant every whole: Guess {
       every done in broken[..at] {
@@ -98,6 +94,7 @@ pub fn Guesses.admit(edit self, answers: [Bool]) {
       }
     }
 
+    // So there's room to widen any part that such a guess relied on.
     prove every whole: Guess {
       if is_part(guess, whole) and is_true_of(whole, answers) { guess.size < whole.size }
     } by {

@@ -79,36 +79,27 @@ pub fn settle(sketch: Sketch, width: Int) -> Settled {
   var pool = Pool { dropped: BitSet.new(), guesses: Guesses.new(width) }
   var found = sketch.starts.keys(), seen = BitSet.of(found)
   while not found.is_empty() {
+    // Only kinds that every surviving set allows are admitted, so no such set loses a member.
     invariant pool.has_all_survivors(sketch, width)
     invariant every each in found { is_unavoidable(sketch, width, each) }
 
     // Steps are followed first, since a failure that they lead to saves making any guesses.
     var at = 0
     while at < found.size {
-      invariant every each in found { is_unavoidable(sketch, width, each) }
-
       kind = sketch.kinds[found[at]]
       if kind.failure is some(step) { return :stuck(step) }
       for next in kind.next {
-        invariant every each in found { is_unavoidable(sketch, width, each) }
-
         if seen.add(next) { found.push(next) }
       }
 
       at += 1
     }
 
-    for number in found {
-      invariant pool.has_all_survivors(sketch, width)
-
-      pool.admit(sketch.kinds[number].answers)
-    }
+    for number in found { pool.admit(sketch.kinds[number].answers) }
 
     // The weaker pool may allow kinds that no step has led to.
     found.clear()
     for number, kind in sketch.kinds {
-      invariant every each in found { is_unavoidable(sketch, width, each) }
-
       if not seen.has(number) and pool.allows(kind.answers) {
         seen.add(number)
         found.push(number)

@@ -143,6 +143,7 @@ fn path_to_answers<State: Owned + Copy + Key>(
   none
 }
 
+// What nothing can rule out in the sketch, nothing can rule out in the system.
 proof fn is_never_ruled_out<State: Owned + Copy + Key>(
   machine: Machine<State>,
   questions: Questions<State>,
