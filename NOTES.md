@@ -1,7 +1,7 @@
 # Notes
 
 ## Open questions
-- Does a lookalike always mean that a new fact is needed? The ticket says so, and with no candidates it's true. But a candidate may rule out the sticking step's first state, and only be rescued at a greater width. For now the lookalike is given all the same, as the ticket asks, and the answer advises a new fact without saying that nothing else could help.
+- What if a skipped state does come up? The ticket says that they never do, but a test can be wrong, and ignoring a step into one could prove a claim that a run breaks (rule 1). For now such a step counts as leaving the domain, and a skipped initial state fails with `:initial_outside_domain`. Both are worded as for any other state outside the domain, since a new verdict or `Problem` would break programs that match on them.
 
 ## Rules that must always hold
 1. If I'm told that my claim is proved, no run of my system ever breaks it, whatever type my state has.
@@ -14,6 +14,8 @@
 8. If I'm given suggestions, the ordinary check proves my claim with them and my candidates, and no run breaks any of them.
 9. If the budget covers my domain, and some set of guesses proves my claim with my candidates, I get a proof.
 10. A lookalike always comes with a path that I can replay.
+11. My step, statements and facts are never asked about a skipped state.
+12. With no test of whether a state makes sense, or one that every state passes, every answer is as it would be if states couldn't be skipped.
 
 ## Other rules
 - The package finds each path, and supplies it in the report.
@@ -33,3 +35,6 @@
 - Two facts with one name fail even if no suggestion is needed. If the system or the statements are wrong too, that's the failure that I get.
 - A suggestion's name is taken if the claim, a candidate or another suggestion has it. A fact's name takes nothing.
 - Where several sets of suggestions or several sticking steps would do, the choice goes by the names and the order of the domain. The set is one that can't be shrunk, which may not be the smallest, and the step may have no lookalike although another has.
+- A step into a skipped state blocks a proof even from an unreachable state, unless the survivors rule that state out. A suggestion can do that, and a sticking step can end in a skipped state.
+- A skipped state is counted when its turn comes among the unreachable ones, even if a run has stepped into it.
+- The test of whether a state makes sense may be asked about a state more than once. Asking it about an initial state, or about where a step ends, takes nothing more from the budget.
