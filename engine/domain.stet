@@ -1,7 +1,8 @@
-// The declared domain, which is every combination of the fields' values.
+// The declared domain, which is every combination of the fields' values that makes sense.
 //
-// Its states are numbered from 0, and a number has one digit for each field. The designer's one
-// declaration serves both to write a number's digits into a state and to read them out of one.
+// The combinations are numbered from 0, and a number has one digit for each field. The designer's
+// one declaration serves both to write a number's digits into a state and to read them out of one.
+// A combination that makes no sense is skipped. It takes up a number, but it's outside the domain.
 import ./problem { Problem }
 
 // What a system's `fields` function is given. Call one method for each field of the state.
@@ -60,17 +61,29 @@ pub type Domain<State: Owned + Copy + Key> {
 
   // Gives its value to any part of a state that isn't declared.
   template: State,
+  pub readonly makes_sense: fn(State) -> Bool,
+
+  // How many combinations there are, including those that are skipped.
   pub readonly size: Int,
 }
 
-pub fn Domain.new(take declare: fn(edit State, edit Fields), take template: State) -> Domain<State>
-    fails Problem {
+// The test that skips nothing.
+pub fn any_state<State>(_state: State) -> Bool { true }
+
+pub fn Domain.new(
+  take declare: fn(edit State, edit Fields),
+  take template: State,
+  take makes_sense: fn(State) -> Bool = any_state,
+) -> Domain<State> fails Problem {
   var state = copy template, fields = Fields { is_writing: true, state_number: 0 }
   declare(edit state, edit fields)
   if fields.stop == :empty_field { fail :empty_field }
   if fields.stop == :too_many_states { fail :too_many_states }
-  Domain { declare, template, size: fields.place_value }
+  Domain { declare, template, makes_sense, size: fields.place_value }
 }
+
+// This is only for a combination of the fields' values.
+pub fn Domain.skips(self, state: State) -> Bool { not @makes_sense(state) }
 
 pub fn Domain.state_at(self, number: Int) -> State fails Problem {
   claim if succeeds { identical(result, @state(number)) }
@@ -113,7 +126,7 @@ pub spec fn Domain.state(self, number: Int) -> State {
 
 pub spec fn Domain.has(self, state: State) -> Bool { @number(state) is not none }
 
-// Returns none if the state is outside the domain.
+// Returns none if the state is outside the domain, as a skipped one is.
 pub fn Domain.number_of(self, state: State) -> Int? fails Problem {
   // A state only gets a number that stands for it.
   claim if succeeds and result is some(n) { 0 <= n < @size and @state(n) == state }
@@ -125,7 +138,9 @@ pub fn Domain.number_of(self, state: State) -> Int? fails Problem {
 
   // The digits say nothing of a part that wasn't declared, so the whole state is compared.
   number = fields.state_number
-  if @with_digits(@template, number) == state { return number }
+  if @with_digits(@template, number) == state {
+    return if @skips(state) { none } else { number }
+  }
 
   // This fails if the difference is the fault of the fields, and not of the state.
   _ = @state_at(number)

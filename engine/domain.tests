@@ -40,6 +40,22 @@ test "a state whose undeclared part has changed is outside the domain" {
   expect lamps(0, 1).number_of(Lamp { label: "floor" }) is none
 }
 
+// It panics if it's asked about anything but a combination of the fields' values.
+fn is_dark_if_off(lamp: Lamp) -> Bool {
+  require 0 <= lamp.level <= 1 and lamp.label == "desk"
+
+  lamp.is_on or lamp.level == 0
+}
+
+test "a combination that makes no sense takes up a number, but is outside the domain" {
+  domain = Domain<Lamp>.new(lamp_fields(_, _, 0, 1), Lamp {}, is_dark_if_off)
+  expect domain.size == 12
+  expect domain.state_at(2) == Lamp { level: 1 } and domain.skips(Lamp { level: 1 })
+  expect domain.number_of(Lamp { level: 1 }) is none
+  expect domain.number_of(Lamp { is_on: true, level: 1 }) == 3
+  expect domain.number_of(each(Lamp { level: 2 }, Lamp { label: "floor" })) is none
+}
+
 test "a range can reach either end of Int" {
   low = each(Int.min_value(), Int.max_value() - 1)
   domain = lamps(low, low + 1)
