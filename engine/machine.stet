@@ -1,5 +1,5 @@
 // A system as its designer describes it, and the statements that are made about it.
-import ./domain { Domain, Fields }
+import ./domain { Domain, Fields, any_state }
 import ./effect_log { StepId }
 import ./problem { Problem }
 import ./reach { Route }
@@ -41,6 +41,7 @@ pub fn Machine.new(
   take fields: fn(edit State, edit Fields),
   take initial: List<State>,
   take step: fn(State) -> List<Step<State>>,
+  take makes_sense: fn(State) -> Bool = any_state,
 ) -> Machine<State> fails Problem {
   claim if succeeds {
     identical(result.initial, initial) and identical(result.step, step)
@@ -62,7 +63,7 @@ pub fn Machine.new(
 
   // With nowhere to start, any claim at all could be proved.
   template = initial.first() else fail :no_initial_states
-  domain = Domain<State>.new(fields, template)
+  domain = Domain<State>.new(fields, template, makes_sense)
   for index, state in initial {
     if domain.number_of(state) is none { fail :initial_outside_domain(index) }
   }

@@ -60,7 +60,7 @@ pub fn draw<State: Owned + Copy + Key>(
     invariant is_faithful(machine, questions, sketch) and is_index(numbers, sketch)
 
     state = machine.domain.state_at(number)
-    if not ask(questions.safety, state) { continue }
+    if machine.domain.skips(state) or not ask(questions.safety, state) { continue }
     from = sketch.number_of(questions.answers(state), edit numbers)
     prove identical(state, machine.domain.state(number))
     steps = machine.step(state)

@@ -35,3 +35,19 @@ test "states with the same answers share their steps, and those that break the c
     },
   ]
 }
+
+test "a skipped state is of no kind, and a step into one is a failure" {
+  sketch = draw(Machine<Int>.new(digit, [0], add_two, is_in(_, [0, 2])), Questions {
+    safety: among([0, 1, 2, 3, 4]),
+    candidates: [],
+    facts: [among([1, 3, 4])],
+  })
+
+  expect sketch.kinds == [
+    Kind {
+      answers: Answers { candidates: [], facts: [false] },
+      failure: StepId { state: 2, position: 0 },
+      next: Set.of([0]),
+    },
+  ]
+}

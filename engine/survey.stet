@@ -23,6 +23,9 @@ pub type Survey {
   pub readonly steps: Int = 0,
   pub readonly budget: Int,
 
+  // How many of those states made no sense, and so had no steps to examine.
+  pub readonly skipped: Int = 0,
+
   // Whether every state of the domain, and every step from it, has been examined.
   pub readonly is_complete: Bool = false,
 }
@@ -119,6 +122,11 @@ fn Survey.examine<State: Owned + Copy + Key>(
   @states += 1
   state = machine.domain.state_at(number)
   prove identical(state, machine.domain.state(number))
+  if machine.domain.skips(state) {
+    @skipped += 1
+    return true
+  }
+
   before = true_in(statements, state)
   is_reached = @reached.has(number)
 
@@ -139,7 +147,8 @@ fn Survey.examine<State: Owned + Copy + Key>(
       after.retain_all(true_in(statements, step.after))
       if is_reached { @reached.add(target, id) }
     } else {
-      // The designer's functions may not be defined out there, so none is asked.
+      // The designer's functions may not be defined out there, so none is asked. That goes for a
+      // skipped state too: a proof has to show that no run enters one.
       prove not machine.domain.has(step.after)
       after.remove(statements.size)
     }

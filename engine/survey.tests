@@ -34,10 +34,22 @@ test "a survey is complete only if the budget covers every state and step" {
   expect survey.is_complete == (budget >= 20)
 }
 
+fn differs(n: Int, other: Int) -> Bool { n != other }
+
+test "a skipped state is counted, has no steps, and is never reached" {
+  survey = run(Machine<Int>.new(digit, [0], add_two, differs(_, 4)), [], 100)
+  expect (survey.states, survey.steps, survey.skipped) == (10, 9, 1)
+  expect survey.reached.arrivals.keys() == [0, 2]
+
+  // The step from 2 to 4 is the first to leave the domain.
+  expect survey.log.steps.map(step => step.state) == [2]
+}
+
 test "a system has to start somewhere in its domain" {
   expect Machine<Int>.new(digit, [], add_two) fails :no_initial_states
   expect Machine<Int>.new(digit, [3, 10], add_two) fails :initial_outside_domain(1)
   expect Machine<Int>.new(digit, [-1], add_two) fails :initial_outside_domain(0)
+  expect Machine<Int>.new(digit, [3, 4], add_two, differs(_, 4)) fails :initial_outside_domain(1)
 }
 
 fn add_one_or_three(n: Int) -> List<Step<Int>> {
