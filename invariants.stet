@@ -24,6 +24,11 @@ pub data System<State> {
 
   // Lists all that can happen next. It's asked about every state in the domain, reachable or not.
   step: fn(State) -> List<Step<State>>,
+
+  // It's only asked about combinations of the fields' values. One that fails is skipped: it takes
+  // one from the budget, but is outside the domain, so no step, statement or fact is asked about
+  // it.
+  makes_sense: fn(State) -> Bool = domain.any_state,
 }
 
 // How many states and steps a check may examine, added together.
@@ -69,7 +74,8 @@ pub fn check<State: Owned + Copy + Key>(
   }
 
   statements = in_order(safety, candidates)
-  checked = machine.Machine<State>.new(system.fields, system.initial, system.step)
+  checked =
+    machine.Machine<State>.new(system.fields, system.initial, system.step, system.makes_sense)
 
   // The investigation's claims are about these copies of the statements.
   proof copies_agree(system.initial, system.step, safety, statements[0])
@@ -147,7 +153,8 @@ pub fn suggest<State: Owned + Copy + Key>(
     facts: facts_in_order(facts),
   }
 
-  checked = machine.Machine<State>.new(system.fields, system.initial, system.step)
+  checked =
+    machine.Machine<State>.new(system.fields, system.initial, system.step, system.makes_sense)
   outcome: Outcome<State> = match unaided.verdict {
     :proved(_) => :none_needed
     :refuted(_) | :leaves_domain(:reachable(_)) => :run_fails

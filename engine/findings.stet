@@ -147,6 +147,7 @@ fn Findings.report(self) -> Report<State> fails Problem {
       steps: @survey.steps,
       domain_size: @machine.domain.size,
       is_complete: @survey.is_complete,
+      skipped: @survey.skipped,
     },
   }
 }

@@ -87,5 +87,6 @@ pub type Counterexample<State> =
 // One step of the system.
 pub data Example<State> { before: State, action: Text, after: State }
 
-// How many states and steps were examined, and how many states the domain has.
-pub data Coverage { states: Int, steps: Int, domain_size: Int, is_complete: Bool }
+// How many states and steps were examined, and how many combinations the fields have. `skipped` is
+// how many of the examined states made no sense.
+pub data Coverage { states: Int, steps: Int, domain_size: Int, is_complete: Bool, skipped: Int = 0 }

@@ -27,11 +27,11 @@ pub fn never_five() -> Statement<Int> { avoiding("never 5", [5]) }
 pub fn odd() -> Fact<Int> { fact("odd", [1, 3, 5, 7, 9]) }
 pub fn big() -> Fact<Int> { fact("big", [3, 4, 5, 6, 7, 8, 9]) }
 
-fn names(answer: Answer<Int>) -> List<Text> { answer.suggestions().map(each => each.name) }
-fn states(path: Trace<Int>) -> List<Int> { [path.start] + path.steps.map(step => step.after) }
+pub fn names(answer: Answer<Int>) -> List<Text> { answer.suggestions().map(each => each.name) }
+pub fn states(path: Trace<Int>) -> List<Int> { [path.start] + path.steps.map(step => step.after) }
 
 // The sticking step's two states, and those of any path to a lookalike.
-fn sticking(answer: Answer<Int>) -> (Int, Int, List<Int>?) {
+pub fn sticking(answer: Answer<Int>) -> (Int, Int, List<Int>?) {
   :stuck(found) = answer.outcome else panic("it isn't stuck")
   expect answer.suggestions().is_empty()
   (found.step.before, found.step.after, found.lookalike.map(path => states(path)))

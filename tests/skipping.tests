@@ -1,0 +1,164 @@
+// Systems that have a test of whether a state makes sense.
+import invariants { Coverage, Example, Fact, Fields, Statement, Step, System, check, suggest }
+import ./counter { counter, even }
+import ./suggestions { avoiding, fact, names, never_five, states, sticking, wrapping }
+
+// README.md's counter, where only the even numbers make sense.
+pub fn evens() -> System<Int> { System { ..wrapping(), makes_sense: even().holds } }
+
+// The test panics if it's asked about a number that isn't from 0 to 9.
+fn skipping(system: System<Int>, numbers: [Int]) -> System<Int> {
+  System { ..system, makes_sense: avoiding("makes sense", numbers).holds }
+}
+
+fn complete(states: Int, steps: Int, skipped: Int) -> Coverage {
+  Coverage { states, steps, skipped, domain_size: states, is_complete: true }
+}
+
+test "a skipped state takes one from the budget, after the reachable ones" {
+  report = check(evens(), never_five(), [], each(15, 1_000))
+  expect report.verdict is :proved(found) and found.statements == ["never 5"]
+  expect report.coverage == complete(10, 5, 5)
+
+  short = check(evens(), never_five(), [], 14)
+  expect short.verdict == :out_of_budget
+  expect short.coverage
+    == Coverage { states: 9, steps: 5, skipped: 4, domain_size: 10, is_complete: false }
+}
+
+// This and `even_differs` panic on an odd number.
+fn add_two_to_even(n: Int) -> List<Step<Int>> {
+  require n % 2 == 0
+
+  wrapping().step(n)
+}
+
+fn even_differs(n: Int, other: Int) -> Bool {
+  require n % 2 == 0
+
+  n != other
+}
+
+fn never_even(n: Int) -> Statement<Int> {
+  Statement { name: "never {n}", holds: even_differs(_, n) }
+}
+
+test "the step, the statements and the facts needn't cope with a skipped state" {
+  system = System { ..evens(), step: add_two_to_even }
+  budget = each(14, 15, 1_000)
+  expect check(system, never_even(5), [], budget) == check(evens(), never_five(), [], budget)
+
+  expect suggest(system, never_even(5), [], [never_even(2)], 2, 1_000).outcome is :none_needed
+  expect check(system, never_even(6), [], 1_000).verdict is :refuted(path)
+    and states(path) == [0, 2, 4, 6]
+}
+
+fn without_one() -> System<Int> { skipping(counter(0, [8, 9]), [1]) }
+fn never_at(n: Int) -> Statement<Int> { avoiding("never {n}", [n]) }
+
+test "a statement needs no support against a step from a skipped state" {
+  alone = check(without_one(), never_at(7), [], 1_000)
+  expect alone.verdict == :too_weak(Example { before: 5, action: "add two", after: 7 })
+  expect alone.coverage == complete(10, 7, 1)
+
+  helped = check(without_one(), never_at(7), [never_at(3), never_at(5)], 1_000)
+  expect helped.verdict is :proved(found) and found.statements == ["never 7", "never 3", "never 5"]
+  expect helped.survivors is :invariants([_, three, _])
+    and three.name == "never 3"
+    and three.supports.is_empty()
+
+  unskipped = check(counter(0, [8, 9]), never_at(7), [never_at(3), never_at(5)], 1_000)
+  expect unskipped.dropped.map(each => (each.name, each.round))
+    == [("never 3", 1), ("never 5", 2), ("never 7", 3)]
+  expect unskipped.coverage == complete(10, 8, 0)
+}
+
+test "a guess needn't survive a step from a skipped state" {
+  facts = [fact("three", [3]), fact("five", [5])]
+  expect names(suggest(without_one(), never_at(7), [], facts, 2, 1_000))
+    == ["not (five)", "not (three)"]
+  expect sticking(suggest(counter(0, [8, 9]), never_at(7), [], facts, 2, 1_000)) == (5, 7, none)
+}
+
+data Queue { slots: [Int; 3] = [0; 3], count: Int = 0 }
+
+fn declare_queue(edit queue: Queue, edit fields: Fields) {
+  for edit slot in queue.slots { fields.number(edit slot, 0, 2) }
+  fields.number(edit queue.count, 0, 3)
+}
+
+fn put_or_take(queue: Queue) -> List<Step<Queue>> {
+  var steps = List<Step<Queue>>()
+  if queue.count < 3 {
+    for item in [1, 2] {
+      var after = Queue { ..queue, count: queue.count + 1 }
+      after.slots[queue.count] = item
+      steps.push(Step { action: "put {item}", after })
+    }
+  }
+
+  if queue.count > 0 {
+    after = Queue { slots: [queue.slots[1], queue.slots[2], 0], count: queue.count - 1 }
+    steps.push(Step { action: "take", after })
+  }
+
+  steps
+}
+
+fn is_packed(queue: Queue) -> Bool {
+  not queue.slots[..queue.count].has(0) and queue.slots[queue.count..].all(slot => slot == 0)
+}
+
+fn is_counted(queue: Queue) -> Bool { queue.count == queue.slots.count(slot => slot != 0) }
+
+test "a queue is proved on a budget that only pays for the steps that make sense" {
+  system = System<Queue> {
+    fields: declare_queue,
+    initial: [Queue {}],
+    step: put_or_take,
+    makes_sense: is_packed,
+  }
+
+  report = check(system, Statement<Queue> { name: "counted", holds: is_counted }, [], 136)
+  expect report.verdict is :proved(_) and report.coverage == complete(108, 28, 93)
+}
+
+test "nothing is proved if a run enters a skipped state" {
+  // 6 is false for the first claim, and leads to where the second is.
+  system = skipping(wrapping(), [6])
+  safety = never_at(each(6, 8))
+  report = check(system, safety, [even()], 1_000)
+  expect report.verdict is :leaves_domain(:reachable(path)) and states(path) == [0, 2, 4, 6]
+  expect report.survivors == :unconfirmed([safety.name, "even"])
+  expect suggest(system, safety, [], [even()], 2, 1_000).outcome is :run_fails
+}
+
+test "no state is called unreachable if a run enters a skipped state" {
+  expect check(skipping(wrapping(), [2]), never_at(8), [], 1_000).dropped[0].counterexample
+    == :unknown(Example { before: 6, action: "add two", after: 8 })
+}
+
+test "a step into a skipped state has to be ruled out, even if it's unreachable" {
+  system = skipping(wrapping(), [5])
+  expect check(system, never_at(5), [], 1_000).verdict
+    == :leaves_domain(:unreachable(Example { before: 3, action: "add two", after: 5 }))
+  expect check(system, never_at(5), [even()], 1_000).verdict is :proved(found)
+    and found.domain_supports.map(each => each.name) == ["even"]
+
+  expect names(suggest(system, never_at(5), [], [even()], 2, 1_000)) == ["(even)"]
+  expect sticking(suggest(system, never_at(5), [], [], 2, 1_000)) == (3, 5, [0])
+}
+
+test "an initial state can't be skipped" {
+  system = System { ..evens(), initial: [0, 5], step: add_two_to_even }
+  budget = each(0, 1_000)
+  expect check(system, never_even(5), [], budget) fails :initial_outside_domain(1)
+  expect suggest(system, never_even(5), [], [], 2, budget) fails :initial_outside_domain(1)
+}
+
+test "the test isn't asked about a state that the fields don't declare" {
+  expect check(skipping(counter(0, []), [1]), even(), [], 1_000).verdict
+      is :leaves_domain(:reachable(path))
+    and path.end() == 10
+  expect check(skipping(counter(10, []), [1]), even(), [], 1_000) fails :initial_outside_domain(0)
+}
