@@ -5,6 +5,11 @@ import ./report { Counterexample, Coverage, Example, Invariant, Report, Verdict 
 
 pub fn describe<State: Shown + Copy>(report: Report<State>) -> Text {
   var lines: List<Text> = [headline(report.verdict), coverage_line(report.coverage)]
+  skipped = report.coverage.skipped
+  if skipped > 0 {
+    lines.push("Skipped {skipped.with_commas()} of those states.")
+  }
+
   match report.survivors {
     :invariants(all) => if report.verdict is :proved(found) {
       add_invariants(edit lines, "The proof", all.filter(each => found.statements.has(each.name)))

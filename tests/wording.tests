@@ -1,5 +1,6 @@
 import invariants { Fact, Statement, Width, check, suggest }
 import ./counter { counter, even, is_not }
+import ./skipping { evens }
 import ./suggestions { big, fact, odd, wrapping }
 
 test "a proof is printed with its supports and what was dropped" {
@@ -58,6 +59,23 @@ test "a report says so whenever the budget ran out" {
     "Refuted: the claim is false in a reachable state.",
     "Examined 1 of 10 states and 1 step, and then the budget ran out.",
   ]
+}
+
+test "skipped states get a line of their own, once there are any" {
+  expect "{check(evens(), is_not(5), [], 1_000)}" == """
+    Proved: the claim is true in every reachable state.
+    Examined 10 of 10 states and 5 steps.
+    Skipped 5 of those states.
+
+    The proof:
+      not 5
+    """
+
+  expect "{check(evens(), is_not(5), [], 11)}".lines()[1..3] == [
+    "Examined 6 of 10 states and 5 steps, and then the budget ran out.",
+    "Skipped 1 of those states.",
+  ]
+  expect not "{check(evens(), is_not(5), [], 10)}".contains("Skipped")
 }
 
 // Returns what's printed of an answer before its report, which has to be the rest.
