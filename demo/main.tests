@@ -83,6 +83,32 @@ fn puzzle() -> Puzzle<Lock> {
   }
 }
 
+fn has_a_turn(lock: Lock) -> Bool { 0 <= lock.turn <= 1 }
+
+test "a test that every state passes changes neither of the demo's reports" {
+  var candidates: List<Statement<Lock>> = [
+    Statement { name: "P0 has the turn if inside", holds: has_turn(_, 0) },
+  ]
+  for me in 0..2 {
+    candidates.push(Statement { name: "P{me}'s flag is up unless idle", holds: is_flag_up(_, me) })
+    candidates.push(Statement { name: "P{me}'s flag is down if idle", holds: is_flag_down(_, me) })
+  }
+
+  for me in 0..each(0, 2) {
+    name = "P{me} has the turn if inside while the other waits"
+    candidates.push(Statement { name, holds: has_contested_turn(_, me) })
+  }
+
+  plain = puzzle()
+  report =
+    check(System { ..plain.system, makes_sense: has_a_turn }, plain.safety, candidates, 1_000)
+  expect report == check(plain.system, plain.safety, candidates, 1_000)
+
+  var stdout = FakeStdout.new()
+  _ = with Console = edit stdout, Log = FakeLog.new() { main() }
+  expect stdout.out.utf8_lossy().contains("{report}\n") and not "{report}".contains("Skipped")
+}
+
 test "guesses of two facts can't prove Peterson's lock" {
   expect puzzle().audited(2).outcome is :stuck(found) and found.lookalike is none
 }

@@ -130,6 +130,30 @@ fn timed_answer(width: Width) -> Answer<Commit> {
   answer
 }
 
+fn messages_agree(state: Commit) -> Bool {
+  state.commit_message == (state.manager == :committed)
+    and state.abort_message == (state.manager == :aborted)
+}
+
+// A third of the budget is enough if states whose messages contradict the manager are skipped.
+fn prove_with_skipping() {
+  system = System { ..protocol(), makes_sense: messages_agree }
+  answer = suggest(system, safety(), [], facts(), 3, 102_912)
+  ensure(answer.outcome is :suggested(_) and answer.report.verdict is :proved(_), "skipping")
+  ensure(
+    answer.report.coverage == Coverage {
+      states: 49_152,
+      steps: 53_760,
+      skipped: 36_864,
+      domain_size: 49_152,
+      is_complete: true,
+    },
+    "what's skipped",
+  )
+  ensure("{answer.report}".lines()[2] == "Skipped 36,864 of those states.", "the printed count")
+  ensure(suggest(system, safety(), [], facts(), 3, 102_911).outcome is :out_of_budget, "one short")
+}
+
 fn main() {
   ensure(facts().size == 23, "the facts")
   ensure(timed_answer(2).outcome is :stuck(found) and found.lookalike is none, "width 2")
@@ -145,4 +169,6 @@ fn main() {
     Console.print("  {each.name}")
     ensure(not is_proved_with(suggestions[..at] + suggestions[at + 1..]), "it isn't needed")
   }
+
+  prove_with_skipping()
 }
