@@ -78,9 +78,16 @@ fn random_maze(edit rng: random.Rng) -> Maze {
 
 fn pick(edit rng: random.Rng, rooms: [Room]) -> Room { rooms[rng.below(rooms.size)] }
 
+// Some of the rooms are in groups or in the hall, so passages lead both out of them and into them.
+fn skip_rooms(edit maze: Maze, edit rng: random.Rng, count: Int) {
+  rooms = all_rooms().filter(room => not maze.system.initial.has(room))
+  maze.system.makes_sense = avoids(_, List.filled_by(count, _ => pick(edit rng, rooms)))
+}
+
 // Audits a complete check and one that's cut short, and returns the complete one's report.
-fn audit_maze(edit rng: random.Rng) -> Report<Room> {
+fn audit_maze(edit rng: random.Rng, skips: Int) -> Report<Room> {
   var maze = random_maze(edit rng)
+  if skips > 0 { skip_rooms(edit maze, edit rng, skips) }
   model = Model<Room>.new(maze.system, maze.safety, maze.candidates, all_rooms())
   report = check(maze.system, maze.safety, maze.candidates, model.work())
   model.audit(report, model.work())
@@ -95,9 +102,10 @@ fn audit_maze(edit rng: random.Rng) -> Report<Room> {
 
 test "mazes get the right report, and between them give every verdict of a complete check" {
   set_time_limit(120s)
+  skips = each(0, 20)
   var rng = random.new(1), kinds = Set<Text>()
   for _ in 0..40 {
-    kinds.add(match audit_maze(edit rng).verdict {
+    kinds.add(match audit_maze(edit rng, skips).verdict {
       :proved(found) => if found.statements.size > 64 { "long proof" } else { "short proof" }
       :refuted(_) => "refuted"
       :too_weak(_) => "too weak"

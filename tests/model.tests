@@ -11,9 +11,20 @@ fn expect_right_report(world: World, budget: Int, shuffled: [Text]) -> Report<In
   report = report_of(world, names[1..], budget)
   expect report_of(world, shuffled, budget) == report
 
-  work = state_count + world.edges.size
+  work = state_count + world.steps().size
   expect report.coverage.states + report.coverage.steps == min(budget, work)
   expect report.coverage.is_complete == (budget >= work)
+
+  // The skipped states wait for the reachable ones, which all make sense.
+  skipped = Set.of(world.skipped).size
+  expect report.coverage.skipped <= min(skipped, report.coverage.states)
+  if report.coverage.is_complete { expect report.coverage.skipped == skipped }
+  if report.coverage.skipped > 0 {
+    reached = List
+      .filled_by(state_count, n => n)
+      .count(n => world.is_inside(n) and world.distance_to(other => other == n) is not none)
+    expect report.coverage.states - report.coverage.skipped >= reached
+  }
 
   expect_right_survivors(world, report)
   expect_right_failures(world, report)
@@ -34,7 +45,7 @@ fn expect_right_survivors(world: World, report: Report<Int>) {
   expect (report.survivors is :invariants(_))
     == (report.coverage.is_complete and world.stays_inside(largest))
   :invariants(invariants) = report.survivors else return
-  expect world.distance_to(n => n == state_count or not world.allows(survivors, n)) is none
+  expect world.distance_to(n => not world.is_inside(n) or not world.allows(survivors, n)) is none
   for each in invariants {
     helpers = each.supports.map(support => support.name)
     expect helpers.all(name => survivors.has(name) and name != each.name)
@@ -76,7 +87,7 @@ fn expect_right_failures(world: World, report: Report<Int>) {
   }
 
   if report.escape is some(escape) {
-    expect_right_counterexample(world, escape, report.survivors.names(), n => n < state_count)
+    expect_right_counterexample(world, escape, report.survivors.names(), n => world.is_inside(n))
   }
 }
 
@@ -96,7 +107,7 @@ fn expect_right_counterexample(
       expect_breaks(world, example, holds)
       expect distance is none and world.allows(assumed, example.before)
       expect (counterexample is :unknown(_))
-        == (world.distance_to(n => n == state_count) is not none)
+        == (world.distance_to(n => not world.is_inside(n)) is not none)
     }
   }
 }
@@ -108,12 +119,12 @@ fn expect_right_verdict(world: World, report: Report<Int>) {
   failure = report.dropped.first_where(each => each.name == "safe")?.counterexample
   match report.verdict {
     :proved(found) => {
-      expect world.distance_to(n => n == state_count or not world.allows(["safe"], n)) is none
+      expect world.distance_to(n => not world.is_inside(n) or not world.allows(["safe"], n)) is none
       expect subsets(found.statements).filter(subset => world.is_proof(subset))
         == [found.statements]
       helpers = found.domain_supports.map(support => support.name)
       expect world.stays_inside(helpers) and helpers.all(name => found.statements.has(name))
-      expect_each_needed(world, found.domain_supports, n => n < state_count)
+      expect_each_needed(world, found.domain_supports, n => world.is_inside(n))
     }
     :refuted(path) => expect failure == :reachable(path)
     :too_weak(example) => expect failure == :unreachable(example)
@@ -127,9 +138,9 @@ fn expect_right_verdict(world: World, report: Report<Int>) {
 }
 
 test "any small system gets the right report" (world: World, start: Inside, budget: u8) {
-  _ = expect_right_report(World { ..world, initial: world.initial + [start] }, budget, [
-    "d", "b", "a", "c",
-  ])
+  initial = world.initial + [start]
+  skipped: List<Inside> = each([], world.skipped.filter(n => not initial.has(n)))
+  _ = expect_right_report(World { ..world, initial, skipped }, budget, ["d", "b", "a", "c"])
 }
 
 // Few steps, and statements that are mostly true, make for long chains of support.
@@ -148,9 +159,11 @@ fn sparse_world(edit rng: random.Rng) -> World {
 }
 
 test "sparse systems get the right report, and between them give every verdict" {
+  skips = each(0, 2)
   var rng = random.new(1), kinds = Set<Text>(), order = copy names[1..]
   for _ in 0..2000 {
-    world = sparse_world(edit rng)
+    var world = sparse_world(edit rng)
+    for _ in 0..skips { world.skipped.push(Inside(2 + rng.below(4))) }
     rng.shuffle(edit order)
     kinds.add(match expect_right_report(world, rng.below(40), order).verdict {
       :proved(found) => "proved by {min(found.statements.size, 3)}"

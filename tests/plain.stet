@@ -1,5 +1,5 @@
 // Audits a whole report against plain answers, for systems that are too large to try every subset
-// of. It's given the domain as a list, and uses none of the package's code.
+// of. It's given the fields' combinations as a list, and uses none of the package's code.
 import invariants { Counterexample, Example, Proof, Report, Statement, Support, System, Trace }
 
 // What's wrong with a report.
@@ -21,6 +21,9 @@ pub type Model<State: Owned + Copy + Key> {
   positions: Map<State, Size>,
   edges: List<Edge> = [],
 
+  // How many combinations make no sense. They have no position, so a step to one leaves the domain.
+  skipped: Int,
+
   // Whether each statement is true in each state.
   truth: List<List<Bool>>,
 
@@ -32,13 +35,15 @@ pub fn Model.new(
   take system: System<State>,
   safety: Statement<State>,
   candidates: [Statement<State>],
-  states: [State],
+  combinations: [State],
 ) -> Model<State> {
+  states = combinations.filter(state => system.makes_sense(state))
   statements = [safety] + candidates.sorted_by(each => each.name[..])
   var model = Model<State> {
     system,
     names: statements.map(each => each.name),
     positions: Map(),
+    skipped: combinations.size - states.size,
     truth: statements.map(each => states.map(state => each.holds(state))),
   }
 
@@ -67,7 +72,7 @@ pub fn Model.new(
 }
 
 // The budget that a complete check takes.
-pub fn Model.work(self) -> Int { @positions.size + @edges.size }
+pub fn Model.work(self) -> Int { @positions.size + @skipped + @edges.size }
 
 fn Model.number(self, name: Str) -> Size {
   @names.find_where(each => each == name) else panic("no statement is named {name}")
@@ -130,10 +135,14 @@ fn Model.distance_to(self, goal: Goal) -> Int? {
 
 pub fn Model.audit(self, report: Report<State>, budget: Int) fails Fault {
   coverage = report.coverage
-  ensure(coverage.domain_size == @positions.size, "the domain's size")
+  ensure(coverage.domain_size == @positions.size + @skipped, "the domain's size")
   ensure(coverage.states + coverage.steps == min(budget, @work()), "what was spent")
   ensure(coverage.is_complete == (budget >= @work()), "whether it's complete")
-  ensure(coverage.states <= @positions.size and coverage.steps <= @edges.size, "the counts")
+  ensure(
+    coverage.states - coverage.skipped <= @positions.size and coverage.steps <= @edges.size,
+    "the counts",
+  )
+  ensure(0 <= coverage.skipped <= @skipped, "the count of skipped states")
 
   @audit_survivors(report)
   @audit_dropped(report)
