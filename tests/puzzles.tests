@@ -1,5 +1,5 @@
 // Audits the answers of `suggest` on random systems of 32 states, each of which is five bits.
-import invariants { Answer, Fact, Fields, Statement, Step, System, Width }
+import invariants { Answer, Fact, Fields, Statement, Step, System, Width, suggest }
 import random
 import ./guessing { Puzzle }
 
@@ -67,6 +67,39 @@ fn random_puzzle(edit rng: random.Rng) -> Puzzle<Int> {
   }
 }
 
+// This and `steps_if_sensible` panic if they're asked about a skipped state.
+fn holds_if_sensible(n: Int, statement: Statement<Int>, sensible: [Int]) -> Bool {
+  require sensible.has(n)
+
+  statement.holds(n)
+}
+
+fn steps_if_sensible(n: Int, system: System<Int>, sensible: [Int]) -> List<Step<Int>> {
+  require sensible.has(n)
+
+  system.step(n)
+}
+
+fn only_if_sensible(statement: Statement<Int>, sensible: [Int]) -> Statement<Int> {
+  Statement { ..statement, holds: holds_if_sensible(_, statement, sensible) }
+}
+
+// Any state but an initial one may be skipped, even one that a run enters.
+fn with_skipping(puzzle: Puzzle<Int>, edit rng: random.Rng) -> Puzzle<Int> {
+  sensible = states_where(n => puzzle.system.initial.has(n) or rng.below(8) > 0)
+  Puzzle {
+    ..puzzle,
+    system: System {
+      ..puzzle.system,
+      step: steps_if_sensible(_, puzzle.system, sensible),
+      makes_sense: is_among(_, sensible),
+    },
+    safety: only_if_sensible(puzzle.safety, sensible),
+    candidates: puzzle.candidates.map(each => only_if_sensible(each, sensible)),
+    facts: puzzle.facts.map(each => only_if_sensible(each, sensible)),
+  }
+}
+
 fn summary(answer: Answer<Int>) -> Text {
   match answer.outcome {
     :suggested(all) => "width {all.map(each => each.name.count("(")).max() else 0}"
@@ -82,9 +115,12 @@ fn summary(answer: Answer<Int>) -> Text {
 
 test "random systems get the right answer, and between them give every kind" {
   set_time_limit(120s)
+  does_skip = each(false, true)
   var rng = random.new(1), kinds = Set<Text>()
   for _ in 0..2000 {
-    kinds.add(summary(random_puzzle(edit rng).audited(Width(1 + rng.below(4)))))
+    var puzzle = random_puzzle(edit rng)
+    if does_skip { puzzle = with_skipping(puzzle, edit rng) }
+    kinds.add(summary(puzzle.audited(Width(1 + rng.below(4)))))
   }
 
   expect kinds.keys().sorted() == [
@@ -100,4 +136,14 @@ test "random systems get the right answer, and between them give every kind" {
     "width 3",
     "width 4",
   ]
+}
+
+test "a test that every state passes changes no answer" {
+  var rng = random.new(2)
+  for _ in 0..300 {
+    Puzzle { system, safety, candidates, facts, budget } = random_puzzle(edit rng)
+    tested = System { ..system, makes_sense: is_among(_, states_where(_ => true)) }
+    expect suggest(tested, safety, candidates, facts, 3, budget)
+      == suggest(system, safety, candidates, facts, 3, budget)
+  }
 }
