@@ -50,13 +50,19 @@ fn total_is(ring: Ring, total: Int) -> Bool { ring.coins.sum() == total }
 fn has_at_most(ring: Ring, at: Int, most: Int) -> Bool { ring.coins[at] <= most }
 
 // Each account can hold `most` coins, but the ring has one fewer.
-fn check_ring(most: Int, guesses: [Statement<Ring>], faulty: Ring? = none) -> Report<Ring> {
-  system = System<Ring> {
+fn check_ring(
+  most: Int,
+  guesses: [Statement<Ring>],
+  faulty: Ring? = none,
+  does_skip: Bool = false,
+) -> Report<Ring> {
+  var system = System<Ring> {
     fields: declare_ring(_, _, most),
     initial: [Ring { coins: [most - 1, 0, 0, 0, 0, 0] }],
     step: pass_coin(_, faulty),
   }
 
+  if does_skip { system.makes_sense = total_is(_, most - 1) }
   safety = Statement<Ring> { name: "never full", holds: has_at_most(_, 0, most - 1) }
   report = timed(() => check(system, safety, guesses, budget))
   Model<Ring>.new(system, safety, guesses, all_rings(most)).audit(report, budget)
@@ -67,6 +73,12 @@ fn proves_ring(most: Int, guesses: [Statement<Ring>]) -> Bool {
   total = Statement<Ring> { name: "total", holds: total_is(_, most - 1) }
   report = check_ring(most, guesses + [total])
   report.verdict is :proved(found) and found.statements == ["never full", "total"]
+}
+
+// Only 1,287 states have eight coins.
+fn proves_ring_by_skipping() -> Bool {
+  report = check_ring(9, [], does_skip: true)
+  report.verdict is :proved(_) and report.coverage.skipped == 998_713
 }
 
 // The fault is in the last state but one, far from any run. It's the only step that changes the
@@ -128,6 +140,7 @@ fn run<E>(title: Str, passes: fn() -> Bool fails E) {
 
 fn main() {
   run("1,000,000 states", () => proves_ring(9, []))
+  run("1,000,000 states, nearly all skipped", proves_ring_by_skipping)
   run("117,649 states and 238 statements", () => proves_ring(6, many_guesses(6)))
   run("one faulty step among 600,000", finds_lone_step)
   run("a path of 1,000,000 steps", finds_long_path)
