@@ -25,9 +25,9 @@ pub data System<State> {
   // Lists all that can happen next. It's asked about every state in the domain, reachable or not.
   step: fn(State) -> List<Step<State>>,
 
-  // It's only asked about combinations of the fields' values. One that fails is skipped: it takes
-  // one from the budget, but is outside the domain, so no step, statement or fact is asked about
-  // it.
+  // An optional test, which is only asked about combinations of the fields' values. One that fails
+  // it is skipped, and is left out of the domain: no step, statement or fact is asked about it, and
+  // a step into it leaves the domain. It still takes one from the budget.
   makes_sense: fn(State) -> Bool = domain.any_state,
 }
 
@@ -140,6 +140,7 @@ pub fn suggest<State: Owned + Copy + Key>(
   claim before search.search<State>(searched, asked, widest) {
     identical(searched.initial, system.initial)
       and identical(searched.step, system.step)
+      and identical(searched.domain.makes_sense, system.makes_sense)
       and identical(asked.safety, safety)
       and is_permutation(asked.candidates, candidates)
       and is_permutation(asked.facts, facts)

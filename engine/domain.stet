@@ -75,6 +75,8 @@ pub fn Domain.new(
   take template: State,
   take makes_sense: fn(State) -> Bool = any_state,
 ) -> Domain<State> fails Problem {
+  claim if succeeds { identical(result.makes_sense, makes_sense) }
+
   var state = copy template, fields = Fields { is_writing: true, state_number: 0 }
   declare(edit state, edit fields)
   if fields.stop == :empty_field { fail :empty_field }
@@ -84,6 +86,13 @@ pub fn Domain.new(
 
 // This is only for a combination of the fields' values.
 pub fn Domain.skips(self, state: State) -> Bool { not @makes_sense(state) }
+
+// `skips`, for claims. It's true where the test would panic.
+pub spec fn Domain.is_skipped(self, state: State) -> Bool {
+  opaque
+  if @skips(state) returns answer { return answer }
+  true
+}
 
 pub fn Domain.state_at(self, number: Int) -> State fails Problem {
   claim if succeeds { identical(result, @state(number)) }
@@ -112,7 +121,9 @@ fn Domain.with_digits(self, take state: State, number: Int) -> State fails Probl
 pub spec fn Domain.number(self, state: State) -> Int? {
   opaque
 
-  claim if result is some(n) { 0 <= n < @size and @state(n) == state }
+  claim if result is some(n) {
+    0 <= n < @size and @state(n) == state and not @is_skipped(state)
+  }
 
   if @number_of(state) returns number { return number }
   none
@@ -130,6 +141,7 @@ pub spec fn Domain.has(self, state: State) -> Bool { @number(state) is not none 
 pub fn Domain.number_of(self, state: State) -> Int? fails Problem {
   // A state only gets a number that stands for it.
   claim if succeeds and result is some(n) { 0 <= n < @size and @state(n) == state }
+  claim if succeeds and result is not none { not @is_skipped(state) }
 
   var scratch = copy state, fields = Fields { is_writing: false, state_number: 0 }
   @declare(edit scratch, edit fields)

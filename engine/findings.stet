@@ -2,8 +2,8 @@
 import bitset { BitSet }
 import ./elimination { Elimination, Removal, eliminate, is_inductive, is_justified }
 import ./lemmas {
-  inductive_sets_survive, replays_are_runs, supports_are_enough, surviving_sets_are_inductive,
-  survivors_are_always_true,
+  inductive_sets_survive, replays_are_runs, routes_skip_none, supports_are_enough,
+  surviving_sets_are_inductive, survivors_are_always_true,
 }
 import ./machine { Machine, Statement, Trace, ask }
 import ./meaning {
@@ -303,6 +303,7 @@ fn Findings.counterexample_to(self, statement: Size) -> Counterexample<State>? f
   }
 
   if @route_that_breaks(statement) is some(route) {
+    proof routes_skip_none(@machine, @survey.reached, route)
     path = @machine.follow(route)
     proof replays_are_runs(@machine, @survey.reached, route, path)
     return :reachable(path)

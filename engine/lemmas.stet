@@ -53,7 +53,7 @@ pub proof fn survivors_are_always_true<State: Owned + Copy + Key>(
   }
 }
 
-// The set allows the state, which is equal to one of the domain's.
+// The set allows the state, which makes sense and is equal to one of the domain's.
 spec fn is_allowed_inside<State: Owned + Copy + Key>(
   machine: Machine<State>,
   statements: [Statement<State>],
@@ -61,6 +61,7 @@ spec fn is_allowed_inside<State: Owned + Copy + Key>(
   state: State,
 ) -> Bool {
   allows(statements, set, state)
+    and not machine.domain.is_skipped(state)
     and any number in 0..machine.domain.size { machine.domain.state(number) == state }
 }
 
@@ -109,6 +110,16 @@ pub spec fn rule_out_notes<State: Owned>(
       }
     }
   }
+}
+
+// A route that the survey found goes through no skipped state.
+pub proof fn routes_skip_none<State: Owned + Copy + Key>(
+  machine: Machine<State>,
+  reached: Reached,
+  route: [StepId],
+) {
+  require has_true_arrivals(machine, reached), reached.is_route(route)
+  claim machine.skips_none(route)
 }
 
 // A route that the survey found, once it's replayed, is a run of the system.

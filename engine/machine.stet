@@ -44,7 +44,9 @@ pub fn Machine.new(
   take makes_sense: fn(State) -> Bool = any_state,
 ) -> Machine<State> fails Problem {
   claim if succeeds {
-    identical(result.initial, initial) and identical(result.step, step)
+    identical(result.initial, initial)
+      and identical(result.step, step)
+      and identical(result.domain.makes_sense, makes_sense)
   }
 
   // That implies these, but callers would take a long search to see them.
@@ -71,8 +73,10 @@ pub fn Machine.new(
   Machine { domain, initial, step }
 }
 
-// `step`, for claims. There are none where that would panic.
-pub spec fn Machine.steps(self, state: State) -> [Step<State>] { steps_from(@step, state) }
+// `step`, for claims. There are none from a skipped state, or where that would panic.
+pub spec fn Machine.steps(self, state: State) -> [Step<State>] {
+  if @domain.is_skipped(state) { [] } else { steps_from(@step, state) }
+}
 
 pub spec fn steps_from<State: Owned>(
   step: fn(State) -> List<Step<State>>,
@@ -86,7 +90,7 @@ pub spec fn steps_from<State: Owned>(
 // Takes a route's steps again, so that every step of the result is one that the system really
 // takes.
 pub fn Machine.follow(self, route: Route) -> Trace<State> fails Problem {
-  claim if succeeds { @is_replay(result, route) }
+  claim if succeeds and @skips_none(route) { @is_replay(result, route) }
 
   var path = Trace<State> { start: @domain.state_at(route[0].state), steps: [] }
 
@@ -94,13 +98,20 @@ pub fn Machine.follow(self, route: Route) -> Trace<State> fails Problem {
     invariant identical(path.start, @domain.state(route[0].state)) and path.steps.size == at
 
     // The path so far is the route so far.
-    invariant every i in 0..at { @is_step(path.steps[i], route[i]) }
+    invariant if @skips_none(route) {
+      every i in 0..at { @is_step(path.steps[i], route[i]) }
+    }
 
     state = @domain.state_at(id.state)
     path.steps.push(@step(state)[id.position])
   }
 
   path
+}
+
+// None of these steps starts in a skipped state.
+pub spec fn Machine.skips_none(self, route: [StepId]) -> Bool {
+  every id in route { not @domain.is_skipped(@domain.state(id.state)) }
 }
 
 pub spec fn Machine.is_replay(self, path: Trace<State>, route: [StepId]) -> Bool {

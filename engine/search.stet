@@ -6,7 +6,7 @@ import ./helpers {
   Helpers, answers_decide, are_answers, is_failure, is_faithful, is_sticking, look_alike,
   survivors_carry_over,
 }
-import ./lemmas { replays_are_runs }
+import ./lemmas { replays_are_runs, routes_skip_none }
 import ./machine { Machine, Statement, Step, Trace }
 import ./pool { is_unavoidable, settle }
 import ./problem { Problem }
@@ -96,7 +96,7 @@ fn sticking_step<State: Owned + Copy + Key>(
   id: StepId,
   width: Width,
 ) -> StickingStep<State> fails Problem {
-  claim if succeeds {
+  claim if succeeds and not machine.domain.is_skipped(machine.domain.state(id.state)) {
     identical(result.step.before, machine.domain.state(id.state))
       and machine.is_step(Step { action: result.step.action, after: result.step.after }, id)
   }
@@ -134,6 +134,7 @@ fn path_to_answers<State: Owned + Copy + Key>(
   for number, arrival in reached.arrivals {
     if arrival is some(last) and ask_all(facts, machine.domain.state_at(number)) == answers {
       route = reached.route_through(last) else panic("an arrival starts in a reached state")
+      proof routes_skip_none(machine, reached, route)
       path = machine.follow(route)
       proof replays_are_runs(machine, reached, route, path)
       return path
