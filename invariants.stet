@@ -73,6 +73,11 @@ pub fn check<State: Owned + Copy + Key>(
     is_run(system.initial, system.step, path) and not safety.is_true_in(path.end())
   }
 
+  // The investigation never asks about a state that its test skips, and that's the given test.
+  claim before findings.investigate<State>(examined, _, _) {
+    identical(examined.domain.makes_sense, system.makes_sense)
+  }
+
   statements = in_order(safety, candidates)
   checked =
     machine.Machine<State>.new(system.fields, system.initial, system.step, system.makes_sense)

@@ -60,6 +60,10 @@ pub fn investigate<State: Owned + Copy + Key>(
     }
   }
 
+  // The designer's functions are never asked about a skipped state.
+  claim before ask<State>(_, asked) { not machine.domain.is_skipped(asked) }
+  claim before Machine<State>.ask_steps(_, asked) { not machine.domain.is_skipped(asked) }
+
   // promises.stet says what each of these means.
   claim if succeeds { has_largest_survivors(machine, statements, result) }
   claim if succeeds { has_real_counterexamples(machine, statements, result) }
@@ -289,6 +293,8 @@ fn Findings.removal_of(self, statement: Size) -> Removal? {
 
 // Returns none if the statement survived.
 fn Findings.counterexample_to(self, statement: Size) -> Counterexample<State>? fails Problem {
+  claim before ask<State>(_, asked) { not @machine.domain.is_skipped(asked) }
+  claim before Machine<State>.ask_steps(_, asked) { not @machine.domain.is_skipped(asked) }
   claim if succeeds { (result is none) == @elimination.survivors.has(statement) }
   claim if succeeds and result is some(found) {
     is_counterexample(@machine, @statements, found, statement)
@@ -336,9 +342,10 @@ spec fn Findings.shows(self, example: Example<State>, effect: Size) -> Bool {
 
 fn Findings.example(self, effect: Size) -> Example<State> fails Problem {
   claim if succeeds { @shows(result, effect) }
+  claim before Machine<State>.ask_steps(_, asked) { not @machine.domain.is_skipped(asked) }
 
   id = @survey.log.steps[effect]
   before = @machine.domain.state_at(id.state)
-  step = @machine.step(before)[id.position]
+  step = @machine.ask_steps(before)[id.position]
   Example { before, action: step.action, after: step.after }
 }

@@ -73,6 +73,9 @@ pub fn Machine.new(
   Machine { domain, initial, step }
 }
 
+// The engine always asks for steps through this, so that claims can say which states it asks about.
+pub fn Machine.ask_steps(self, state: State) -> List<Step<State>> { @step(state) }
+
 // `step`, for claims. There are none from a skipped state, or where that would panic.
 pub spec fn Machine.steps(self, state: State) -> [Step<State>] {
   if @domain.is_skipped(state) { [] } else { steps_from(@step, state) }
@@ -103,7 +106,7 @@ pub fn Machine.follow(self, route: Route) -> Trace<State> fails Problem {
     }
 
     state = @domain.state_at(id.state)
-    path.steps.push(@step(state)[id.position])
+    path.steps.push(@ask_steps(state)[id.position])
   }
 
   path

@@ -7,7 +7,7 @@ import ./helpers {
   survivors_carry_over,
 }
 import ./lemmas { replays_are_runs, routes_skip_none }
-import ./machine { Machine, Statement, Step, Trace }
+import ./machine { Machine, Statement, Step, Trace, ask }
 import ./pool { is_unavoidable, settle }
 import ./problem { Problem }
 import ./report { Example }
@@ -32,6 +32,10 @@ pub fn search<State: Owned + Copy + Key>(
   claim if succeeds and result is :stuck(found) {
     is_sticking(machine, questions, width, found.step)
   }
+
+  // The designer's functions are never asked about a skipped state.
+  claim before ask<State>(_, asked) { not machine.domain.is_skipped(asked) }
+  claim before Machine<State>.ask_steps(_, asked) { not machine.domain.is_skipped(asked) }
 
   // It never gives up if some choice of candidates and guesses is a proof.
   claim if succeeds {
@@ -107,7 +111,7 @@ fn sticking_step<State: Owned + Copy + Key>(
   }
 
   before = machine.domain.state_at(id.state)
-  step = machine.step(before)[id.position]
+  step = machine.ask_steps(before)[id.position]
   StickingStep {
     step: Example { before, action: step.action, after: step.after },
     lookalike: path_to_answers(machine, facts, ask_all(facts, before)),

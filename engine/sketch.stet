@@ -24,6 +24,7 @@ pub fn Questions.answers(self, state: State) -> Answers {
 
 pub fn ask_all<State: Owned>(statements: [Statement<State>], state: State) -> List<Bool> {
   claim are_answers(statements, state, result)
+  claim before ask<State>(_, asked) { identical(asked, state) }
 
   statements.map(statement => ask(statement, state))
 }
@@ -47,6 +48,8 @@ pub fn draw<State: Owned + Copy + Key>(
   questions: Questions<State>,
 ) -> Sketch fails Problem {
   claim if succeeds { is_faithful(machine, questions, result) }
+  claim before ask<State>(_, asked) { not machine.domain.is_skipped(asked) }
+  claim before Machine<State>.ask_steps(_, asked) { not machine.domain.is_skipped(asked) }
 
   var sketch = Sketch {}, numbers = Map<Answers, Size>()
   for state in machine.initial {
@@ -63,7 +66,7 @@ pub fn draw<State: Owned + Copy + Key>(
     if machine.domain.skips(state) or not ask(questions.safety, state) { continue }
     from = sketch.number_of(questions.answers(state), edit numbers)
     prove identical(state, machine.domain.state(number))
-    steps = machine.step(state)
+    steps = machine.ask_steps(state)
     prove identical(steps, machine.steps(state))
     for position, step in steps {
       invariant is_faithful(machine, questions, sketch) and is_index(numbers, sketch)

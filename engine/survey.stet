@@ -93,6 +93,8 @@ fn Survey.examine<State: Owned + Copy + Key>(
   statements: [Statement<State>],
   number: Int,
 ) -> Bool fails Problem {
+  claim before ask<State>(_, asked) { not machine.domain.is_skipped(asked) }
+  claim before Machine<State>.ask_steps(_, asked) { not machine.domain.is_skipped(asked) }
   claim @budget == old @budget and @is_complete == old @is_complete
   claim if succeeds and not result { @states + @steps == @budget }
   claim if succeeds {
@@ -130,7 +132,7 @@ fn Survey.examine<State: Owned + Copy + Key>(
   before = true_in(statements, state)
   is_reached = @reached.has(number)
 
-  steps = machine.step(state)
+  steps = machine.ask_steps(state)
   prove identical(steps, machine.steps(state))
   for position, step in steps {
     invariant every done in steps[..position] {
@@ -167,6 +169,7 @@ fn Survey.is_spent(self) -> Bool { @states + @steps >= @budget }
 // Returns the numbers of the statements that are true in a state of the domain.
 pub fn true_in<State: Owned>(statements: [Statement<State>], state: State) -> BitSet {
   claim every n: Int { result.has(n) == is_true(statements, n, state) }
+  claim before ask<State>(_, asked) { identical(asked, state) }
 
   var numbers = BitSet.new()
   numbers.add(statements.size)
