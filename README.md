@@ -48,11 +48,42 @@ demo/main.stet does the same for Peterson's lock.
 
 ## Describing a system
 - **A state** is any type that can be a key, such as a record or a variant of whole numbers, Bools, Texts, Lists, arrays, tuples and optionals. A program that checks any other doesn't compile, and there's no way to opt out. That turns away a state that holds a Set, a Map, a Deque, a float or a record with its own `equals`, at any depth. Instead, write a flag for each possible member of a set, a sorted List, or a plain List where order matters.
-- **`fields`** makes one call for each field: `flag(edit x)`, `number(edit x, low, high)` or `one_of(edit x, values)`. Their combinations are the *domain*. One field's values can't depend on another's, and a field that you leave out has to stay constant. `fields` is also run on the state where each step ends, even outside the domain, so a step mustn't change the length of a list whose items it declares. A short queue can be declared whole, as in `one_of(edit queue, [[], [0], [1], [0, 0], [0, 1], [1, 0], [1, 1]])`.
+- **`fields`** makes one call for each field: `flag(edit x)`, `number(edit x, low, high)` or `one_of(edit x, values)`. Their combinations are the *domain*, apart from any that you skip. One field's values can't depend on another's, and a field that you leave out has to stay constant. `fields` is also run on the state where each step ends, even outside the domain, so a step mustn't change the length of a list whose items it declares. A short queue can be declared whole, as in `one_of(edit queue, [[], [0], [1], [0, 0], [0, 1], [1, 0], [1, 1]])`.
 - **`step`** lists all that can happen next, which may be nothing. It and the statements are asked about every state in the domain, even an absurd one, and about no other.
-- **The budget** counts the states and the steps that are examined. A proof takes one for each state of the domain and one for each step from it. Reachable states go first, so a budget that's too small for a proof can still refute a claim.
+- **`makes_sense`** is an optional test, which lets you skip the absurd ones (see below).
+- **The budget** counts the states and the steps that are examined. A proof takes one for each state of the domain, one for each step from it, and one for each skipped state. Reachable states go first, so a budget that's too small for a proof can still refute a claim.
 
-`check` fails with a `Problem` if there's no initial state, one is outside the domain, two statements share a name, or the fields are empty, vary or have more combinations than an Int can count.
+`check` fails with a `Problem` if there's no initial state, one is outside the domain or skipped, two statements share a name, or the fields are empty, vary or have more combinations than an Int can count.
+
+## Skipping states that make no sense
+If some combinations of your fields are nonsense, give the system a `makes_sense` test. It's only asked about combinations of your fields' values, and a state that fails it is *skipped*, by both `check` and `suggest`.
+
+```stet
+import me/invariants { Fields, Statement, Step, System, check }
+
+fn declare(edit n: Int, edit fields: Fields) { fields.number(edit n, 0, 9) }
+fn steps(n: Int) -> List<Step<Int>> { [Step { action: "add two", after: (n + 2) % 10 }] }
+
+fn is_not(n: Int, other: Int) -> Bool { n != other }
+fn is_even(n: Int) -> Bool { n % 2 == 0 }
+
+fn main() {
+  system = System<Int> { fields: declare, initial: [0], step: steps, makes_sense: is_even }
+  safety = Statement<Int> { name: "never 5", holds: is_not(_, 5) }
+  Console.print("{check(system, safety, [], budget: 1_000)}")
+}
+```
+```text
+Proved: the claim is true in every reachable state.
+Examined 10 of 10 states and 5 steps.
+Skipped 5 of those states.
+
+The proof:
+  never 5
+```
+- Your `step`, statements and facts aren't asked about a skipped state, so they needn't cope with one, and no example or sticking step starts from one. `fields` is still run on it.
+- It takes one from the budget, and has no steps to pay for. The report's `coverage.skipped` counts those so far, which are also in `coverage.states`. `coverage.domain_size` counts every combination.
+- **A skipped state is outside the domain,** so a wrong test can't give you a wrong proof. A step into one *leaves the domain*, and blocks a proof unless the survivors rule out the state that it starts in. If a report says that of a state whose fields are all in range, your test skipped it. An initial state that's skipped fails with `:initial_outside_domain`.
 
 ## Reading a report
 | `verdict` | Meaning |
@@ -60,7 +91,7 @@ demo/main.stet does the same for Peterson's lock.
 | `:proved(found)` | The claim is true in every reachable state. `found.statements` prove it, and none of them can be left out. |
 | `:refuted(path)` | The claim is false. This is a shortest path from an initial state to its failure. |
 | `:too_weak(example)` | This step breaks the claim, from an unreachable state that every survivor allows. Add a statement that rules that state out. |
-| `:leaves_domain(counterexample)` | This step leaves the domain. Widen a field, mend the step, or rule out its state if that's unreachable. |
+| `:leaves_domain(counterexample)` | This step leaves the domain. Widen a field, mend the step or `makes_sense`, or rule out its state if that's unreachable. |
 | `:out_of_budget` | The claim hasn't failed yet, and nothing is proved. |
 
 `survivors` is `:invariants(…)`, each with its `supports`, or `:unconfirmed(…)` if the budget ran out or a step leaves the domain. `dropped` has a counterexample for each of the other statements. Look at the earliest round first, since later ones may only have failed for lack of it. engine/report.stet describes every field.
@@ -132,7 +163,7 @@ An answer has an `outcome` and a `report`. The report is the one that `check` gi
 | `:none_needed` | Your own statements prove the claim. |
 | `:run_fails` | A run breaks the claim or leaves the domain, so nothing could help. The report has its path. |
 | `:out_of_budget` | No run has failed yet, and nothing is proved. |
-| `:stuck(found)` | No set of guesses gives a proof. `found.step` breaks the claim or leaves the domain, from a state that no surviving candidate or guess rules out. `found.lookalike` is a shortest path to a state that agrees with that one on every fact, if any is reachable. No guess can tell the two apart, so add a fact that does. With no lookalike, a greater width may be enough. |
+| `:stuck(found)` | No set of guesses gives a proof. `found.step` breaks the claim or leaves the domain, from a state that no surviving candidate or guess rules out. `found.lookalike` is a shortest path to a state that agrees with that one on every fact, if any is reachable. No guess can tell the two apart, so add a fact that does. If you have candidates, a greater width may still help, by rescuing one. With no lookalike, a greater width may be enough. |
 
 Facts are only asked about states in the domain. Two with one name fail with `:duplicate_name`, but a fact may share a statement's name. A `Width` is from 1 to 4. Any other number doesn't compile, or panics if it's only known at run time, so use `Width.of(n)` on one that comes from outside.
 
@@ -149,7 +180,8 @@ With n facts, there are about (2n)^w / w! guesses of width w. So twice the facts
 
 ## What's proved, and what's tested
 `stet prove` proves these of every check that returns a report:
-- No run of your system breaks a claim that's `:proved`, or a survivor that's listed in `:invariants`.
+- No run of your system breaks a claim that's `:proved`, or a survivor that's listed in `:invariants`. That holds whatever your `makes_sense` says.
+- Neither your `step` nor a statement is asked about a skipped state, and no before-and-after example starts in one.
 - A report is only complete once every step from every numbered state has been taken into account, and the verdict is only `:proved` in a complete report.
 - The reported count of states and steps never exceeds the budget, and equals it if the check stopped early. The survey of the steps calls `true_in`, which asks the statements about a state, no more often than that.
 - The survivors include every set of statements that holds at the start and survives every step. After a complete check they're such a set themselves, and the claim is `:proved` if any set proves it.
@@ -162,6 +194,7 @@ The claims are on `check`, `investigate` and `survey.run`, and in proved.stet. e
 
 It proves these of every call of `suggest` that returns an answer:
 - The report is exactly what `check` gives for your candidates plus any suggestions, so all of the above holds of it.
+- The search asks no step, statement or fact about a skipped state, and no sticking step starts in one.
 - If the report is complete and has no run that fails, you get a proof or a sticking step. The search never sticks if some choice of your candidates and the guesses up to your width is a proof.
 - A sticking step is a real step that breaks the claim or leaves the domain. It starts where the claim is true, and so is every set of candidates and guesses that holds at the start and survives every step.
 - A lookalike's path can be replayed from an initial state, and ends in a state that agrees on every fact with the sticking step's first.
@@ -172,7 +205,8 @@ Those claims are on `suggest` and `search.search`, and engine/helpers.stet defin
 - They cover any system whose state is an Int, whatever its fields, steps and statements. Those about `check`, except the one about order, also cover this project's four systems of records, and those about `suggest` cover two-phase commit's. Other types run the same code, which isn't proved for them here.
 - They don't say that a check returns. That it doesn't panic or loop, and only fails with a `Problem` when it should, is only tested.
 - Those that depend on the domain are about `investigate`, which does the work for `check`, and `search.search`, which does it for `suggest`. That `check` hands over your fields and all your statements is only tested, and so is that `suggest` hands over your fields and returns what the search found.
-- They take "the domain" to be the states that get a number. That those are all the combinations of your fields' values is only tested.
+- They take "the domain" to be the states that get a number. That those are all the combinations of your fields' values that make sense is only tested. A skipped state counts as having no steps.
+- Those about skipped states take `Domain.skips` for your test, and `ask` and `Machine.ask_steps` for your statements, facts and `step`. That `skips` gives your test's answer, and that the others aren't called in any other way, is only tested, with functions that panic on a skipped state.
 
 **Checked at run time:** that a state's number gives that state back, or else it's outside the domain. Also that in each state that's examined, the fields declare the same number of states, and give that state the same values again. The proof about supports relies on `BitSet.last`, whose answer is checked on every call. So are suggestions: `suggest` only returns them once `check` has proved the claim with them and listed each as an invariant, from which it's proved that no run breaks them. It would panic otherwise, and that it never does is only tested.
 
@@ -181,11 +215,12 @@ Those claims are on `suggest` and `search.search`, and engine/helpers.stet defin
 - That `dropped` lists each of the other statements once, with the right round, and that its example starts in a state that the survivors allow.
 - Which verdict an unproved claim gets, and when the survivors of one count as `:invariants`.
 - That supports are survivors, that a proof's members only use each other, and which are chosen when several would do.
-- The separate counts of states and steps, that your `step` and statements aren't called beyond the budget in any other way, and the printed report.
+- That `makes_sense` is only asked about combinations of your fields' values, and that one which every state passes changes no answer.
+- The separate counts of states, steps and skipped states, that your `step` and statements aren't called beyond the budget in any other way, and the printed report.
 - That suggestions are guesses with the right names, are sorted, are no wider than they need be, and can't be left out or lose a fact. That there are none if your own statements are a proof.
 - That a lookalike is found whenever there is one, by a shortest path, and that a run that fails is never given a sticking step instead.
 - That the order of facts and candidates changes nothing in an answer, that `suggest` asks about no state outside the domain or beyond the budget, and the printed answer.
 
-The tests compare whole reports with two models that use none of the package's code. One tries every subset of five statements, on thousands of six-state systems. The other follows the rounds plainly, on 40 random systems of 1,320 states in four fields with up to 140 statements. Both vary the budget and the order. test/large.stet runs the second on systems of up to a million states or 238 statements. test/many_statements.stet checks that finding a proof and its supports stays quick, on 15 systems with 400 guesses each. test/refused_states.sh checks that a state which can't be a key doesn't compile.
+The tests compare whole reports with two models that use none of the package's code. One tries every subset of five statements, on thousands of six-state systems. The other follows the rounds plainly, on 40 random systems of 1,320 states in four fields with up to 140 statements. Both vary the budget and the order, and run with and without skipped states. test/large.stet runs the second on systems of up to a million states or 238 statements. test/many_statements.stet checks that finding a proof and its supports stays quick, on 15 systems with 400 guesses each. test/refused_states.sh checks that a state which can't be a key doesn't compile.
 
-Answers of `suggest` are compared with what `check` says when it's handed every guess, on 2,000 random systems of 32 states and on Peterson's lock. test/two_phase_commit.stet checks that each of its suggestions is needed, and the time. test/many_facts.stet tries up to 1,000 facts and a million states, and test/refused_widths.sh checks that a wrong width is refused.
+Answers of `suggest` are compared with what `check` says when it's handed every guess, on 2,000 random systems of 32 states, on as many that skip some, and on Peterson's lock. test/two_phase_commit.stet checks that each of its suggestions is needed, and the time. test/many_facts.stet tries up to 1,000 facts and a million states, and test/refused_widths.sh checks that a wrong width is refused.
