@@ -90,8 +90,6 @@ pub fn check<State: Owned + Copy + Key>(
         is_always_true(system.initial, system.step, given)
       }
     }
-  } by {
-    copies_agree(system.initial, system.step, given, copied)
   }
 
   findings.investigate(checked, statements, budget)

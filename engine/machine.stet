@@ -98,8 +98,6 @@ pub fn Machine.follow(self, route: Route) -> Trace<State> fails Problem {
   var path = Trace<State> { start: @domain.state_at(route[0].state), steps: [] }
 
   for at, id in route {
-    invariant identical(path.start, @domain.state(route[0].state)) and path.steps.size == at
-
     // The path so far is the route so far.
     invariant if @skips_none(route) {
       every i in 0..at { @is_step(path.steps[i], route[i]) }

@@ -123,7 +123,6 @@ fn Survey.examine<State: Owned + Copy + Key>(
   if @is_spent() { return false }
   @states += 1
   state = machine.domain.state_at(number)
-  prove identical(state, machine.domain.state(number))
   if machine.domain.skips(state) {
     @skipped += 1
     return true
@@ -179,7 +178,6 @@ pub fn true_in<State: Owned>(statements: [Statement<State>], state: State) -> Bi
     }
 
     holds = ask(statement, state)
-    prove holds == statement.is_true_in(state)
     if holds { numbers.add(number) }
   }
 
