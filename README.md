@@ -206,7 +206,7 @@ Those claims are on `suggest` and `search.search`, and engine/helpers.stet defin
 - They don't say that a check returns. That it doesn't panic or loop, and only fails with a `Problem` when it should, is only tested.
 - Those that depend on the domain are about `investigate`, which does the work for `check`, and `search.search`, which does it for `suggest`. That `check` hands over your fields and all your statements is only tested, and so is that `suggest` hands over your fields and returns what the search found.
 - They take "the domain" to be the states that get a number. That those are all the combinations of your fields' values that make sense is only tested. A skipped state counts as having no steps.
-- Those about skipped states take `Domain.skips` for your test, and `ask` and `Machine.ask_steps` for your statements, facts and `step`. That `skips` gives your test's answer, and that the others aren't called in any other way, is only tested, with functions that panic on a skipped state.
+- Those about skipped states take `Domain.skips` for your test, and `ask` and `Machine.ask_steps` for your statements, facts and `step`. That `skips` gives your test's answer, and that the others don't meet a skipped state in any other way, is only tested, with functions that panic on a skipped state.
 
 **Checked at run time:** that a state's number gives that state back, or else it's outside the domain. Also that in each state that's examined, the fields declare the same number of states, and give that state the same values again. The proof about supports relies on `BitSet.last`, whose answer is checked on every call. So are suggestions: `suggest` only returns them once `check` has proved the claim with them and listed each as an invariant, from which it's proved that no run breaks them. It would panic otherwise, and that it never does is only tested.
 
