@@ -179,39 +179,42 @@ With n facts, there are about (2n)^w / w! guesses of width w. So twice the facts
 | The same, with more facts | 2,000 | 70 | 1 to 4 | 5 s | 170 MB |
 
 ## What's proved, and what's tested
-`stet prove` proves these of every check that returns a report:
-- No run of your system breaks a claim that's `:proved`, or a survivor that's listed in `:invariants`. That holds whatever your `makes_sense` says.
+`stet prove` proves the rules below for any system whose state is an Int, whatever its fields, steps and statements. Those about `check`, except the one about order, also cover this project's four systems of records, and those about `suggest` cover two-phase commit's. Other types of state run the same code, which isn't proved for them here.
+
+**When `check` returns a report:**
+- No run of your system breaks a claim that's `:proved`, or a survivor that's listed in `:invariants`. That holds whatever your `fields` and `makes_sense` say.
 - Neither your `step` nor a statement is asked about a skipped state, and no before-and-after example starts in one.
-- A report is only complete once every step from every numbered state has been taken into account, and the verdict is only `:proved` in a complete report.
-- The reported count of states and steps never exceeds the budget, and equals it if the check stopped early. The survey of the steps calls `true_in`, which asks the statements about a state, no more often than that.
+- The verdict is only `:proved` in a complete report, which has taken every step from every state of the domain into account.
+- The reported count of states and steps never exceeds the budget, and equals it if the check stopped early. While it examines them, it goes through your statements no more often than that count.
 - The survivors include every set of statements that holds at the start and survives every step. After a complete check they're such a set themselves, and the claim is `:proved` if any set proves it.
 - Two reports on the same candidates in different orders are identical.
-- Every path can be replayed from an initial state, and ends where its statement is false or outside the domain, whichever it's shown for.
-- Every before-and-after example is a real step, and breaks the statement that it's shown for or, likewise, leaves the domain.
-- A proof's statements are enough, and no smaller part of them would do. A statement's supports rule out every step that breaks it, and each has an example that no other rules out.
+- Every path can be replayed from an initial state, and every before-and-after example is a real step. Each ends in the failure that it's shown for: a statement that's false, or a state outside the domain.
+- A proof's statements are enough, and no smaller part of them would do.
+- A statement's supports rule out every step that breaks it. Each comes with such a step that the others don't rule out.
 
-The claims are on `check`, `investigate` and `survey.run`, and in proved.stet. engine/runs.stet, engine/promises.stet and engine/meaning.stet define their words. None has a condition about equal states. Only one of any states that are `==` is examined, but equal keys are the same value, so your `step` and statements can't tell them apart.
-
-It proves these of every call of `suggest` that returns an answer:
-- The report is exactly what `check` gives for your candidates plus any suggestions, so all of the above holds of it.
+**When `suggest` returns an answer:**
+- Its report is exactly what `check` gives for your candidates plus any suggestions, so all of the above holds of it.
 - The search asks no step, statement or fact about a skipped state, and no sticking step starts in one.
-- If the report is complete and has no run that fails, you get a proof or a sticking step. The search never sticks if some choice of your candidates and the guesses up to your width is a proof.
-- A sticking step is a real step that breaks the claim or leaves the domain. It starts where the claim is true, and so is every set of candidates and guesses that holds at the start and survives every step.
-- A lookalike's path can be replayed from an initial state, and ends in a state that agrees on every fact with the sticking step's first.
+- If the report is complete and shows no run that fails, you get a proof or a sticking step. You get a proof if any choice of your candidates and the guesses up to your width is one.
+- A sticking step is a real step that breaks the claim or leaves the domain. It starts where the claim is true, and no surviving candidate or guess rules that state out.
+- A lookalike's path can be replayed from an initial state, and ends in a state that agrees on every fact with the one where the sticking step starts.
 
-Those claims are on `suggest` and `search.search`, and engine/helpers.stet defines their words.
+The claims are on `check`, `suggest`, `investigate`, `survey.run` and `search.search`, and in proved.stet. Their words are defined in engine/, by runs.stet, promises.stet, meaning.stet and helpers.stet. Only one of any states that are `==` is examined, but equal keys are the same value, so your `step` and statements can't tell them apart.
 
 **Where the proofs stop**
-- They cover any system whose state is an Int, whatever its fields, steps and statements. Those about `check`, except the one about order, also cover this project's four systems of records, and those about `suggest` cover two-phase commit's. Other types run the same code, which isn't proved for them here.
-- They don't say that a check returns. That it doesn't panic or loop, and only fails with a `Problem` when it should, is only tested.
-- Those that depend on the domain are about `investigate`, which does the work for `check`, and `search.search`, which does it for `suggest`. That `check` hands over your fields and all your statements is only tested, and so is that `suggest` hands over your fields and returns what the search found.
-- They take "the domain" to be the states that get a number. That those are all the combinations of your fields' values that make sense is only tested. A skipped state counts as having no steps.
-- Those about skipped states take `Domain.skips` for your test, and `ask` and `Machine.ask_steps` for your statements, facts and `step`. That `skips` gives your test's answer, and that the others don't meet a skipped state in any other way, is only tested, with functions that panic on a skipped state.
+- A step that leaves the domain, as one into a skipped state does, counts as breaking no statement. So a statement's supports needn't rule it out, and `:unconfirmed` survivors may be false where it ends. Only a proof lists the statements that rule such steps out, in `domain_supports`.
+- They don't say that a call returns. That it doesn't panic or loop, and only fails with a `Problem` when it should, is only tested.
+- "The domain" means the states that the package lists from your `fields`. That those are all the combinations of your fields' values that make sense is only tested.
+- The rules that depend on the domain are proved of the engine behind `check` and `suggest`. That the engine is handed your fields and all your statements is only tested, and so is that `suggest` returns what it found.
+- The rules about skipped states cover the places where the engine calls your functions: `Domain.skips`, `ask` and `Machine.ask_steps`. That it uses your test's answer as given, and calls the others in no other way on a skipped state, is only tested.
 
-**Checked at run time:** that a state's number gives that state back, or else it's outside the domain. Also that in each state that's examined, the fields declare the same number of states, and give that state the same values again. The proof about supports relies on `BitSet.last`, whose answer is checked on every call. So are suggestions: `suggest` only returns them once `check` has proved the claim with them and listed each as an invariant, from which it's proved that no run breaks them. It would panic otherwise, and that it never does is only tested.
+**Checked on every call, and not proved in advance**
+- A step only counts as staying in the domain if your `fields` can rebuild the state where it ends. In each state that's examined, they have to declare the same number of states, and give that state the same values again.
+- `suggest` only returns suggestions once `check` has proved the claim with them and listed each as an invariant, so no run breaks them. It would panic otherwise, and that it never does is only tested.
+- The proof about supports relies on `BitSet.last`, so a wrong answer from that would panic.
 
 **Also only tested**
-- That a path is a shortest one, and that no run breaks a statement whose counterexample is `:unreachable`.
+- That a path is a shortest one. That a state which is called unreachable really is, and that no run breaks a statement whose counterexample is `:unreachable`.
 - That `dropped` lists each of the other statements once, with the right round, and that its example starts in a state that the survivors allow.
 - Which verdict an unproved claim gets, and when the survivors of one count as `:invariants`.
 - That supports are survivors, that a proof's members only use each other, and which are chosen when several would do.
