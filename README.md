@@ -178,6 +178,11 @@ With n facts, there are about (2n)^w / w! guesses of width w. So twice the facts
 | Random facts that give no proof | 2,000 | 40 | 1 to 4 | 0.4 s | |
 | The same, with more facts | 2,000 | 70 | 1 to 4 | 5 s | 170 MB |
 
+## Proving your own program
+Your program can have claims of its own, even on a function that calls the package, and proving or releasing it only takes a few seconds more.
+
+The exception is a claim that's only true because of what `check` or `suggest` promises, such as that a report's steps are within its budget. Stet then proves the package again for your state and your functions, which takes minutes and may stop at a claim inside the package. To get round that, have your code test what it needs of the report, as in `if report.coverage.steps > budget { panic("over budget") }`, so that your claim follows from the test.
+
 ## What's proved, and what's tested
 `stet prove` proves the rules below for any system whose state is an Int, whatever its fields, steps and statements. Those about `check`, except the one about order, also cover this project's four systems of records, and those about `suggest` cover two-phase commit's. Other types of state run the same code, which isn't proved for them here.
 
@@ -224,6 +229,6 @@ The claims are on `check`, `suggest`, `investigate`, `survey.run` and `search.se
 - That a lookalike is found whenever there is one, by a shortest path, and that a run that fails is never given a sticking step instead.
 - That the order of facts and candidates changes nothing in an answer, that `suggest` asks about no state outside the domain or beyond the budget, and the printed answer.
 
-The tests compare whole reports with two models that use none of the package's code. One tries every subset of five statements, on thousands of six-state systems. The other follows the rounds plainly, on 40 random systems of 1,320 states in four fields with up to 140 statements. Both vary the budget and the order, and run with and without skipped states. test/large.stet runs the second on systems of up to a million states or 238 statements. test/many_statements.stet checks that finding a proof and its supports stays quick, on 15 systems with 400 guesses each. test/refused_states.sh checks that a state which can't be a key doesn't compile.
+The tests compare whole reports with two models that use none of the package's code. One tries every subset of five statements, on thousands of six-state systems. The other follows the rounds plainly, on 40 random systems of 1,320 states in four fields with up to 140 statements. Both vary the budget and the order, and run with and without skipped states. test/large.stet runs the second on systems of up to a million states or 238 statements. test/many_statements.stet checks that finding a proof and its supports stays quick, on 15 systems with 400 guesses each. test/refused_states.sh checks that a state which can't be a key doesn't compile, and test/importers.sh that five programs which add the package can prove a claim of their own.
 
 Answers of `suggest` are compared with what `check` says when it's handed every guess, on 2,000 random systems of 32 states, on as many that skip some, and on Peterson's lock. test/two_phase_commit.stet checks that each of its suggestions is needed, and the time. test/many_facts.stet tries up to 1,000 facts and a million states, and test/refused_widths.sh checks that a wrong width is refused.

@@ -33,14 +33,19 @@ type Findings<State: Owned + Copy + Key> {
   survey: Survey,
   elimination: Elimination,
 }
-  claim is_inductive(@survey.log.effects, @elimination.survivors)
-  claim is_truthful(@machine, @statements, @survey.log)
-  claim if @survey.is_complete { is_all_noted(@machine, @statements, @survey.log.effects) }
-  claim holds_at_start(@machine, @statements, @elimination.survivors)
-  claim has_true_arrivals(@machine, @survey.reached)
-  claim every removal in @elimination.removals {
-    is_justified(@survey.log.effects, @elimination.survivors, removal)
-  }
+
+// This isn't a claim on the type, since a program that imports the package would have to prove that
+// again, for its own state and functions.
+spec fn Findings.is_sound(self) -> Bool {
+  is_inductive(@survey.log.effects, @elimination.survivors)
+    and is_truthful(@machine, @statements, @survey.log)
+    and (if @survey.is_complete { is_all_noted(@machine, @statements, @survey.log.effects) })
+    and holds_at_start(@machine, @statements, @elimination.survivors)
+    and has_true_arrivals(@machine, @survey.reached)
+    and every removal in @elimination.removals {
+      is_justified(@survey.log.effects, @elimination.survivors, removal)
+    }
+}
 
 pub fn investigate<State: Owned + Copy + Key>(
   machine: Machine<State>,
@@ -94,7 +99,9 @@ pub fn investigate<State: Owned + Copy + Key>(
     surviving_sets_are_inductive(machine, statements, examined.log, set)
   }
 
-  Findings { machine, statements, survey: examined, elimination }.report()
+  findings = Findings { machine, statements, survey: examined, elimination }
+  prove findings.is_sound()
+  findings.report()
 }
 
 fn true_at_start<State: Owned + Copy + Key>(
@@ -120,7 +127,7 @@ fn Findings.report(self) -> Report<State> fails Problem {
   // This is the condition of the supports' claims. Importers don't have to prove it again, as they
   // would a `proved require`.
   claim before needs_of(effects, pool, statement) {
-    is_inductive(effects, pool) and pool.has(statement)
+    if @is_sound() { is_inductive(effects, pool) and pool.has(statement) }
   }
 
   claim if succeeds {
@@ -132,9 +139,9 @@ fn Findings.report(self) -> Report<State> fails Problem {
       and lists(@statements, result.survivors, @elimination.survivors)
   }
 
-  claim if succeeds { has_real_counterexamples(@machine, @statements, result) }
-  claim if succeeds { has_minimal_proof(@machine, @statements, result.verdict) }
-  claim if succeeds and has_distinct_names(@statements) {
+  claim if succeeds and @is_sound() { has_real_counterexamples(@machine, @statements, result) }
+  claim if succeeds and @is_sound() { has_minimal_proof(@machine, @statements, result.verdict) }
+  claim if succeeds and @is_sound() and has_distinct_names(@statements) {
     has_right_supports(@machine, @statements, result)
   }
 
@@ -164,18 +171,25 @@ fn Findings.is_confirmed(self) -> Bool {
 // Returns the survivors that a proof of the safety claim needs, or none if there's no proof.
 fn Findings.statements_of_proof(self) -> BitSet? {
   claim (result is not none) == (@is_confirmed() and @elimination.survivors.has(safety))
-  claim if result is some(numbers) {
+  claim if @is_sound() and result is some(numbers) {
     is_inductive(@survey.log.effects, numbers) and numbers.has(safety) and numbers.has(@in_domain())
   }
 
-  claim if result is some(numbers) { is_minimal_proof(@machine, @statements, numbers) }
+  claim if @is_sound() and result is some(numbers) {
+    is_minimal_proof(@machine, @statements, numbers)
+  }
 
   if not @is_confirmed() or not @elimination.survivors.has(safety) { return none }
   goals = BitSet.of([safety, @in_domain()])
   numbers = minimal_proof(@survey.log.effects, @elimination.survivors, goals)
-  proof inductive_sets_survive(@machine, @statements, @survey.log.effects, numbers)
+  proof if @is_sound() {
+    inductive_sets_survive(@machine, @statements, @survey.log.effects, numbers)
+  }
+
   prove every part: BitSet {
-    if numbers.has_all(part) and is_proof(@machine, @statements, part) { part.has_all(numbers) }
+    if @is_sound() and numbers.has_all(part) and is_proof(@machine, @statements, part) {
+      part.has_all(numbers)
+    }
   } by {
     surviving_sets_are_inductive(@machine, @statements, @survey.log, part)
   }
@@ -205,7 +219,8 @@ fn Findings.survivors(self, needed: BitSet?) -> Survivors<State> fails Problem {
       and lists(@statements, result, @elimination.survivors)
   }
 
-  spec is_ready = has_distinct_names(@statements)
+  spec is_ready = @is_sound()
+    and has_distinct_names(@statements)
     and if needed is some(numbers) { is_inductive(@survey.log.effects, numbers) }
   claim if succeeds and is_ready and result is :invariants(all) {
     are_supported(@machine, @statements, all)
@@ -230,7 +245,8 @@ fn Findings.survivors(self, needed: BitSet?) -> Survivors<State> fails Problem {
 
 // "In the domain" is true before every step, so it's never among the helpers.
 fn Findings.supports(self, pool: BitSet, statement: Size) -> List<Support<State>> fails Problem {
-  spec is_ready = @survey.is_complete
+  spec is_ready = @is_sound()
+    and @survey.is_complete
     and has_distinct_names(@statements)
     and is_inductive(@survey.log.effects, pool)
     and pool.has(statement)
@@ -245,7 +261,7 @@ fn Findings.supports(self, pool: BitSet, statement: Size) -> List<Support<State>
   prove every at, need in needs {
     need.helper < @statements.size
       and supports[at].name == @statements[need.helper].name
-      and @shows(supports[at].example, need.effect)
+      and if @is_sound() { @shows(supports[at].example, need.effect) }
   }
 
   proof if is_ready {
@@ -265,21 +281,23 @@ fn Findings.names(self, numbers: BitSet) -> List<Text> {
 }
 
 fn Findings.dropped(self) -> List<Dropped<State>> fails Problem {
-  claim if succeeds {
+  claim if succeeds and @is_sound() {
     every each in result { is_explained(@machine, @statements, each) }
   }
 
   var dropped = List<Dropped<State>>()
   for number, statement in @statements {
     // Each entry is explained as it's added.
-    invariant every each in dropped { is_explained(@machine, @statements, each) }
+    invariant if @is_sound() {
+      every each in dropped { is_explained(@machine, @statements, each) }
+    }
 
     counterexample = @counterexample_to(number) else continue
     round = @removal_of(number)?.round else 0
     entry = Dropped { name: statement.name, round, counterexample }
 
     // Without this step, the invariant takes a long search.
-    prove is_explained(@machine, @statements, entry)
+    prove if @is_sound() { is_explained(@machine, @statements, entry) }
     dropped.push(entry)
   }
 
@@ -294,9 +312,12 @@ fn Findings.removal_of(self, statement: Size) -> Removal? {
 // Returns none if the statement survived.
 fn Findings.counterexample_to(self, statement: Size) -> Counterexample<State>? fails Problem {
   claim before ask<State>(_, asked) { not @machine.domain.is_skipped(asked) }
-  claim before Machine<State>.ask_steps(_, asked) { not @machine.domain.is_skipped(asked) }
+  claim before Machine<State>.ask_steps(_, asked) {
+    if @is_sound() { not @machine.domain.is_skipped(asked) }
+  }
+
   claim if succeeds { (result is none) == @elimination.survivors.has(statement) }
-  claim if succeeds and result is some(found) {
+  claim if succeeds and @is_sound() and result is some(found) {
     is_counterexample(@machine, @statements, found, statement)
   }
 
@@ -309,9 +330,9 @@ fn Findings.counterexample_to(self, statement: Size) -> Counterexample<State>? f
   }
 
   if @route_that_breaks(statement) is some(route) {
-    proof routes_skip_none(@machine, @survey.reached, route)
+    proof if @is_sound() { routes_skip_none(@machine, @survey.reached, route) }
     path = @machine.follow(route)
-    proof replays_are_runs(@machine, @survey.reached, route, path)
+    proof if @is_sound() { replays_are_runs(@machine, @survey.reached, route, path) }
     return :reachable(path)
   }
 
@@ -321,7 +342,7 @@ fn Findings.counterexample_to(self, statement: Size) -> Counterexample<State>? f
 }
 
 fn Findings.route_that_breaks(self, statement: Size) -> Route? {
-  claim if result is some(route) {
+  claim if @is_sound() and result is some(route) {
     last = route[route.size - 1]
     steps = @machine.steps(@machine.domain.state(last.state))
     @survey.reached.is_route(route)
@@ -341,8 +362,10 @@ spec fn Findings.shows(self, example: Example<State>, effect: Size) -> Bool {
 }
 
 fn Findings.example(self, effect: Size) -> Example<State> fails Problem {
-  claim if succeeds { @shows(result, effect) }
-  claim before Machine<State>.ask_steps(_, asked) { not @machine.domain.is_skipped(asked) }
+  claim if succeeds and @is_sound() { @shows(result, effect) }
+  claim before Machine<State>.ask_steps(_, asked) {
+    if @is_sound() { not @machine.domain.is_skipped(asked) }
+  }
 
   id = @survey.log.steps[effect]
   before = @machine.domain.state_at(id.state)

@@ -29,7 +29,12 @@ pub type Survey {
   // Whether every state of the domain, and every step from it, has been examined.
   pub readonly is_complete: Bool = false,
 }
-  claim 0 <= @states and 0 <= @steps and @states + @steps <= @budget
+
+// This isn't a claim on the type, since a program that imports the package would have to prove that
+// again, for its own state and functions.
+pub spec fn Survey.is_within_budget(self) -> Bool {
+  0 <= @states and 0 <= @steps and @states + @steps <= @budget
+}
 
 pub fn run<State: Owned + Copy + Key>(
   machine: Machine<State>,
@@ -37,7 +42,7 @@ pub fn run<State: Owned + Copy + Key>(
   budget: Int,
 ) -> Survey fails Problem {
   require budget >= 0
-  claim if succeeds { result.budget == budget }
+  claim if succeeds { result.budget == budget and result.is_within_budget() }
   claim if succeeds and not result.is_complete { result.states + result.steps == budget }
 
   // The counts are of the work that's really done.
@@ -96,7 +101,8 @@ fn Survey.examine<State: Owned + Copy + Key>(
   claim before ask<State>(_, asked) { not machine.domain.is_skipped(asked) }
   claim before Machine<State>.ask_steps(_, asked) { not machine.domain.is_skipped(asked) }
   claim @budget == old @budget and @is_complete == old @is_complete
-  claim if succeeds and not result { @states + @steps == @budget }
+  claim if (old self).is_within_budget() { @is_within_budget() }
+  claim if succeeds and not result { @states + @steps >= @budget }
   claim if succeeds {
     true_in.calls.size <= @states + @steps - old @states - old @steps
       and EffectLog.record.calls.size == @steps - old @steps
