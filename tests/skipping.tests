@@ -162,3 +162,50 @@ test "the test isn't asked about a state that the fields don't declare" {
     and path.end() == 10
   expect check(skipping(counter(10, []), [1]), even(), [], 1_000) fails :initial_outside_domain(0)
 }
+
+// The limit is above every number in the domain.
+fn below(limit: Int) -> Statement<Int> { avoiding("below {limit}", []) }
+
+test "a step into a skipped state is called that" {
+  expect "{check(skipping(wrapping(), [3]), below(10), [], 1_000)}" == """
+    Not proved: a step enters a skipped state.
+    Examined 10 of 10 states and 9 steps.
+    Skipped 1 of those states.
+
+    Not dropped, but not confirmed:
+      below 10
+
+    A step enters a skipped state:
+      from an unreachable state:
+        1  before
+        3  after add two
+    """
+
+  lines = "{check(skipping(wrapping(), [4]), never_at(6), [], 1_000)}".lines()
+  expect lines[0] == "Not proved: a step enters a skipped state."
+  expect lines.last_items(5) == [
+    "A step enters a skipped state:",
+    "  reachable in 2 steps:",
+    "    0  at the start",
+    "    2  after add two",
+    "    4  after add two",
+  ]
+}
+
+test "a step out of a field's range isn't blamed on a state that's skipped elsewhere" {
+  report = check(skipping(counter(0, []), [1]), below(20), [], 1_000)
+  lines = "{report}".lines()
+  expect report.coverage.skipped == 1
+  expect lines[0] == "Not proved: a step leaves the declared domain."
+  expect lines.last_items(8)[..2] == ["A step leaves the domain:", "  reachable in 5 steps:"]
+  expect lines.last() == "    10  after add two"
+}
+
+test "the failure for a bad initial state says that it may be skipped" {
+  (system, index) =
+    each((skipping(wrapping(), [0]), 0), (System { ..wrapping(), initial: [0, 10] }, 1))
+
+  var said = ""
+  _ = check(system, below(10), [], 1_000) catch problem { said = "{problem}" }
+  expect said == "the initial state at index {index} is outside the declared domain or is skipped"
+}
