@@ -29,7 +29,26 @@ fn expect_right_report(world: World, budget: Int, shuffled: [Text]) -> Report<In
   expect_right_survivors(world, report)
   expect_right_failures(world, report)
   expect_right_verdict(world, report)
+  expect_right_blame(world, report)
   report
+}
+
+// The fields are blamed just when the step that's shown ends out of their range.
+fn expect_right_blame(world: World, report: Report<Int>) {
+  end = report.escape.map(escape => match escape {
+    :reachable(path) => path.end()
+    :unreachable(example) | :unknown(example) => example.after
+  })
+
+  is_skipped = world.skipped.any(n => end == Int(n))
+  is_out_of_range = end == state_count
+  is_verdict = report.verdict is :leaves_domain(_)
+  lines = "{report}".lines()
+  expect lines.has("A step enters a skipped state:") == is_skipped
+  expect lines.has("A step leaves the domain:") == is_out_of_range
+  expect (lines[0] == "Not proved: a step enters a skipped state.") == (is_verdict and is_skipped)
+  expect (lines[0] == "Not proved: a step leaves the declared domain.")
+    == (is_verdict and is_out_of_range)
 }
 
 fn expect_right_survivors(world: World, report: Report<Int>) {
