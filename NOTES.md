@@ -1,7 +1,7 @@
 # Notes
 
 ## Open questions
-- What if a skipped state does come up? The ticket says that they never do, but a test can be wrong, and ignoring a step into one could prove a claim that a run breaks (rule 1). For now such a step counts as leaving the domain, and a skipped initial state fails with `:initial_outside_domain`. Both are worded as for any other state outside the domain, since a new verdict or `Problem` would break programs that match on them.
+None.
 
 ## Rules that must always hold
 1. If I'm told that my claim is proved, no run of my system ever breaks it, whatever type my state has.
@@ -37,5 +37,6 @@
 - A suggestion's name is taken if the claim, a candidate or another suggestion has it. A fact's name takes nothing.
 - Where several sets of suggestions or several sticking steps would do, the choice goes by the names and the order of the domain. The set is one that can't be shrunk, which may not be the smallest, and the step may have no lookalike although another has.
 - A step into a skipped state blocks a proof even from an unreachable state, unless the survivors rule that state out. A suggestion can do that, and a sticking step can end in a skipped state.
+- A sticking step has the same heading wherever it ends. `enters_skipped_state` is only about the report's `escape`.
 - A skipped state is counted when its turn comes among the unreachable ones, even if a run has stepped into it.
 - The test of whether a state makes sense may be asked about a state more than once. Asking it about an initial state, or about where a step ends, takes nothing more from the budget.

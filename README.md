@@ -83,7 +83,7 @@ The proof:
 ```
 - Your `step`, statements and facts aren't asked about a skipped state, so they needn't cope with one, and no example or sticking step starts from one. `fields` is still run on it.
 - It takes one from the budget, and has no steps to pay for. The report's `coverage.skipped` counts those so far, which are also in `coverage.states`. `coverage.domain_size` counts every combination.
-- **A skipped state is outside the domain,** so a wrong test can't give you a wrong proof. A step into one *leaves the domain*, and blocks a proof unless the survivors rule out the state that it starts in. If a report says that of a state whose fields are all in range, your test skipped it. An initial state that's skipped fails with `:initial_outside_domain`.
+- **A skipped state is outside the domain,** so a wrong test can't give you a wrong proof. A step into one *leaves the domain*, and blocks a proof unless the survivors rule out the state that it starts in. If the step that a report shows is one of those, its `enters_skipped_state` is true, and it's printed under `A step enters a skipped state:`. An initial state that's skipped fails with `:initial_outside_domain`.
 
 ## Reading a report
 | `verdict` | Meaning |
@@ -91,7 +91,7 @@ The proof:
 | `:proved(found)` | The claim is true in every reachable state. `found.statements` prove it, and none of them can be left out. |
 | `:refuted(path)` | The claim is false. This is a shortest path from an initial state to its failure. |
 | `:too_weak(example)` | This step breaks the claim, from an unreachable state that every survivor allows. Add a statement that rules that state out. |
-| `:leaves_domain(counterexample)` | This step leaves the domain. Widen a field, mend the step or `makes_sense`, or rule out its state if that's unreachable. |
+| `:leaves_domain(counterexample)` | This step leaves the domain. Mend the step, or rule out its state if that's unreachable. Or else widen a field, or mend `makes_sense` if the report's `enters_skipped_state` is true. |
 | `:out_of_budget` | The claim hasn't failed yet, and nothing is proved. |
 
 `survivors` is `:invariants(…)`, each with its `supports`, or `:unconfirmed(…)` if the budget ran out or a step leaves the domain. `dropped` has a counterexample for each of the other statements. Look at the earliest round first, since later ones may only have failed for lack of it. engine/report.stet describes every field.
@@ -223,7 +223,7 @@ The claims are on `check`, `suggest`, `investigate`, `survey.run` and `search.se
 - That `dropped` lists each of the other statements once, with the right round, and that its example starts in a state that the survivors allow.
 - Which verdict an unproved claim gets, and when the survivors of one count as `:invariants`.
 - That supports are survivors, that a proof's members only use each other, and which are chosen when several would do.
-- That `makes_sense` is only asked about combinations of your fields' values, and that one which every state passes changes no answer.
+- Whether `enters_skipped_state` is right. That `makes_sense` is only asked about combinations of your fields' values, and that one which every state passes changes no answer.
 - The separate counts of states, steps and skipped states, that your `step` and statements aren't called beyond the budget in any other way, and the printed report.
 - That suggestions are guesses with the right names, are sorted, are no wider than they need be, and can't be left out or lose a fact. That there are none if your own statements are a proof.
 - That a lookalike is found whenever there is one, by a shortest path, and that a run that fails is never given a sticking step instead.

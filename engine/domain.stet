@@ -143,6 +143,14 @@ pub fn Domain.number_of(self, state: State) -> Int? fails Problem {
   claim if succeeds and result is some(n) { 0 <= n < @size and @state(n) == state }
   claim if succeeds and result is not none { not @is_skipped(state) }
 
+  number = try @combination_of(state)
+  if @skips(state) { none } else { number }
+}
+
+// Returns none if the fields don't declare the state. A skipped state has a number here.
+pub fn Domain.combination_of(self, state: State) -> Int? fails Problem {
+  claim if succeeds and result is some(n) { 0 <= n < @size and @state(n) == state }
+
   var scratch = copy state, fields = Fields { is_writing: false, state_number: 0 }
   @declare(edit scratch, edit fields)
   if fields.stop == :outside { return none }
@@ -150,9 +158,7 @@ pub fn Domain.number_of(self, state: State) -> Int? fails Problem {
 
   // The digits say nothing of a part that wasn't declared, so the whole state is compared.
   number = fields.state_number
-  if @with_digits(@template, number) == state {
-    return if @skips(state) { none } else { number }
-  }
+  if @with_digits(@template, number) == state { return number }
 
   // This fails if the difference is the fault of the fields, and not of the state.
   _ = @state_at(number)

@@ -53,7 +53,10 @@ test "a combination that makes no sense takes up a number, but is outside the do
   expect domain.state_at(2) == Lamp { level: 1 } and domain.skips(Lamp { level: 1 })
   expect domain.number_of(Lamp { level: 1 }) is none
   expect domain.number_of(Lamp { is_on: true, level: 1 }) == 3
-  expect domain.number_of(each(Lamp { level: 2 }, Lamp { label: "floor" })) is none
+  expect domain.combination_of(Lamp { level: 1 }) == 2
+
+  undeclared = each(Lamp { level: 2 }, Lamp { label: "floor" })
+  expect domain.number_of(undeclared) is none and domain.combination_of(undeclared) is none
 }
 
 test "a range can reach either end of Int" {

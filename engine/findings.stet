@@ -160,7 +160,18 @@ fn Findings.report(self) -> Report<State> fails Problem {
       is_complete: @survey.is_complete,
       skipped: @survey.skipped,
     },
+    enters_skipped_state: escape is some(step) and @ends_in_skipped_state(step),
   }
+}
+
+// The step ends outside the domain, so if the fields declare that state, it was skipped.
+fn Findings.ends_in_skipped_state(self, escape: Counterexample<State>) -> Bool fails Problem {
+  end = match escape {
+    :reachable(path) => path.end()
+    :unreachable(example) | :unknown(example) => example.after
+  }
+
+  @machine.domain.combination_of(end) is not none
 }
 
 // Whether the survivors are known to be true in every reachable state.

@@ -16,7 +16,7 @@ Problem is Shown {
       :too_many_states => "the fields declare more states than an Int can count"
       :no_initial_states => "the system has no initial states"
       :initial_outside_domain(index) =>
-        "the initial state at index {index} is outside the declared domain"
+        "the initial state at index {index} is outside the declared domain or is skipped"
       :duplicate_name(name) => "two statements are named \"{name}\""
     }
   }

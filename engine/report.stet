@@ -12,6 +12,9 @@ pub data Report<State> {
   // A step out of the declared domain, from a state that the survivors allow.
   escape: Counterexample<State>?,
   coverage: Coverage,
+
+  // Whether `escape` ends in a skipped state, and so has every field in range.
+  enters_skipped_state: Bool = false,
 }
 
 Report<State: Shown + Copy> is Shown {
@@ -26,7 +29,8 @@ pub type Verdict<State> =
   | refuted(Trace<State>)
   // A stronger statement is needed, to rule out this example's unreachable first state.
   | too_weak(Example<State>)
-  // Nothing was checked beyond this step, so the domain has to grow or the step be ruled out.
+  // Nothing was checked beyond this step, so the domain has to grow or the step be ruled out. It's
+  // the report's `escape`, and `enters_skipped_state` says whether it ends in a skipped state.
   | leaves_domain(Counterexample<State>)
   // It hasn't failed so far, but some states or steps weren't examined.
   | out_of_budget

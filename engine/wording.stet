@@ -1,10 +1,10 @@
 // Writes a report or an answer for people to read.
 import ./answer { Answer, StickingStep }
 import ./machine { Trace }
-import ./report { Counterexample, Coverage, Example, Invariant, Report, Verdict }
+import ./report { Counterexample, Coverage, Example, Invariant, Report }
 
 pub fn describe<State: Shown + Copy>(report: Report<State>) -> Text {
-  var lines: List<Text> = [headline(report.verdict), coverage_line(report.coverage)]
+  var lines: List<Text> = [headline(report), coverage_line(report.coverage)]
   skipped = report.coverage.skipped
   if skipped > 0 {
     lines.push("Skipped {skipped.with_commas()} of those states.")
@@ -33,7 +33,8 @@ pub fn describe<State: Shown + Copy>(report: Report<State>) -> Text {
   }
 
   if report.escape is some(escape) {
-    lines.push("\nA step leaves the domain:")
+    what = if report.enters_skipped_state { "enters a skipped state" } else { "leaves the domain" }
+    lines.push("\nA step {what}:")
     add_counterexample(edit lines, escape, "  ")
   }
 
@@ -66,11 +67,12 @@ fn sticking_lines<State: Shown>(found: StickingStep<State>) -> List<Text> {
   lines
 }
 
-fn headline<State>(verdict: Verdict<State>) -> Text {
-  match verdict {
+fn headline<State>(report: Report<State>) -> Text {
+  match report.verdict {
     :proved(_) => "Proved: the claim is true in every reachable state."
     :refuted(_) => "Refuted: the claim is false in a reachable state."
     :too_weak(_) => "Not proved: a stronger statement is needed."
+    :leaves_domain(_) if report.enters_skipped_state => "Not proved: a step enters a skipped state."
     :leaves_domain(_) => "Not proved: a step leaves the declared domain."
     :out_of_budget => "Not proved: the budget ran out."
   }

@@ -43,6 +43,8 @@ fn expect_right_blame(world: World, report: Report<Int>) {
   is_skipped = world.skipped.any(n => end == Int(n))
   is_out_of_range = end == state_count
   is_verdict = report.verdict is :leaves_domain(_)
+  expect report.enters_skipped_state == is_skipped
+
   lines = "{report}".lines()
   expect lines.has("A step enters a skipped state:") == is_skipped
   expect lines.has("A step leaves the domain:") == is_out_of_range

@@ -21,8 +21,8 @@ pub type Model<State: Owned + Copy + Key> {
   positions: Map<State, Size>,
   edges: List<Edge> = [],
 
-  // How many combinations make no sense. They have no position, so a step to one leaves the domain.
-  skipped: Int,
+  // The combinations that make no sense. They have no position, so a step to one leaves the domain.
+  skipped: List<State>,
 
   // Whether each statement is true in each state.
   truth: List<List<Bool>>,
@@ -39,11 +39,12 @@ pub fn Model.new(
 ) -> Model<State> {
   states = combinations.filter(state => system.makes_sense(state))
   statements = [safety] + candidates.sorted_by(each => each.name[..])
+  skipped = combinations.filter(state => not system.makes_sense(state))
   var model = Model<State> {
     system,
     names: statements.map(each => each.name),
     positions: Map(),
-    skipped: combinations.size - states.size,
+    skipped,
     truth: statements.map(each => states.map(state => each.holds(state))),
   }
 
@@ -72,7 +73,7 @@ pub fn Model.new(
 }
 
 // The budget that a complete check takes.
-pub fn Model.work(self) -> Int { @positions.size + @skipped + @edges.size }
+pub fn Model.work(self) -> Int { @positions.size + @skipped.size + @edges.size }
 
 fn Model.number(self, name: Str) -> Size {
   @names.find_where(each => each == name) else panic("no statement is named {name}")
@@ -135,14 +136,14 @@ fn Model.distance_to(self, goal: Goal) -> Int? {
 
 pub fn Model.audit(self, report: Report<State>, budget: Int) fails Fault {
   coverage = report.coverage
-  ensure(coverage.domain_size == @positions.size + @skipped, "the domain's size")
+  ensure(coverage.domain_size == @positions.size + @skipped.size, "the domain's size")
   ensure(coverage.states + coverage.steps == min(budget, @work()), "what was spent")
   ensure(coverage.is_complete == (budget >= @work()), "whether it's complete")
   ensure(
     coverage.states - coverage.skipped <= @positions.size and coverage.steps <= @edges.size,
     "the counts",
   )
-  ensure(0 <= coverage.skipped <= @skipped, "the count of skipped states")
+  ensure(0 <= coverage.skipped <= @skipped.size, "the count of skipped states")
 
   @audit_survivors(report)
   @audit_dropped(report)
@@ -212,6 +213,14 @@ fn Model.audit_dropped(self, report: Report<State>) fails Fault {
   if report.escape is some(escape) {
     @audit_counterexample(escape, :inside, report.survivors.names().map(name => @number(name)))
   }
+
+  is_skipped = match report.escape {
+    some(:reachable(path)) => @skipped.has(path.end())
+    some(:unreachable(example)) | some(:unknown(example)) => @skipped.has(example.after)
+    none => false
+  }
+
+  ensure(report.enters_skipped_state == is_skipped, "whether a step enters a skipped state")
 }
 
 fn Model.audit_counterexample(self, found: Counterexample<State>, goal: Goal, assumed: [Size])

@@ -195,7 +195,7 @@ test "a step into a skipped state is called that" {
 test "a step out of a field's range isn't blamed on a state that's skipped elsewhere" {
   report = check(skipping(counter(0, []), [1]), below(20), [], 1_000)
   lines = "{report}".lines()
-  expect report.coverage.skipped == 1
+  expect report.coverage.skipped == 1 and not report.enters_skipped_state
   expect lines[0] == "Not proved: a step leaves the declared domain."
   expect lines.last_items(8)[..2] == ["A step leaves the domain:", "  reachable in 5 steps:"]
   expect lines.last() == "    10  after add two"
