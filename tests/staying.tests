@@ -1,0 +1,95 @@
+// What keeps a system in its domain, in reports that have no proof.
+import invariants { Fields, Statement, Step, System, check }
+import ./counter { even }
+import ./suggestions { avoiding, wrapping }
+
+fn declare(edit n: Int, edit fields: Fields, high: Int) { fields.number(edit n, 0, high) }
+
+fn jump(n: Int) -> List<Step<Int>> {
+  match n {
+    1 => [Step { action: "jump", after: 2 }]
+    3 => [Step { action: "jump", after: 7 }]
+    else => []
+  }
+}
+
+fn up_to(high: Int) -> System<Int> {
+  System { fields: declare(_, _, high), initial: [0], step: jump }
+}
+
+fn without_seven() -> System<Int> {
+  System { ..up_to(9), makes_sense: avoiding("makes sense", [7]).holds }
+}
+
+fn never_at(n: Int) -> Statement<Int> { avoiding("never {n}", [n]) }
+fn below_five() -> Statement<Int> { avoiding("below 5", [5, 6, 7, 8, 9]) }
+
+test "invariants are printed with what rules out a step into a skipped state" {
+  report = check(without_seven(), never_at(2), [below_five(), never_at(3)], 1_000)
+  expect "{report}" == """
+    Not proved: a stronger statement is needed.
+    Examined 10 of 10 states and 2 steps.
+    Skipped 1 of those states.
+
+    Invariants:
+      below 5
+      never 3
+
+    Staying in the domain needs:
+      never 3
+
+    Dropped:
+      never 2 (round 1)
+        from an unreachable state:
+          1  before
+          2  after jump
+    """
+}
+
+test "there's no such list if nothing is confirmed" {
+  report = check(without_seven(), never_at(2), [below_five()], 1_000)
+  expect "{report}" == """
+    Not proved: a stronger statement is needed.
+    Examined 10 of 10 states and 2 steps.
+    Skipped 1 of those states.
+
+    Not dropped, but not confirmed:
+      below 5
+
+    Dropped:
+      never 2 (round 1)
+        from an unreachable state:
+          1  before
+          2  after jump
+
+    A step enters a skipped state:
+      from an unreachable state:
+        3  before
+        7  after jump
+    """
+}
+
+test "a step out of a field's range is listed too, whether the claim is too weak or false" {
+  n = each(2, 0)
+  report = check(up_to(6), never_at(n), [below_five(), never_at(3)], 1_000)
+  expect if n == 2 { report.verdict is :too_weak(_) } else { report.verdict is :refuted(_) }
+  expect "{report}".contains("  never 3\n\nStaying in the domain needs:\n  never 3\n\nDropped:")
+}
+
+test "the list is left out if no step leaves the domain" {
+  expect "{check(wrapping(), never_at(6), [even()], 1_000)}" == """
+    Refuted: the claim is false in a reachable state.
+    Examined 10 of 10 states and 10 steps.
+
+    Invariants:
+      even
+
+    Dropped:
+      never 6 (round 1)
+        reachable in 3 steps:
+          0  at the start
+          2  after add two
+          4  after add two
+          6  after add two
+    """
+}
