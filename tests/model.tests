@@ -29,8 +29,22 @@ fn expect_right_report(world: World, budget: Int, shuffled: [Text]) -> Report<In
   expect_right_survivors(world, report)
   expect_right_failures(world, report)
   expect_right_verdict(world, report)
+  expect_right_domain_supports(world, report)
   expect_right_blame(world, report)
   report
+}
+
+// Any report that lists invariants also prints just enough of them to stay in the domain.
+fn expect_right_domain_supports(world: World, report: Report<Int>) {
+  printed = "{report}".cut_text("\nStaying in the domain needs:\n").1 else ""
+  helpers = printed.cut_text("\n\n").0.lines().map(line => "{line.trim()}")
+  if report.survivors is :unconfirmed(_) {
+    expect helpers.is_empty()
+    return
+  }
+
+  expect helpers.all(name => report.survivors.names().has(name))
+  expect subsets(helpers).filter(subset => world.stays_inside(subset)) == [helpers]
 }
 
 // The fields are blamed just when the step that's shown ends out of their range.
