@@ -94,7 +94,9 @@ The proof:
 | `:leaves_domain(counterexample)` | This step leaves the domain. Mend the step, or rule out its state if that's unreachable. Or else widen a field, or mend `makes_sense` if the report's `enters_skipped_state` is true. |
 | `:out_of_budget` | The claim hasn't failed yet, and nothing is proved. |
 
-`survivors` is `:invariants(…)`, each with its `supports`, or `:unconfirmed(…)` if the budget ran out or a step leaves the domain. `dropped` has a counterexample for each of the other statements. Look at the earliest round first, since later ones may only have failed for lack of it. engine/report.stet describes every field.
+`survivors` is `:invariants(…)`, each with its `supports`, or `:unconfirmed(…)` if the budget ran out or a step leaves the domain. With invariants, `domain_supports` lists those that keep every step inside the domain, each with a step out of it that only that one rules out. Every invariant depends on them, and they're printed under `Staying in the domain needs:`.
+
+`dropped` has a counterexample for each of the other statements. Look at the earliest round first, since later ones may only have failed for lack of it. engine/report.stet describes every field.
 
 On one core, a million states with 5.4 million steps and two statements take about half a second. 118,000 states with 238 statements take about three seconds, and 90,000 with 600 statements, 300 of them in the proof, take about five. `one_of` searches its list at every step, so keep that short: one field with 90,000 values takes 15 seconds.
 
@@ -196,6 +198,7 @@ The exception is a claim that's only true because of what `check` or `suggest` p
 - Every path can be replayed from an initial state, and every before-and-after example is a real step. Each ends in the failure that it's shown for: a statement that's false, or a state outside the domain.
 - A proof's statements are enough, and no smaller part of them would do.
 - A statement's supports rule out every step that breaks it. Each comes with such a step that the others don't rule out.
+- Whenever invariants are listed, `domain_supports` rule out every step that leaves the domain. Each comes with such a step that the others don't rule out.
 
 **When `suggest` returns an answer:**
 - Its report is exactly what `check` gives for your candidates plus any suggestions, so all of the above holds of it.
@@ -207,7 +210,7 @@ The exception is a claim that's only true because of what `check` or `suggest` p
 The claims are on `check`, `suggest`, `investigate`, `survey.run` and `search.search`, and in proved.stet. Their words are defined in engine/, by runs.stet, promises.stet, meaning.stet and helpers.stet. Only one of any states that are `==` is examined, but equal keys are the same value, so your `step` and statements can't tell them apart.
 
 **Where the proofs stop**
-- A step that leaves the domain, as one into a skipped state does, counts as breaking no statement. So a statement's supports needn't rule it out, and `:unconfirmed` survivors may be false where it ends. Only a proof lists the statements that rule such steps out, in `domain_supports`.
+- A step that leaves the domain, as one into a skipped state does, counts as breaking no statement. So a statement's supports needn't rule it out, and `:unconfirmed` survivors may be false where it ends. The statements that rule such steps out are in `domain_supports`.
 - They don't say that a call returns. That it doesn't panic or loop, and only fails with a `Problem` when it should, is only tested.
 - "The domain" means the states that the package lists from your `fields`. That those are all the combinations of your fields' values that make sense is only tested.
 - The rules that depend on the domain are proved of the engine behind `check` and `suggest`. That the engine is handed your fields and all your statements is only tested, and so is that `suggest` returns what it found.
@@ -222,7 +225,7 @@ The claims are on `check`, `suggest`, `investigate`, `survey.run` and `search.se
 - That a path is a shortest one. That a state which is called unreachable really is, and that no run breaks a statement whose counterexample is `:unreachable`.
 - That `dropped` lists each of the other statements once, with the right round, and that its example starts in a state that the survivors allow.
 - Which verdict an unproved claim gets, and when the survivors of one count as `:invariants`.
-- That supports are survivors, that a proof's members only use each other, and which are chosen when several would do.
+- That supports and `domain_supports` are survivors, that a proof's members only use each other, and which are chosen when several would do.
 - Whether `enters_skipped_state` is right. That `makes_sense` is only asked about combinations of your fields' values, and that one which every state passes changes no answer.
 - The separate counts of states, steps and skipped states, that your `step` and statements aren't called beyond the budget in any other way, and the printed report.
 - That suggestions are guesses with the right names, are sorted, are no wider than they need be, and can't be left out or lose a fact. That there are none if your own statements are a proof.

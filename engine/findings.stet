@@ -147,9 +147,14 @@ fn Findings.report(self) -> Report<State> fails Problem {
 
   escape = @counterexample_to(@in_domain())
   needed = @statements_of_proof()
+  domain_supports: List<Support<State>> = if @is_confirmed() {
+    @supports(needed else @elimination.survivors, @in_domain())
+  } else {
+    []
+  }
 
   Report {
-    verdict: @verdict(needed, escape),
+    verdict: @verdict(needed, domain_supports, escape),
     survivors: @survivors(needed),
     dropped: @dropped(),
     escape,
@@ -161,6 +166,7 @@ fn Findings.report(self) -> Report<State> fails Problem {
       skipped: @survey.skipped,
     },
     enters_skipped_state: escape is some(step) and @ends_in_skipped_state(step),
+    domain_supports,
   }
 }
 
@@ -208,10 +214,13 @@ fn Findings.statements_of_proof(self) -> BitSet? {
   numbers
 }
 
-fn Findings.verdict(self, needed: BitSet?, escape: Counterexample<State>?) -> Verdict<State>
-    fails Problem {
+fn Findings.verdict(
+  self,
+  needed: BitSet?,
+  domain_supports: [Support<State>],
+  escape: Counterexample<State>?,
+) -> Verdict<State> fails Problem {
   if needed is some(numbers) {
-    domain_supports = @supports(numbers, @in_domain())
     return :proved(Proof { statements: @names(numbers), domain_supports })
   }
 

@@ -153,7 +153,11 @@ pub spec fn has_right_supports<State: Owned + Copy + Key>(
 ) -> Bool {
   (if report.verdict is :proved(found) {
     are_supports(machine, statements, found.domain_supports, statements.size)
-  }) and if report.survivors is :invariants(all) { are_supported(machine, statements, all) }
+  })
+    and if report.survivors is :invariants(all) {
+      are_supported(machine, statements, all)
+        and are_supports(machine, statements, report.domain_supports, statements.size)
+    }
 }
 
 pub spec fn are_supported<State: Owned + Copy + Key>(

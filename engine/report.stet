@@ -15,6 +15,10 @@ pub data Report<State> {
 
   // Whether `escape` ends in a skipped state, and so has every field in range.
   enters_skipped_state: Bool = false,
+
+  // The invariants that keep every step inside the domain, none of which can be left out. They're
+  // the proof's if there is one, and there are none if the survivors are unconfirmed.
+  domain_supports: List<Support<State>> = [],
 }
 
 Report<State: Shown + Copy> is Shown {

@@ -13,15 +13,12 @@ pub fn describe<State: Shown + Copy>(report: Report<State>) -> Text {
   match report.survivors {
     :invariants(all) => if report.verdict is :proved(found) {
       add_invariants(edit lines, "The proof", all.filter(each => found.statements.has(each.name)))
-      add_names(
-        edit lines,
-        "Staying in the domain needs",
-        found.domain_supports.map(each => each.name),
-      )
+      add_domain_supports(edit lines, report)
       others = all.filter(each => not found.statements.has(each.name))
       add_invariants(edit lines, "Other invariants", others)
     } else {
       add_invariants(edit lines, "Invariants", all)
+      add_domain_supports(edit lines, report)
     }
     :unconfirmed(names) => add_names(edit lines, "Not dropped, but not confirmed", names)
   }
@@ -90,6 +87,14 @@ fn add_invariants<State>(edit lines: List<Text>, title: Str, invariants: [Invari
     lines.push("  {each.name}")
     for support in each.supports { lines.push("    needs {support.name}") }
   }
+}
+
+fn add_domain_supports<State>(edit lines: List<Text>, report: Report<State>) {
+  add_names(
+    edit lines,
+    "Staying in the domain needs",
+    report.domain_supports.map(each => each.name),
+  )
 }
 
 fn add_names(edit lines: List<Text>, title: Str, names: [Text]) {

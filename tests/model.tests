@@ -38,6 +38,7 @@ fn expect_right_report(world: World, budget: Int, shuffled: [Text]) -> Report<In
 fn expect_right_domain_supports(world: World, report: Report<Int>) {
   printed = "{report}".cut_text("\nStaying in the domain needs:\n").1 else ""
   helpers = printed.cut_text("\n\n").0.lines().map(line => "{line.trim()}")
+  expect helpers == report.domain_supports.map(support => support.name)
   if report.survivors is :unconfirmed(_) {
     expect helpers.is_empty()
     return
@@ -45,6 +46,7 @@ fn expect_right_domain_supports(world: World, report: Report<Int>) {
 
   expect helpers.all(name => report.survivors.names().has(name))
   expect subsets(helpers).filter(subset => world.stays_inside(subset)) == [helpers]
+  expect_each_needed(world, report.domain_supports, n => world.is_inside(n))
 }
 
 // The fields are blamed just when the step that's shown ends out of their range.
@@ -157,6 +159,7 @@ fn expect_right_verdict(world: World, report: Report<Int>) {
       expect world.distance_to(n => not world.is_inside(n) or not world.allows(["safe"], n)) is none
       expect subsets(found.statements).filter(subset => world.is_proof(subset))
         == [found.statements]
+      expect found.domain_supports == report.domain_supports
       helpers = found.domain_supports.map(support => support.name)
       expect world.stays_inside(helpers) and helpers.all(name => found.statements.has(name))
       expect_each_needed(world, found.domain_supports, n => world.is_inside(n))

@@ -154,6 +154,10 @@ fn Model.audit_survivors(self, report: Report<State>) fails Fault {
   survivors = report.survivors.names().map(name => @number(name))
   largest = @largest_inductive(List.filled_by(@names.size, n => Size(n)))
   ensure(largest.all(n => survivors.has(n)), "a statement is dropped without need")
+  if report.survivors is :unconfirmed(_) {
+    ensure(report.domain_supports.is_empty(), "unconfirmed statements support the domain")
+  }
+
   if not report.coverage.is_complete {
     return ensure(report.survivors is :unconfirmed(_), "confirmed, though it isn't complete")
   }
@@ -162,6 +166,7 @@ fn Model.audit_survivors(self, report: Report<State>) fails Fault {
   ensure((report.escape is none) == @keeps(largest, :inside), "whether a step escapes")
   ensure((report.escape is none) == (report.survivors is :invariants(_)), "whether confirmed")
   :invariants(invariants) = report.survivors else return
+  @audit_supports(report.domain_supports, :inside, report.survivors.names())
   for each in invariants {
     goal = Goal.statement(@number(each.name))
     ensure(@distance_to(goal) is none, "a run breaks {each.name}")

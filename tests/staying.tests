@@ -1,5 +1,5 @@
 // What keeps a system in its domain, in reports that have no proof.
-import invariants { Fields, Statement, Step, System, check }
+import invariants { Example, Fields, Statement, Step, Support, System, check }
 import ./counter { even }
 import ./suggestions { avoiding, wrapping }
 
@@ -24,8 +24,13 @@ fn without_seven() -> System<Int> {
 fn never_at(n: Int) -> Statement<Int> { avoiding("never {n}", [n]) }
 fn below_five() -> Statement<Int> { avoiding("below 5", [5, 6, 7, 8, 9]) }
 
+fn stops_jump() -> Support<Int> {
+  Support { name: "never 3", example: Example { before: 3, action: "jump", after: 7 } }
+}
+
 test "invariants are printed with what rules out a step into a skipped state" {
   report = check(without_seven(), never_at(2), [below_five(), never_at(3)], 1_000)
+  expect report.domain_supports == [stops_jump()]
   expect "{report}" == """
     Not proved: a stronger statement is needed.
     Examined 10 of 10 states and 2 steps.
@@ -48,6 +53,7 @@ test "invariants are printed with what rules out a step into a skipped state" {
 
 test "there's no such list if nothing is confirmed" {
   report = check(without_seven(), never_at(2), [below_five()], 1_000)
+  expect report.domain_supports.is_empty()
   expect "{report}" == """
     Not proved: a stronger statement is needed.
     Examined 10 of 10 states and 2 steps.
@@ -73,6 +79,7 @@ test "a step out of a field's range is listed too, whether the claim is too weak
   n = each(2, 0)
   report = check(up_to(6), never_at(n), [below_five(), never_at(3)], 1_000)
   expect if n == 2 { report.verdict is :too_weak(_) } else { report.verdict is :refuted(_) }
+  expect report.domain_supports == [stops_jump()]
   expect "{report}".contains("  never 3\n\nStaying in the domain needs:\n  never 3\n\nDropped:")
 }
 
