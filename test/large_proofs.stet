@@ -1,0 +1,108 @@
+// A proof that needs many statements takes about as long to find as one that needs few.
+import invariants { Fact, Fields, Report, Statement, Step, System, check, suggest }
+import /tests/plain { ensure }
+import /tests/timing { keeps_up }
+
+const budget = 10_000_000
+
+data Counters { a: Int = 0, b: Int = 0, total: Int = 0 }
+
+fn declare_pair(edit counters: Counters, edit fields: Fields, size: Int) {
+  fields.number(edit counters.a, 0, size - 1)
+  fields.number(edit counters.b, 0, size - 1)
+}
+
+fn add_to_both(counters: Counters, size: Int) -> List<Step<Counters>> {
+  after = Counters { a: (counters.a + 1) % size, b: (counters.b + 1) % size }
+  [Step { action: "add to both", after }]
+}
+
+fn b_follows(counters: Counters, k: Int) -> Bool { counters.a < k or counters.b >= k }
+fn a_follows(counters: Counters, k: Int) -> Bool { counters.b < k or counters.a >= k }
+fn are_equal(counters: Counters) -> Bool { counters.a == counters.b }
+fn avoids(counters: Counters, other: Counters) -> Bool { counters != other }
+
+// Each of these needs the one before it, all the way round.
+fn ladder(size: Int) -> List<Statement<Counters>> {
+  List.filled_by(size - 1, at => at + 1).flat_map(k => [
+    Statement<Counters> { name: "if a >= {k}, b >= {k}", holds: b_follows(_, k) },
+    Statement<Counters> { name: "if b >= {k}, a >= {k}", holds: a_follows(_, k) },
+  ])
+}
+
+fn proof_size(report: Report<Counters>) -> Int {
+  :proved(found) = report.verdict else panic("it isn't proved")
+  found.statements.size
+}
+
+// The weak claim needs the whole ladder, and the strong one needs none of it.
+fn is_check_quick(title: Str, size: Int, candidates: [Statement<Counters>]) -> Bool {
+  system = System<Counters> {
+    fields: declare_pair(_, _, size),
+    initial: [Counters {}],
+    step: add_to_both(_, size),
+  }
+
+  strong = Statement<Counters> { name: "equal", holds: are_equal }
+  weak = Statement<Counters> { name: "never far apart", holds: avoids(_, Counters { b: size - 1 }) }
+  keeps_up(
+    title,
+    2,
+    () => {
+      ensure(proof_size(check(system, strong, candidates, budget)) == 1, "the strong claim's proof")
+    },
+    () => {
+      report = check(system, weak, candidates, budget)
+      ensure(proof_size(report) == 2 * size - 1, "the weak claim's proof")
+      ensure(report.coverage.states == size * size, "the states")
+      ensure(report.coverage.steps == size * size, "the steps")
+    },
+  )
+}
+
+fn declare_sum(edit counters: Counters, edit fields: Fields, size: Int) {
+  declare_pair(edit counters, edit fields, size)
+  fields.number(edit counters.total, 0, size - 1)
+}
+
+fn add_to_one(counters: Counters, size: Int) -> List<Step<Counters>> {
+  total = (counters.total + 1) % size
+  [
+    Step { action: "add to a", after: Counters { ..counters, a: (counters.a + 1) % size, total } },
+    Step { action: "add to b", after: Counters { ..counters, b: (counters.b + 1) % size, total } },
+  ]
+}
+
+fn a_is(counters: Counters, k: Int) -> Bool { counters.a == k }
+fn b_is(counters: Counters, k: Int) -> Bool { counters.b == k }
+fn total_is(counters: Counters, k: Int) -> Bool { counters.total == k }
+
+// There has to be a suggestion for each pair of values of a and b.
+fn suggest_sums(size: Int) {
+  system = System<Counters> {
+    fields: declare_sum(_, _, size),
+    initial: [Counters {}],
+    step: add_to_one(_, size),
+  }
+
+  safety = Statement<Counters> { name: "never 1 alone", holds: avoids(_, Counters { total: 1 }) }
+  facts = List.filled_by(size, k => k).flat_map(k => [
+    Fact<Counters> { name: "a is {k}", holds: a_is(_, k) },
+    Fact<Counters> { name: "b is {k}", holds: b_is(_, k) },
+    Fact<Counters> { name: "total is {k}", holds: total_is(_, k) },
+  ])
+
+  start = Clock.monotonic()
+  answer = suggest(system, safety, [], facts, 3, budget)
+  taken = Clock.monotonic() - start
+  Console.print("{answer.suggestions().size} suggestions in {taken}")
+  ensure(answer.outcome is :suggested(_) and answer.report.verdict is :proved(_), "the sums' proof")
+  ensure(answer.report.coverage.states == size * size * size, "the sums' states")
+  ensure(answer.report.coverage.steps == 2 * size * size * size, "the sums' steps")
+  ensure(taken <= 60s, "suggesting the sums is too slow")
+}
+
+fn main() {
+  ensure(is_check_quick("600 values", 600, ladder(600)), "the large ladder is too slow")
+  suggest_sums(40)
+}
