@@ -1,5 +1,6 @@
 // A proof that needs many statements takes about as long to find as one that needs few.
 import invariants { Fact, Fields, Report, Statement, Step, System, check, suggest }
+import random
 import /tests/plain { ensure }
 import /tests/timing { keeps_up }
 
@@ -28,6 +29,27 @@ fn ladder(size: Int) -> List<Statement<Counters>> {
     Statement<Counters> { name: "if a >= {k}, b >= {k}", holds: b_follows(_, k) },
     Statement<Counters> { name: "if b >= {k}, a >= {k}", holds: a_follows(_, k) },
   ])
+}
+
+// Statements are tried by name, so that may be with the ladder, against it or neither.
+type Naming = upward | downward | shuffled
+
+// The copies of a statement can stand in for each other, and have neighboring names unless
+// shuffled.
+fn renamed(
+  statements: [Statement<Counters>],
+  naming: Naming,
+  copies: Int,
+) -> List<Statement<Counters>> {
+  var all = statements.flat_map(each => List.filled(copies, each)), rng = random.new(1)
+  match naming {
+    :upward => {}
+    :downward => all.reverse()
+    :shuffled => rng.shuffle(edit all)
+  }
+
+  for at, edit each in all { each.name = at.zero_pad(4) }
+  all
 }
 
 fn proof_size(report: Report<Counters>) -> Int {
@@ -103,6 +125,16 @@ fn suggest_sums(size: Int) {
 }
 
 fn main() {
+  for naming in Naming.all {
+    for copies in 1..=2 {
+      title = "{naming.name}, {copies.with_noun("copy", "copies")}"
+      ensure(
+        is_check_quick(title, 200, renamed(ladder(200), naming, copies)),
+        "{title} is too slow",
+      )
+    }
+  }
+
   ensure(is_check_quick("600 values", 600, ladder(600)), "the large ladder is too slow")
   suggest_sums(40)
 }
