@@ -38,26 +38,41 @@ fn steps_ruled_out(effects: [Effect], statement: Size) -> BitSet {
   positions
 }
 
-// Returns the largest inductive subset of an inductive set that doesn't have this statement.
-pub fn Cascade.without(self, invariants: BitSet, statement: Size) -> BitSet {
-  claim invariants.has_all(result) and not result.has(statement)
-  claim if is_inductive(@effects, invariants) { is_inductive(@effects, result) }
+pub data Fall {
+  survivors: BitSet,
+
+  // The statements whose loss was followed up, in the order in which they fell.
+  followed: List<Size>,
+}
+
+// Finds the largest inductive subset of an inductive set that doesn't have this statement. It stops
+// short of that as soon as a vital statement falls.
+pub fn Cascade.without(self, invariants: BitSet, statement: Size, vital: BitSet) -> Fall {
+  claim invariants.has_all(result.survivors) and not result.survivors.has(statement)
+  claim if is_inductive(@effects, invariants) and result.survivors.has_all(vital) {
+    is_inductive(@effects, result.survivors)
+  }
+
   claim every other: BitSet {
     if invariants.has_all(other) and not other.has(statement) and is_inductive(@effects, other) {
-      result.has_all(other)
+      result.survivors.has_all(other)
     }
   }
 
-  var assumed = copy invariants, survivors = copy invariants
+  var assumed = copy invariants, survivors = copy invariants, followed = List<Size>()
   survivors.remove(statement)
-  while not survivors.has_all(assumed) {
+  while survivors.has_all(vital) and not survivors.has_all(assumed) {
     invariant every effect in @effects {
       if is_inductive(@effects, invariants) and effect.before.has_all(assumed) {
         effect.after.has_all(survivors)
       }
     }
 
-    suspects = @let_through(assumed, survivors)
+    var lost = copy assumed
+    lost.remove_all(survivors)
+    statements = lost.list()
+    followed += statements
+    suspects = @let_through(statements)
     assumed = copy survivors
     for at, position in suspects {
       invariant every done in suspects[..at] {
@@ -69,20 +84,16 @@ pub fn Cascade.without(self, invariants: BitSet, statement: Size) -> BitSet {
     }
   }
 
-  survivors
+  Fall { survivors, followed }
 }
 
-// Returns the positions of the steps that were ruled out by a statement that has since been lost.
-fn Cascade.let_through(self, assumed: BitSet, survivors: BitSet) -> List<Size> {
+// Returns the positions of the steps that any of these statements ruled out.
+fn Cascade.let_through(self, statements: [Size]) -> List<Size> {
   claim every position, effect in @effects {
-    if effect.before.has_all(survivors) and not effect.before.has_all(assumed) {
-      result.has(position)
-    }
+    every statement in statements { effect.before.has(statement) or result.has(position) }
   }
 
-  var lost = copy assumed, positions = BitSet.new()
-  lost.remove_all(survivors)
-  statements = lost.list()
+  var positions = BitSet.new()
   for at, statement in statements {
     invariant every position, effect in @effects {
       every done in statements[..at] { effect.before.has(done) or positions.has(position) }

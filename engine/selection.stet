@@ -11,8 +11,7 @@ import ./support { minimal_proof }
 // None can lose a fact either. What remained would be false in a state that the pool had to admit,
 // so any check would drop it, and that's the same as leaving it out.
 pub fn needed_guesses(sketch: Sketch, pool: Pool) -> List<Guess> {
-  // `minimal_proof` tries to leave out the lowest numbers first. So the guesses are numbered from
-  // the widest, and each is tried while all the candidates are still there to stand in for it.
+  // `minimal_proof` starts by leaving out the lowest numbers, so the widest guesses get those.
   guesses = enough_guesses(sketch, pool).sorted_by(guess => -guess.size)
   truths = sketch.kinds.map(kind => true_of(kind.answers, guesses, pool))
   safety = guesses.size
@@ -25,7 +24,10 @@ pub fn needed_guesses(sketch: Sketch, pool: Pool) -> List<Guess> {
     if not after.has_all(truths[number]) { effects.push(Effect { before: truths[number], after }) }
   }
 
-  needed = minimal_proof(effects, truths[sketch.starts.key_at(0)], BitSet.of([safety]))
+  // Each guess is tried while the candidates are still there to stand in for it.
+  all = truths[sketch.starts.key_at(0)]
+  given = BitSet.of(all.list().filter(number => number > safety))
+  needed = minimal_proof(effects, all, BitSet.of([safety]), given)
   needed.list().filter(number => number < safety).map(number => guesses[number])
 }
 

@@ -1,6 +1,6 @@
 // Works out which of the surviving statements are needed, and by which others.
 import bitset { BitSet }
-import ./cascade { Cascade }
+import ./cascade { Cascade, Fall }
 import ./elimination { Effect, is_inductive }
 
 // A statement that another needs. `effect` is the position of a step that shows why: it breaks the
@@ -17,29 +17,51 @@ spec fn is_essential(effects: [Effect], statements: BitSet, goals: BitSet, state
 }
 
 // Shrinks an inductive set to one that still has the goals, and has no smaller such set inside it.
-// Where there's a choice, it keeps the statements with higher numbers.
-pub fn minimal_proof(effects: [Effect], invariants: BitSet, goals: BitSet) -> BitSet {
+// A statement that's `given` isn't left out unless it falls, so it can stand in for the others.
+//
+// The lower numbers are tried first, except that a statement which turns out to be essential is
+// followed by those that fell with it, last first. Each link of a chain then brings down one that's
+// known to be essential, and the rest of the chain needn't be followed again.
+pub fn minimal_proof(
+  effects: [Effect],
+  invariants: BitSet,
+  goals: BitSet,
+  given: BitSet = BitSet.new(),
+) -> BitSet {
   claim invariants.has_all(result)
   claim if invariants.has_all(goals) { result.has_all(goals) }
   claim if is_inductive(effects, invariants) { is_inductive(effects, result) }
   claim every statement: Int {
-    if result.has(statement) { is_essential(effects, result, goals, statement) }
+    if result.has(statement) and not given.has(statement) {
+      is_essential(effects, result, goals, statement)
+    }
   }
 
-  var kept = invariants
-  statements = invariants.list()
-  cascade = Cascade.new(effects, statements)
-  for at, statement in statements {
-    invariant invariants.has_all(kept)
+  cascade = Cascade.new(effects, invariants.list())
+  var kept = invariants, essential = copy goals, tried = BitSet.new()
+  var waiting = invariants.list().filter(statement => not given.has(statement)).reversed()
+  while waiting.pop() is some(statement) {
+    invariant invariants.has_all(kept) and essential.has_all(goals)
     invariant if invariants.has_all(goals) { kept.has_all(goals) }
     invariant if is_inductive(effects, invariants) { is_inductive(effects, kept) }
-    invariant every done in statements[..at] {
-      if kept.has(done) { is_essential(effects, kept, goals, done) }
+    invariant every n: Int {
+      if essential.has(n) { is_essential(effects, kept, goals, n) }
     }
 
-    if not kept.has(statement) { continue }
-    survivors = cascade.without(kept, statement)
-    if survivors.has_all(goals) { kept = survivors }
+    invariant every n: Size {
+      if kept.has(n) and not given.has(n) and not essential.has(n) {
+        waiting.has(n) and not tried.has(n)
+      }
+    }
+
+    if not kept.has(statement) or not tried.add(statement) { continue }
+    Fall { survivors, followed } = cascade.without(kept, statement, essential)
+    if not survivors.has_all(essential) {
+      essential.add(statement)
+      waiting += followed
+    } else if not given.has(statement) {
+      kept = survivors
+    }
   }
 
   kept

@@ -31,18 +31,34 @@ fn less(statements: BitSet, statement: Size) -> BitSet {
   BitSet.of(statements.list().filter(n => n != statement))
 }
 
-test "where there's a choice, the lower numbers go first" (steps: [(Mask, Mask)], goals: Mask) {
+test "those that fell with an essential statement are tried next, last first" {
+  // Statement 3 needs 1 or 2, and each of those needs 0.
+  chain = [effect([1, 2, 3], [3]), effect([0, 3], [0])]
+  expect minimal_proof(chain, set_of(15), BitSet.of([3])).list() == [0, 1, 3]
+  expect minimal_proof(chain, set_of(15), BitSet.of([3]), BitSet.of([2])).list() == [0, 2, 3]
+}
+
+test "a proof is enough, and only what's given could be left out" (
+  steps: [(Mask, Mask)],
+  wanted: Mask,
+  given: Mask,
+) {
   noted = effects_of(steps)
   invariants = eliminate(noted, set_of(15)).survivors
+  goals = BitSet.of(invariants.list().filter(n => set_of(wanted).has(n)))
+  kept = minimal_proof(noted, invariants, goals, set_of(given))
+  expect kept.has_all(goals) and eliminate(noted, kept).removals.is_empty()
 
-  var kept = copy invariants
-  for statement in invariants.list() {
-    rest = eliminate(noted, less(kept, statement)).survivors
-    if rest.has_all(set_of(goals)) { kept = rest }
+  for statement in kept.list().filter(n => not set_of(given).has(n)) {
+    var rest = less(kept, statement)
+    rest.add_all(set_of(given))
+    expect not eliminate(noted, rest).survivors.has_all(goals)
   }
+}
 
-  expect minimal_proof(noted, invariants, set_of(goals)).list() == kept.list()
-
+test "where there's a choice of helpers, the lower numbers go first" (steps: [(Mask, Mask)]) {
+  noted = effects_of(steps)
+  invariants = eliminate(noted, set_of(15)).survivors
   for statement in invariants.list() {
     var helpers = copy invariants, needs = List<Need>()
     for helper in invariants.list() {
