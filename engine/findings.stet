@@ -1,5 +1,6 @@
 // Runs a check, and turns the engine's numbers back into names and states.
 import bitset { BitSet }
+import ./breaks { are_breaking, steps_that_break }
 import ./elimination { Elimination, Removal, eliminate, is_inductive, is_justified }
 import ./lemmas {
   inductive_sets_survive, replays_are_runs, routes_skip_none, supports_are_enough,
@@ -32,6 +33,9 @@ type Findings<State: Owned + Copy + Key> {
   statements: [Statement<State>],
   survey: Survey,
   elimination: Elimination,
+
+  // The positions of the steps that break each statement.
+  breaking: List<BitSet>,
 }
 
 // This isn't a claim on the type, since a program that imports the package would have to prove that
@@ -42,6 +46,7 @@ spec fn Findings.is_sound(self) -> Bool {
     and (if @survey.is_complete { is_all_noted(@machine, @statements, @survey.log.effects) })
     and holds_at_start(@machine, @statements, @elimination.survivors)
     and has_true_arrivals(@machine, @survey.reached)
+    and (every n, positions in @breaking { are_breaking(positions, @survey.log.effects, n) })
     and every removal in @elimination.removals {
       is_justified(@survey.log.effects, @elimination.survivors, removal)
     }
@@ -99,7 +104,8 @@ pub fn investigate<State: Owned + Copy + Key>(
     surviving_sets_are_inductive(machine, statements, examined.log, set)
   }
 
-  findings = Findings { machine, statements, survey: examined, elimination }
+  breaking = steps_that_break(examined.log.effects, statements.size + 1)
+  findings = Findings { machine, statements, survey: examined, elimination, breaking }
   prove findings.is_sound()
   findings.report()
 }
@@ -126,8 +132,12 @@ fn Findings.in_domain(self) -> Size { @statements.size }
 fn Findings.report(self) -> Report<State> fails Problem {
   // This is the condition of the supports' claims. Importers don't have to prove it again, as they
   // would a `proved require`.
-  claim before needs_of(effects, pool, statement) {
-    if @is_sound() { is_inductive(effects, pool) and pool.has(statement) }
+  claim before needs_of(effects, pool, statement, breaking) {
+    if @is_sound() {
+      is_inductive(effects, pool)
+        and pool.has(statement)
+        and are_breaking(breaking, effects, statement)
+    }
   }
 
   claim if succeeds {
@@ -272,7 +282,7 @@ fn Findings.supports(self, pool: BitSet, statement: Size) -> List<Support<State>
     and pool.has(statement)
   claim if succeeds and is_ready { are_supports(@machine, @statements, result, statement) }
 
-  needs = needs_of(@survey.log.effects, pool, statement)
+  needs = needs_of(@survey.log.effects, pool, statement, @breaking[statement])
   supports = needs.map(need => Support {
     name: @statements[need.helper].name,
     example: @example(need.effect),
@@ -370,7 +380,7 @@ fn Findings.route_that_breaks(self, statement: Size) -> Route? {
       and fails_in(@machine, @statements, statement, steps[last.position].after)
   }
 
-  first = try @survey.log.effects.find_where(effect => effect.breaks(statement))
+  first = try @breaking[statement].first_from(0)
   @survey.reached.route_through(@survey.log.steps[first])
 }
 

@@ -1,5 +1,6 @@
 // Works out which of the surviving statements are needed, and by which others.
 import bitset { BitSet }
+import ./breaks { are_breaking }
 import ./cascade { Cascade, Fall }
 import ./elimination { Effect, is_inductive }
 
@@ -68,10 +69,18 @@ pub fn minimal_proof(
 }
 
 // Returns the members of an inductive set that one of them needs in order to survive every step.
-// They're enough, and none can be left out.
-pub fn needs_of(effects: [Effect], invariants: BitSet, statement: Size) -> List<Need> {
+// They're enough, and none can be left out. `breaking` has the positions of the steps that break
+// it.
+pub fn needs_of(
+  effects: [Effect],
+  invariants: BitSet,
+  statement: Size,
+  breaking: BitSet,
+) -> List<Need> {
   // Not a `proved require`, since every program that imports the package would prove that again.
-  spec is_member = is_inductive(effects, invariants) and invariants.has(statement)
+  spec is_member = is_inductive(effects, invariants)
+    and invariants.has(statement)
+    and are_breaking(breaking, effects, statement)
 
   claim every need in result { invariants.has(need.helper) }
   claim if is_member {
@@ -98,7 +107,7 @@ pub fn needs_of(effects: [Effect], invariants: BitSet, statement: Size) -> List<
 
   // Helpers are tried in ascending order, so a step can only get through when the last one that
   // rules it out is left out. That's the one time that it has to be looked at.
-  threats = threats_by_last_helper(effects, invariants, statement)
+  threats = threats_by_last_helper(effects, invariants, breaking.list())
   statements = invariants.list()
   var helpers = copy invariants, needs = List<Need>()
   for at, helper in statements {
@@ -155,31 +164,27 @@ spec fn is_needed(effects: [Effect], statement: Size, helpers: BitSet, need: Nee
     }
 }
 
-// Returns the positions of the steps that break a statement, each under the highest of the
-// invariants that rules it out.
+// Lists each of these steps under the highest of the invariants that rules it out.
 fn threats_by_last_helper(
   effects: [Effect],
   invariants: BitSet,
-  statement: Size,
+  breaking: [Size],
 ) -> Map<Size, List<Size>> {
   claim every _, positions in result {
-    every position in positions {
-      position < effects.size and effects[position].breaks(statement)
-    }
+    every position in positions { breaking.has(position) }
   }
 
-  claim every position, effect in effects {
-    if effect.breaks(statement) { is_listed(result, position, effect, invariants) }
+  claim every position in breaking {
+    position < effects.size and is_listed(result, position, effects[position], invariants)
   }
 
   var threats = Map<Size, List<Size>>()
-  for position, effect in effects {
-    invariant every done in 0..position {
-      if effects[done].breaks(statement) { is_listed(threats, done, effects[done], invariants) }
+  for at, position in breaking {
+    invariant every done in breaking[..at] {
+      done < effects.size and is_listed(threats, done, effects[done], invariants)
     }
 
-    if not effect.breaks(statement) { continue }
-    threats.get_or_insert(last_to_rule_out(effect, invariants), []).push(position)
+    threats.get_or_insert(last_to_rule_out(effects[position], invariants), []).push(position)
   }
 
   threats

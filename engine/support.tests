@@ -1,3 +1,4 @@
+import ./breaks { steps_that_break }
 import ./elimination { eliminate }
 import ./samples { Mask, effect, effects_of, set_of }
 
@@ -15,15 +16,19 @@ test "a proof drops a pair that only need each other" {
   expect minimal_proof(pair, BitSet.of([0, 1, 2]), BitSet.of([0])).list() == [0]
 }
 
+fn needs_in(noted: [Effect], invariants: BitSet, statement: Size) -> List<Need> {
+  needs_of(noted, invariants, statement, steps_that_break(noted, 5)[statement])
+}
+
 test "each helper comes with a step that only it rules out" {
-  expect needs_of(effects(), all(), 0) == [Need { helper: 2, effect: 0 }]
-  expect needs_of(effects(), all(), 2) == [Need { helper: 3, effect: 1 }]
-  expect needs_of(effects(), all(), 4).is_empty()
+  expect needs_in(effects(), all(), 0) == [Need { helper: 2, effect: 0 }]
+  expect needs_in(effects(), all(), 2) == [Need { helper: 3, effect: 1 }]
+  expect needs_in(effects(), all(), 4).is_empty()
 }
 
 test "a statement can need two helpers at once" {
   both = [effect([0, 1], [1]), effect([0, 2], [2])]
-  expect needs_of(both, BitSet.of([0, 1, 2]), 0)
+  expect needs_in(both, BitSet.of([0, 1, 2]), 0)
     == [Need { helper: 1, effect: 1 }, Need { helper: 2, effect: 0 }]
 }
 
@@ -69,6 +74,6 @@ test "where there's a choice of helpers, the lower numbers go first" (steps: [(M
       }
     }
 
-    expect needs_of(noted, invariants, statement) == needs
+    expect needs_in(noted, invariants, statement) == needs
   }
 }
