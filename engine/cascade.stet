@@ -1,41 +1,70 @@
 // Works out what else falls when one statement is taken out of an inductive set.
 //
 // `eliminate` gives the same answer, but it looks at every step in every round, and a chain of
-// supports takes a round for each link. Here a round only looks at the steps that it lets through.
+// supports takes a round for each link. Here each step is watched by one statement that rules it
+// out, and is only looked at when that one falls.
 import bitset { BitSet }
 import ./elimination { Effect, is_inductive }
 
 pub type Cascade {
   pub readonly effects: [Effect],
 
-  // For each statement, the positions of the steps that start where it's false.
-  ruled_out: Map<Size, BitSet>,
-}
-  claim every statement, positions in @ruled_out { are_ruled_out(@effects, statement, positions) }
-
-spec fn are_ruled_out(effects: [Effect], statement: Size, positions: BitSet) -> Bool {
-  every position, effect in effects { positions.has(position) != effect.before.has(statement) }
+  // For each statement, the positions of the steps that it watches.
+  watched: Map<Size, List<Size>> = Map(),
 }
 
-// It can be asked about any subset of these statements.
-pub fn Cascade.new(effects: [Effect], statements: [Size]) -> Cascade {
+spec fn Cascade.watches(self, statement: Size, position: Size) -> Bool {
+  position < @effects.size
+    and not @effects[position].before.has(statement)
+    and @watched.get(statement) is some(positions)
+    and positions.has(position)
+}
+
+spec fn Cascade.is_watched(self, position: Size, statements: BitSet) -> Bool {
+  any statement: Size { statements.has(statement) and @watches(statement, position) }
+}
+
+// One of these statements watches each step that ends where any of them is false.
+pub spec fn Cascade.covers(self, statements: BitSet) -> Bool {
+  claim if result { is_inductive(@effects, statements) }
+
+  every position, effect in @effects {
+    effect.after.has_all(statements) or @is_watched(position, statements)
+  }
+}
+
+pub fn Cascade.new(effects: [Effect], invariants: BitSet) -> Cascade {
   claim identical(result.effects, effects)
+  claim if is_inductive(effects, invariants) { result.covers(invariants) }
 
-  var ruled_out = Map<Size, BitSet>()
-  for statement in statements { ruled_out[statement] = steps_ruled_out(effects, statement) }
+  var cascade = Cascade { effects }
+  for position in 0..effects.size {
+    invariant identical(cascade.effects, effects)
+    invariant every done in 0..position {
+      effects[done].before.has_all(invariants) or cascade.is_watched(done, invariants)
+    }
 
-  Cascade { effects, ruled_out }
-}
-
-fn steps_ruled_out(effects: [Effect], statement: Size) -> BitSet {
-  claim are_ruled_out(effects, statement, result)
-
-  var positions = BitSet.new()
-  for position, effect in effects {
-    if not effect.before.has(statement) { positions.add(position) }
+    _ = cascade.find_watcher(position, invariants)
   }
 
-  positions
+  cascade
+}
+
+// Has one of these statements watch the step. Returns false if none of them rules it out.
+fn Cascade.find_watcher(edit self, position: Size, statements: BitSet) -> Bool {
+  claim identical(@effects, old @effects) and position < @effects.size
+  claim result != @effects[position].before.has_all(statements)
+  claim if result { @is_watched(position, statements) }
+  claim every n: Size {
+    every step: Size {
+      if (old self).watches(n, step) { @watches(n, step) }
+    }
+  }
+
+  // The highest is the last that `minimal_proof` would try by its number.
+  watcher = @effects[position].last_to_rule_out(statements) else return false
+  @watched.get_or_insert(watcher, []).push(position)
+  true
 }
 
 pub data Fall {
@@ -47,10 +76,11 @@ pub data Fall {
 
 // Finds the largest inductive subset of an inductive set that doesn't have this statement. It stops
 // short of that as soon as a vital statement falls.
-pub fn Cascade.without(self, invariants: BitSet, statement: Size, vital: BitSet) -> Fall {
+pub fn Cascade.without(edit self, invariants: BitSet, statement: Size, vital: BitSet) -> Fall {
+  claim identical(@effects, old @effects)
   claim invariants.has_all(result.survivors) and not result.survivors.has(statement)
-  claim if is_inductive(@effects, invariants) and result.survivors.has_all(vital) {
-    is_inductive(@effects, result.survivors)
+  claim if (old self).covers(invariants) {
+    @covers(invariants) and if result.survivors.has_all(vital) { @covers(result.survivors) }
   }
 
   claim every other: BitSet {
@@ -59,48 +89,86 @@ pub fn Cascade.without(self, invariants: BitSet, statement: Size, vital: BitSet)
     }
   }
 
+  spec was_covered = @covers(invariants)
   var assumed = copy invariants, survivors = copy invariants, followed = List<Size>()
   survivors.remove(statement)
   while survivors.has_all(vital) and not survivors.has_all(assumed) {
-    invariant every effect in @effects {
-      if is_inductive(@effects, invariants) and effect.before.has_all(assumed) {
-        effect.after.has_all(survivors)
+    invariant identical(@effects, old @effects) and invariants.has_all(survivors)
+    invariant if was_covered { @covers(invariants) }
+    invariant every position, effect in @effects {
+      if was_covered {
+        effect.after.has_all(survivors) or @is_watched(position, assumed)
       }
     }
 
-    var lost = copy assumed
+    var lost = replace(edit assumed, survivors)
     lost.remove_all(survivors)
     statements = lost.list()
-    followed += statements
-    suspects = @let_through(statements)
-    assumed = copy survivors
-    for at, position in suspects {
-      invariant every done in suspects[..at] {
-        if @effects[done].before.has_all(assumed) { @effects[done].after.has_all(survivors) }
+    for at, each in statements {
+      invariant identical(@effects, old @effects)
+        and invariants.has_all(assumed)
+        and assumed.has_all(survivors)
+      invariant if was_covered { @covers(invariants) }
+      invariant every position, effect in @effects {
+        if was_covered {
+          effect.after.has_all(survivors)
+            or @is_watched(position, assumed)
+            or any later in statements[at..] { @watches(later, position) }
+        }
       }
 
-      effect = @effects[position]
-      if effect.before.has_all(assumed) { survivors.retain_all(effect.after) }
+      @hand_over(each, assumed, edit survivors)
     }
+
+    followed += statements
   }
 
   Fall { survivors, followed }
 }
 
-// Returns the positions of the steps that any of these statements ruled out.
-fn Cascade.let_through(self, statements: [Size]) -> List<Size> {
-  claim every position, effect in @effects {
-    every statement in statements { effect.before.has(statement) or result.has(position) }
+// Passes a lost statement's steps on to those that are still assumed. One that none of them rules
+// out brings down what it breaks, and stays with the lost statement, in case that's put back.
+//
+// If only the survivors could take them, none would ever go to a vital statement that has just
+// fallen, and they'd be passed down the whole of a chain.
+fn Cascade.hand_over(edit self, lost: Size, assumed: BitSet, edit survivors: BitSet) {
+  claim identical(@effects, old @effects) and (old survivors).has_all(survivors)
+  claim every other: BitSet {
+    if assumed.has_all(other) and (old survivors).has_all(other) and is_inductive(@effects, other) {
+      survivors.has_all(other)
+    }
   }
 
-  var positions = BitSet.new()
-  for at, statement in statements {
-    invariant every position, effect in @effects {
-      every done in statements[..at] { effect.before.has(done) or positions.has(position) }
+  claim every n: Size {
+    every position: Size {
+      if (old self).watches(n, position) and not assumed.has(lost) {
+        (@watches(n, position) and (n != lost or @effects[position].after.has_all(survivors)))
+          or (n == lost and @is_watched(position, assumed))
+      }
+    }
+  }
+
+  positions = @watched.swap_remove(lost) else return
+  var let_through = List<Size>()
+  for at, position in positions {
+    invariant identical(@effects, old @effects) and (old survivors).has_all(survivors)
+    invariant every n: Size {
+      every step: Size {
+        if n != lost and (old self).watches(n, step) { @watches(n, step) }
+      }
     }
 
-    positions.add_all(@ruled_out[statement])
+    invariant every done in positions[..at] {
+      done < @effects.size
+        and ((let_through.has(done) and @effects[done].after.has_all(survivors))
+          or @is_watched(done, assumed))
+    }
+
+    if not @find_watcher(position, assumed) {
+      survivors.retain_all(@effects[position].after)
+      let_through.push(position)
+    }
   }
 
-  positions.list()
+  @watched[lost] = let_through
 }

@@ -11,6 +11,27 @@ pub fn Effect.breaks(self, statement: Size) -> Bool {
   @before.has(statement) and not @after.has(statement)
 }
 
+// Returns the highest of these statements that's false before the step.
+pub fn Effect.last_to_rule_out(self, statements: BitSet) -> Size? {
+  claim (result is none) == @before.has_all(statements)
+  claim if result is some(last) { is_last_to_rule_out(self, statements, last) }
+
+  if @before.has_all(statements) { return none }
+  var against = copy statements
+  against.remove_all(@before)
+  last = against.last() else panic("one of them is false")
+
+  // Proofs don't know what `last` returns.
+  if not against.has(last) or against.first_from(last + 1) is not none { panic("it isn't last") }
+  last
+}
+
+pub spec fn is_last_to_rule_out(effect: Effect, statements: BitSet, last: Size) -> Bool {
+  statements.has(last) and not effect.before.has(last) and every n: Int {
+    if n > last and statements.has(n) { effect.before.has(n) }
+  }
+}
+
 // Why a statement was removed: `effect` is the position of a step that broke it, from a state in
 // which everything that was left at the start of that round was true.
 pub data Removal { statement: Size, round: Int, effect: Size }

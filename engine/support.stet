@@ -2,7 +2,7 @@
 import bitset { BitSet }
 import ./breaks { are_breaking }
 import ./cascade { Cascade, Fall }
-import ./elimination { Effect, is_inductive }
+import ./elimination { Effect, is_inductive, is_last_to_rule_out }
 
 // A statement that another needs. `effect` is the position of a step that shows why: it breaks the
 // other, from a state that only this helper rules out.
@@ -38,13 +38,14 @@ pub fn minimal_proof(
     }
   }
 
-  cascade = Cascade.new(effects, invariants.list())
+  var cascade = Cascade.new(effects, invariants)
   var kept = invariants, essential = copy goals, tried = BitSet.new()
   var waiting = invariants.list().filter(statement => not given.has(statement)).reversed()
   while waiting.pop() is some(statement) {
     invariant invariants.has_all(kept) and essential.has_all(goals)
     invariant if invariants.has_all(goals) { kept.has_all(goals) }
-    invariant if is_inductive(effects, invariants) { is_inductive(effects, kept) }
+    invariant identical(cascade.effects, effects)
+    invariant if is_inductive(effects, invariants) { cascade.covers(kept) }
     invariant every n: Int {
       if essential.has(n) { is_essential(effects, kept, goals, n) }
     }
@@ -184,7 +185,9 @@ fn threats_by_last_helper(
       done < effects.size and is_listed(threats, done, effects[done], invariants)
     }
 
-    threats.get_or_insert(last_to_rule_out(effects[position], invariants), []).push(position)
+    helper = effects[position].last_to_rule_out(invariants)
+      else panic("an inductive set rules out each step that breaks a member")
+    threats.get_or_insert(helper, []).push(position)
   }
 
   threats
@@ -201,22 +204,4 @@ spec fn is_listed(
       and threats.get(helper) is some(positions)
       and positions.has(position)
   }
-}
-
-spec fn is_last_to_rule_out(effect: Effect, invariants: BitSet, helper: Size) -> Bool {
-  invariants.has(helper) and not effect.before.has(helper) and every n: Int {
-    if n > helper and invariants.has(n) { effect.before.has(n) }
-  }
-}
-
-fn last_to_rule_out(effect: Effect, invariants: BitSet) -> Size {
-  claim is_last_to_rule_out(effect, invariants, result)
-
-  var against = copy invariants
-  against.remove_all(effect.before)
-  last = against.last() else panic("an inductive set rules out each step that breaks a member")
-
-  // Proofs don't know what `last` returns.
-  if not against.has(last) or against.first_from(last + 1) is not none { panic("it isn't last") }
-  last
 }
