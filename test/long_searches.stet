@@ -1,0 +1,84 @@
+// Asks for suggestions where runs reveal little, so that guesses fall one at a time.
+import invariants { Answer, Fact, Fields, Statement, Step, System, suggest }
+import /tests/plain { ensure }
+import /tests/timing { keeps_up, time_of }
+
+const budget = 100_000
+
+data Watch { min: Int = 0, sec: Int = 0, is_due: Bool = true }
+
+fn declare(edit watch: Watch, edit fields: Fields, last: Watch) {
+  fields.number(edit watch.min, 0, last.min)
+  fields.number(edit watch.sec, 0, last.sec)
+  fields.flag(edit watch.is_due)
+}
+
+fn is_due(watch: Watch) -> Bool { watch.is_due }
+fn is_any(_watch: Watch) -> Bool { true }
+fn is_before(watch: Watch, last: Watch) -> Bool { watch.min != last.min or watch.sec != last.sec }
+fn min_is(watch: Watch, k: Int) -> Bool { watch.min == k }
+fn sec_is(watch: Watch, k: Int) -> Bool { watch.sec == k }
+
+fn tick(watch: Watch, size: Int) -> List<Step<Watch>> {
+  if not watch.is_due { return [] }
+  time = watch.min * size + watch.sec + 1
+  after = Watch { min: time / size % size, sec: time % size, is_due: false }
+  [Step { action: "tick", after }]
+}
+
+fn clock_facts(size: Int) -> List<Fact<Watch>> {
+  List.filled_by(size, k => k).flat_map(k => [
+    Fact<Watch> { name: "min is {k}", holds: min_is(_, k) },
+    Fact<Watch> { name: "sec is {k}", holds: sec_is(_, k) },
+  ])
+}
+
+// No guess can rule out the last tick, whatever the candidates.
+fn sticks_soon(title: Str, size: Int, candidates: [Statement<Watch>], facts: [Fact<Watch>]) {
+  last = Watch { min: size - 1, sec: size - 1, is_due: false }
+  system = System<Watch> { fields: declare(_, _, last), initial: [Watch {}], step: tick(_, size) }
+  safety = Statement<Watch> { name: "never the last time", holds: is_before(_, last) }
+  taken = time_of(() => {
+    answer = suggest(system, safety, candidates, facts, 2, budget)
+    :stuck(found) = answer.outcome else panic("{title} isn't stuck")
+    ensure(found.step.before == Watch { min: size - 1, sec: size - 2 }, "{title}: the step's start")
+    ensure(found.step.after == last and found.lookalike is none, "{title}: the step's end")
+  })
+
+  Console.print("{title}: {taken}")
+  ensure(taken <= 10s, "{title} is too slow")
+}
+
+// Only the seconds count here, and nothing leads to the last but one.
+fn creep(watch: Watch, last: Int) -> List<Step<Watch>> {
+  if watch.sec == last - 1 {
+    return [Step { action: "finish", after: Watch { ..watch, sec: last } }]
+  }
+
+  if not watch.is_due or watch.sec >= last - 2 { return [] }
+  [Step { action: "creep", after: Watch { sec: watch.sec + 1, is_due: false } }]
+}
+
+fn creeping(last: Int, facts: [Fact<Watch>]) -> Answer<Watch> {
+  end = Watch { sec: last }
+  system = System<Watch> { fields: declare(_, _, end), initial: [Watch {}], step: creep(_, last) }
+  safety = Statement<Watch> { name: "never the end", holds: is_before(_, end) }
+  others = [Fact<Watch> { name: "due", holds: is_due }, Fact<Watch> { name: "any", holds: is_any }]
+  suggest(system, safety, [], others + facts, 1, budget)
+}
+
+fn suggest_one(last: Int) {
+  facts = List.filled_by(last + 1, k => Fact<Watch> { name: "sec is {k}", holds: sec_is(_, k) })
+  names = creeping(last, facts).suggestions().map(each => each.name)
+  ensure(names == ["not (sec is {last - 1})"], "the one suggestion")
+}
+
+fn main() {
+  due = Statement<Watch> { name: "due", holds: is_due }
+  sticks_soon("no candidate", 150, [], clock_facts(150))
+  sticks_soon("a wrong candidate", 150, [due], clock_facts(150))
+
+  // Three doublings make 64 times the guesses by states. The rest is room for slower memory.
+  is_in_proportion = keeps_up("4,000 values", 128, () => suggest_one(500), () => suggest_one(4_000))
+  ensure(is_in_proportion, "the time grows too fast")
+}
