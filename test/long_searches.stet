@@ -59,12 +59,12 @@ fn creep(watch: Watch, last: Int) -> List<Step<Watch>> {
   [Step { action: "creep", after: Watch { sec: watch.sec + 1, is_due: false } }]
 }
 
-fn creeping(last: Int, facts: [Fact<Watch>]) -> Answer<Watch> {
+fn creeping(last: Int, facts: [Fact<Watch>], candidates: [Statement<Watch>] = []) -> Answer<Watch> {
   end = Watch { sec: last }
   system = System<Watch> { fields: declare(_, _, end), initial: [Watch {}], step: creep(_, last) }
   safety = Statement<Watch> { name: "never the end", holds: is_before(_, end) }
   others = [Fact<Watch> { name: "due", holds: is_due }, Fact<Watch> { name: "any", holds: is_any }]
-  suggest(system, safety, [], others + facts, 1, budget)
+  suggest(system, safety, candidates, others + facts, 1, budget)
 }
 
 fn suggest_one(last: Int) {
@@ -73,10 +73,52 @@ fn suggest_one(last: Int) {
   ensure(names == ["not (sec is {last - 1})"], "the one suggestion")
 }
 
+// A state is ruled out by one guess or candidate, or by many, which fall in either order of names.
+type Shape = equal | below | below_reversed
+
+fn has_shape(watch: Watch, shape: Shape, k: Int, last: Int) -> Bool {
+  match shape {
+    :equal => watch.sec == k
+    :below => watch.sec < k
+    :below_reversed => watch.sec < last - k
+  }
+}
+
+// Returns how many of the answers were true.
+fn ask_everything(last: Int, facts: [Fact<Watch>]) -> Int {
+  List
+    .filled_by(2 * (last + 1), n => Watch { sec: n / 2, is_due: n % 2 == 1 })
+    .sum(watch => facts.count(fact => fact.holds(watch)))
+}
+
+// At width 1, asking each fact about each state is in proportion to the guesses times the states.
+fn is_within_bound(shape: Shape, are_candidates: Bool) -> Bool {
+  last = 2_000
+  facts = List.filled_by(last + 1, k => Fact<Watch> {
+    name: k.zero_pad(4),
+    holds: has_shape(_, shape, k, last),
+  })
+
+  candidates = facts.filter(_ => are_candidates)
+  keeps_up(
+    "{shape.name}, with {candidates.size} candidates",
+    40,
+    () => ensure(ask_everything(last, facts + candidates) > 0, "the facts are never true"),
+    () => ensure(creeping(last, facts, candidates).report.verdict is :proved(_), "the proof"),
+  )
+}
+
 fn main() {
+  for shape in Shape.all {
+    for are_candidates in [false, true] {
+      ensure(is_within_bound(shape, are_candidates), "{shape.name} is too slow")
+    }
+  }
+
   due = Statement<Watch> { name: "due", holds: is_due }
   sticks_soon("no candidate", 150, [], clock_facts(150))
   sticks_soon("a wrong candidate", 150, [due], clock_facts(150))
+  sticks_soon("one more fact", 150, [], clock_facts(150) + [due])
 
   // Three doublings make 64 times the guesses by states. The rest is room for slower memory.
   is_in_proportion = keeps_up("4,000 values", 128, () => suggest_one(500), () => suggest_one(4_000))
