@@ -2,8 +2,8 @@ fn plain(fact: Size) -> Term { Term { fact, is_plain: true } }
 fn negated(fact: Size) -> Term { Term { fact, is_plain: false } }
 
 fn shown(states: [[Bool; 4]], width: Int) -> Guesses {
-  var guesses = Guesses.new(width)
-  for answers in states { guesses.admit(answers) }
+  var guesses = Guesses.new(width, states[0])
+  for answers in states[1..] { _ = guesses.admit(answers) }
 
   guesses
 }
@@ -11,7 +11,7 @@ fn shown(states: [[Bool; 4]], width: Int) -> Guesses {
 test "a broken guess is widened, if there's room" {
   states = [[true, false, false, false], [false, true, false, false]]
   neither = [false, false, false, false]
-  expect shown(states, 1).allow(neither)
+  expect shown(states, 1).against(neither) is none
   expect shown(states, 2).against(neither) == [plain(0), plain(1)]
   expect shown(states, 2).against([false, false, false, true]) == [negated(3)]
 }
@@ -26,13 +26,19 @@ fn all_guesses(width: Int) -> List<Guess> {
 }
 
 test "what stands is each guess that's always been true, and needs all its terms" (
-  states: List<[Bool; 4]>,
+  first: [Bool; 4],
+  later: List<[Bool; 4]>,
 ) {
+  states = [first] + later
   width = each(1..=4)
   always_true = all_guesses(width).filter(guess => states.all(answers => is_met(guess, answers)))
   expected = always_true.filter(guess => {
     always_true.count(other => other.all(term => guess.has(term))) == 1
   })
 
-  expect shown(states, width).standing == Set.of(expected)
+  standing = shown(states, width).families.flat_map(family => {
+    family.endings.list().map(ending => joined(family.stem, term_numbered(ending)))
+  })
+
+  expect standing.size == expected.size and Set.of(standing) == Set.of(expected)
 }

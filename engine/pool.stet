@@ -2,9 +2,12 @@
 //
 // This drops what `eliminate` would, but it works from the other side. It collects the kinds of
 // state that nothing can rule out, and only keeps what's true in all of them.
+//
+// Every other kind waits for the first candidate or guess that rules it out to fall, and its search
+// then goes on from there. So none of those is tried on it twice.
 import bitset { BitSet }
 import ./effect_log { StepId }
-import ./guesses { Guesses }
+import ./guesses { Guesses, Place }
 import ./helpers { Helpers }
 import ./sketch { Answers, Sketch }
 
@@ -26,27 +29,68 @@ pub fn Pool.candidates_allow(self, answers: Answers) -> Bool {
   true
 }
 
-fn Pool.allows(self, answers: Answers) -> Bool {
-  claim every helpers: Helpers {
-    if result and @has(helpers) { helpers.accept(answers) }
-  }
+// Something that rules a state out. The candidates come before the guesses.
+type Blocker = candidate(Size) | guess(Place)
 
-  @candidates_allow(answers) and @guesses.allow(answers.facts)
+// Nothing that comes before this blocker rules the state out.
+spec fn Pool.allows_before(self, end: Blocker, answers: Answers) -> Bool {
+  opaque
+  (every n, holds in answers.candidates {
+    holds or @dropped.has(n) or (end is :candidate(first) and first <= n)
+  }) and if end is :guess(place) { @guesses.allow_before(place, answers.facts) }
 }
 
-fn Pool.admit(edit self, answers: Answers) {
-  claim @guesses.width == old @guesses.width
+// Returns the first blocker of this state, starting from the given one.
+fn Pool.first_against(self, answers: Answers, from: Blocker) -> Blocker? {
+  claim if @allows_before(from, answers) and result is some(found) {
+    @allows_before(found, answers)
+  }
+
   claim every helpers: Helpers {
-    if helpers.fit(@guesses.width) and (old self).has(helpers) and helpers.accept(answers) {
+    if @allows_before(from, answers) and result is none and @has(helpers) {
+      helpers.accept(answers)
+    }
+  }
+
+  match from {
+    :guess(place) => :guess(try @guesses.first_against(answers.facts, place))
+    :candidate(first) => {
+      for candidate in first..answers.candidates.size {
+        if not answers.candidates[candidate] and not @dropped.has(candidate) {
+          return :candidate(candidate)
+        }
+      }
+
+      :guess(try @guesses.first_against(answers.facts, Place {}))
+    }
+  }
+}
+
+// Returns what fell.
+fn Pool.admit(edit self, answers: Answers) -> List<Blocker> {
+  spec were_well_formed = (old @guesses).are_well_formed()
+  claim @guesses.width == old @guesses.width and if were_well_formed { @guesses.are_well_formed() }
+  claim every helpers: Helpers {
+    if were_well_formed
+        and helpers.fit(@guesses.width)
+        and (old self).has(helpers)
+        and helpers.accept(answers) {
       @has(helpers)
     }
   }
 
-  for candidate, holds in answers.candidates {
-    if not holds { @dropped.add(candidate) }
+  claim every end: Blocker {
+    every other: Answers {
+      if (old self).allows_before(end, other) { @allows_before(end, other) }
+    }
   }
 
-  @guesses.admit(answers.facts)
+  var fallen = @guesses.admit(answers.facts).map(place => Blocker.guess(place))
+  for candidate, holds in answers.candidates {
+    if not holds and @dropped.add(candidate) { fallen.push(:candidate(candidate)) }
+  }
+
+  fallen
 }
 
 pub type Settled =
@@ -64,9 +108,14 @@ pub spec fn is_unavoidable(sketch: Sketch, width: Int, kind: Size) -> Bool {
 }
 
 spec fn Pool.has_all_survivors(self, sketch: Sketch, width: Int) -> Bool {
-  @guesses.width == width and every helpers: Helpers {
+  @guesses.width == width and @guesses.are_well_formed() and every helpers: Helpers {
     if helpers.fit(width) and helpers.survive_in(sketch) { @has(helpers) }
   }
+}
+
+spec fn Pool.allows_before_all(self, blockers: [Blocker], sketch: Sketch) -> Bool {
+  blockers.size == sketch.kinds.size
+    and every number, kind in sketch.kinds { @allows_before(blockers[number], kind.answers) }
 }
 
 pub fn settle(sketch: Sketch, width: Int) -> Settled {
@@ -76,12 +125,21 @@ pub fn settle(sketch: Sketch, width: Int) -> Settled {
     }
   }
 
-  var pool = Pool { dropped: BitSet.new(), guesses: Guesses.new(width) }
   var found = sketch.starts.keys(), seen = BitSet.of(found)
+  var pool = Pool {
+    dropped: BitSet.new(),
+    guesses: Guesses.new(width, sketch.kinds[found[0]].answers.facts),
+  }
+
+  // Each kind's last blocker, the kinds that each blocker holds back, and those that have none.
+  var blockers = List.filled(sketch.kinds.size, Blocker.candidate(0))
+  var blocked = Map<Blocker, List<Size>>()
+  var freed = List.filled_by(sketch.kinds.size, number => Size(number))
   while not found.is_empty() {
     // Only kinds that every surviving set allows are admitted, so no such set loses a member.
     invariant pool.has_all_survivors(sketch, width)
     invariant every each in found { is_unavoidable(sketch, width, each) }
+    invariant pool.allows_before_all(blockers, sketch)
 
     // Steps are followed first, since a failure that they lead to saves making any guesses.
     var at = 0
@@ -95,16 +153,26 @@ pub fn settle(sketch: Sketch, width: Int) -> Settled {
       at += 1
     }
 
-    for number in found { pool.admit(sketch.kinds[number].answers) }
+    for number in found {
+      for blocker in pool.admit(sketch.kinds[number].answers) {
+        if blocked.swap_remove(blocker) is some(kinds) { freed += kinds }
+      }
+    }
 
     // The weaker pool may allow kinds that no step has led to.
     found.clear()
-    for number, kind in sketch.kinds {
-      if not seen.has(number) and pool.allows(kind.answers) {
+    while freed.pop() is some(number) {
+      if seen.has(number) { continue }
+      if pool.first_against(sketch.kinds[number].answers, blockers[number]) is some(blocker) {
+        blockers[number] = blocker
+        blocked.get_or_insert(blocker, []).push(number)
+      } else {
         seen.add(number)
         found.push(number)
       }
     }
+
+    found.sort()
   }
 
   :proves(pool)

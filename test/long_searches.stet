@@ -16,8 +16,6 @@ fn declare(edit watch: Watch, edit fields: Fields, last: Watch) {
 fn is_due(watch: Watch) -> Bool { watch.is_due }
 fn is_any(_watch: Watch) -> Bool { true }
 fn is_before(watch: Watch, last: Watch) -> Bool { watch.min != last.min or watch.sec != last.sec }
-fn min_is(watch: Watch, k: Int) -> Bool { watch.min == k }
-fn sec_is(watch: Watch, k: Int) -> Bool { watch.sec == k }
 
 fn tick(watch: Watch, size: Int) -> List<Step<Watch>> {
   if not watch.is_due { return [] }
@@ -26,11 +24,27 @@ fn tick(watch: Watch, size: Int) -> List<Step<Watch>> {
   [Step { action: "tick", after }]
 }
 
-fn clock_facts(size: Int) -> List<Fact<Watch>> {
-  List.filled_by(size, k => k).flat_map(k => [
-    Fact<Watch> { name: "min is {k}", holds: min_is(_, k) },
-    Fact<Watch> { name: "sec is {k}", holds: sec_is(_, k) },
-  ])
+// A state is ruled out by one guess or candidate, or by many, which fall in either order of names.
+type Shape = equal | below | below_reversed
+
+fn has_shape(watch: Watch, is_min: Bool, shape: Shape, k: Int, size: Int) -> Bool {
+  value = if is_min { watch.min } else { watch.sec }
+  match shape {
+    :equal => value == k
+    :below => value < k
+    :below_reversed => value < size - k
+  }
+}
+
+fn facts_about(is_min: Bool, shape: Shape, size: Int) -> List<Fact<Watch>> {
+  List.filled_by(size, k => Fact<Watch> {
+    name: "{if is_min { "min" } else { "sec" }} is {shape.name} {k.zero_pad(4)}",
+    holds: has_shape(_, is_min, shape, k, size),
+  })
+}
+
+fn clock_facts(size: Int, shape: Shape = :equal) -> List<Fact<Watch>> {
+  facts_about(true, shape, size) + facts_about(false, shape, size)
 }
 
 // No guess can rule out the last tick, whatever the candidates.
@@ -68,20 +82,8 @@ fn creeping(last: Int, facts: [Fact<Watch>], candidates: [Statement<Watch>] = []
 }
 
 fn suggest_one(last: Int) {
-  facts = List.filled_by(last + 1, k => Fact<Watch> { name: "sec is {k}", holds: sec_is(_, k) })
-  names = creeping(last, facts).suggestions().map(each => each.name)
-  ensure(names == ["not (sec is {last - 1})"], "the one suggestion")
-}
-
-// A state is ruled out by one guess or candidate, or by many, which fall in either order of names.
-type Shape = equal | below | below_reversed
-
-fn has_shape(watch: Watch, shape: Shape, k: Int, last: Int) -> Bool {
-  match shape {
-    :equal => watch.sec == k
-    :below => watch.sec < k
-    :below_reversed => watch.sec < last - k
-  }
+  names = creeping(last, facts_about(false, :equal, last + 1)).suggestions().map(each => each.name)
+  ensure(names == ["not (sec is equal {(last - 1).zero_pad(4)})"], "the one suggestion")
 }
 
 // Returns how many of the answers were true.
@@ -94,11 +96,7 @@ fn ask_everything(last: Int, facts: [Fact<Watch>]) -> Int {
 // At width 1, asking each fact about each state is in proportion to the guesses times the states.
 fn is_within_bound(shape: Shape, are_candidates: Bool) -> Bool {
   last = 2_000
-  facts = List.filled_by(last + 1, k => Fact<Watch> {
-    name: k.zero_pad(4),
-    holds: has_shape(_, shape, k, last),
-  })
-
+  facts = facts_about(false, shape, last + 1)
   candidates = facts.filter(_ => are_candidates)
   keeps_up(
     "{shape.name}, with {candidates.size} candidates",
@@ -118,7 +116,7 @@ fn main() {
   due = Statement<Watch> { name: "due", holds: is_due }
   sticks_soon("no candidate", 150, [], clock_facts(150))
   sticks_soon("a wrong candidate", 150, [due], clock_facts(150))
-  sticks_soon("one more fact", 150, [], clock_facts(150) + [due])
+  sticks_soon("facts about ranges", 100, [due], clock_facts(100, :below))
 
   // Three doublings make 64 times the guesses by states. The rest is room for slower memory.
   is_in_proportion = keeps_up("4,000 values", 128, () => suggest_one(500), () => suggest_one(4_000))
