@@ -10,7 +10,7 @@ None.
 4. The order in which I list my candidates or my facts changes nothing.
 5. A state is only called reachable if I'm given a path to it that I can replay from an initial state, whatever type my state has.
 6. Every before-and-after example is a real step of my system, and breaks the statement that it's shown for.
-7. The statements listed as a proof, or as another's support, are enough, and none of them can be left out.
+7. The statements listed as a proof, as another's support or as keeping the system in its domain are enough, and none of them can be left out.
 8. If I'm given suggestions, the ordinary check proves my claim with them and my candidates, and no run breaks any of them.
 9. If the budget covers my domain, and some set of guesses proves my claim with my candidates, I get a proof.
 10. A lookalike always comes with a path that I can replay.
@@ -23,9 +23,8 @@ None.
 - The package finds each path, and supplies it in the report.
 - A step out of the domain, from a state that the survivors allow, blocks a proof, and the report shows that step.
 - The safety claim counts as a candidate. So it can be assumed before a step, can support the others, and is listed among the survivors or the dropped.
-- A step mustn't change the length of a list whose items are declared as fields. If one does, the check fails with `:varying_fields`, or panics if `fields` indexes past the end, even if the survivors rule that step out.
 - `one_of` only asks for `==`, and searches its list at every step, so a field with n values takes time in proportion to n².
-- Where several proofs or sets of supports would do, the choice goes by the statements' names. It's one that can't be shrunk, which may not be the one with the fewest statements.
+- Where several proofs or sets of supports would do, the choice goes by the statements' names and by which of them depend on which. It's one that can't be shrunk, which may not be the one with the fewest statements.
 - The budget doesn't cover asking the statements about the initial states, or taking a step again to show it in the report.
 - A step that leaves the domain drops no statement, since none is asked about the state that it ends in.
 - If the claim fails and a step also leaves the domain, the verdict is about the claim, and the step is in the report's `escape`. The exception is when a run really leaves the domain and no path to the claim's failure was found, which gives `:leaves_domain`.

@@ -98,7 +98,7 @@ The proof:
 
 `dropped` has a counterexample for each of the other statements. Look at the earliest round first, since later ones may only have failed for lack of it. engine/report.stet describes every field.
 
-On one core, a million states with 5.4 million steps and two statements take about half a second. 118,000 states with 238 statements take about three seconds, and 90,000 with 600 statements, 300 of them in the proof, take about five. `one_of` searches its list at every step, so keep that short: one field with 90,000 values takes 15 seconds.
+On one core, a million states with 5.4 million steps and two statements take about half a second. 118,000 states with 238 statements take about a second, and 360,000 with 1,199 statements take about five, whether the proof needs one of them or all. `one_of` searches its list at every step, so keep that short: one field with 90,000 values takes 15 seconds.
 
 ## Asking for suggestions
 `suggest` takes all that `check` does, and also some *facts* and a *width*. A fact is a named test of a state, which needn't be an invariant. A *guess* joins different facts by "or", from one up to the width, each plain or negated, as in `not (P0 is inside) or (turn is 0)`. If any guesses complete your proof, you get some that do.
@@ -171,14 +171,24 @@ Facts are only asked about states in the domain. Two with one name fail with `:d
 
 **What it costs.** The budget counts each state and step once, so one that completes `check` completes `suggest`. The time is that of two checks, one pass that asks every fact about every state and step, and the search. Unlike `check`, it keeps a record of each different way in which the states answer your facts and candidates, and of the steps between those, so its memory grows with the domain.
 
-With n facts, there are about (2n)^w / w! guesses of width w. So twice the facts make 2^w times the guesses, and each further width multiplies them by about 2n / w. 23 facts give 46, 1,058, 15,226 and 156,906 guesses, up to each width. At worst, the search takes time in proportion to the guesses times the states. It usually takes far less, since it stops at the least width that gives a proof, and only widens a guess that a state breaks. On one core:
+With n facts, there are about (2n)^w / w! guesses of width w. So twice the facts make 2^w times the guesses, and each further width multiplies them by about 2n / w. 23 facts give 46, 1,058, 15,226 and 156,906 guesses, up to each width. At worst, the search takes time in proportion to the guesses times the states and steps, where a candidate counts as one more guess. It usually takes far less, since it stops at the least width that gives a proof, and only widens a guess that a state breaks.
+
+A proof that's found is then cut down until nothing can be left out, as in `check`. That usually takes less time than asking its statements about every state and step. It can take several times more if thousands of them each hold up the same long chain of others. The last check asks every suggestion, so with thousands of those it takes most of the time. On one core:
 
 | System | States | Facts | Widths tried | Time | Memory |
 |-|-|-|-|-|-|
-| Two-phase commit (test/two_phase_commit.stet) | 49,152 | 23 | 1 to 3 | 0.2 s | 20 MB |
-| The same, with a fourth worker | 786,432 | 29 | 1 to 3 | 4.5 s | 200 MB |
-| Random facts that give no proof | 2,000 | 40 | 1 to 4 | 0.4 s | |
-| The same, with more facts | 2,000 | 70 | 1 to 4 | 5 s | 170 MB |
+| Two-phase commit (test/two_phase_commit.stet) | 49,152 | 23 | 1 to 3 | 0.3 s | 20 MB |
+| The same, with a fourth worker | 786,432 | 29 | 1 to 3 | 6 s | 200 MB |
+| A sum that needs 3,000 suggestions (test/large_proofs.stet) | 64,000 | 120 | 1 to 3 | 7 s | |
+| A watch with a wrong candidate (test/long_searches.stet) | 45,000 | 300 | 1 to 2 | 0.5 s | |
+| Random facts that give no proof | 2,000 | 40 | 1 to 4 | 0.2 s | |
+| The same, with more facts | 2,000 | 70 | 1 to 4 | 1.6 s | 20 MB |
+
+## Limits
+- **Paths can take gigabytes.** Every dropped statement has its own whole path, whatever the budget. If a run is a million steps long, 100 candidates that fail along it take about 2.5 GB.
+- **The budget doesn't limit the search for suggestions.** It only counts states and steps. With 130 random facts at width 4, 2,000 states take 20 seconds on a budget of 4,000. To limit the search, give fewer facts or a smaller width.
+- **A state type's own rule has to hold for every combination of your fields, even a skipped one.** A combination is built before `makes_sense` is asked about it, so one that breaks the type's `where` panics. Leave such a rule off the type, and put it in `makes_sense`.
+- **A step mustn't change a declared list's length.** If `fields` declares a list's items one by one, such a step fails the check with `:varying_fields`, or panics if `fields` indexes past the end. That's so even if your statements rule the step out, and the step isn't shown. Declare the list whole with `one_of`, or use an array and a count.
 
 ## Proving your own program
 Your program can have claims of its own, even on a function that calls the package, and proving or releasing it only takes a few seconds more.
@@ -219,9 +229,10 @@ The claims are on `check`, `suggest`, `investigate`, `survey.run` and `search.se
 **Checked on every call, and not proved in advance**
 - A step only counts as staying in the domain if your `fields` can rebuild the state where it ends. In each state that's examined, they have to declare the same number of states, and give that state the same values again.
 - `suggest` only returns suggestions once `check` has proved the claim with them and listed each as an invariant, so no run breaks them. It would panic otherwise, and that it never does is only tested.
-- The proof about supports relies on `BitSet.last`, so a wrong answer from that would panic.
+- The proofs about supports and about a proof's statements rely on `BitSet.last`, so a wrong answer from that would panic.
 
 **Also only tested**
+- All that's said here of time and memory.
 - That a path is a shortest one. That a state which is called unreachable really is, and that no run breaks a statement whose counterexample is `:unreachable`.
 - That `dropped` lists each of the other statements once, with the right round, and that its example starts in a state that the survivors allow.
 - Which verdict an unproved claim gets, and when the survivors of one count as `:invariants`.
@@ -232,6 +243,6 @@ The claims are on `check`, `suggest`, `investigate`, `survey.run` and `search.se
 - That a lookalike is found whenever there is one, by a shortest path, and that a run that fails is never given a sticking step instead.
 - That the order of facts and candidates changes nothing in an answer, that `suggest` asks about no state outside the domain or beyond the budget, and the printed answer.
 
-The tests compare whole reports with two models that use none of the package's code. One tries every subset of five statements, on thousands of six-state systems. The other follows the rounds plainly, on 40 random systems of 1,320 states in four fields with up to 140 statements. Both vary the budget and the order, and run with and without skipped states. test/large.stet runs the second on systems of up to a million states or 238 statements. test/many_statements.stet checks that finding a proof and its supports stays quick, on 15 systems with 400 guesses each. test/refused_states.sh checks that a state which can't be a key doesn't compile, and test/importers.sh that five programs which add the package can prove a claim of their own.
+The tests compare whole reports with two models that use none of the package's code. One tries every subset of five statements, on thousands of six-state systems. The other follows the rounds plainly, on 40 random systems of 1,320 states in four fields with up to 140 statements. Both vary the budget and the order, and run with and without skipped states. test/large.stet runs the second on systems of up to a million states or 238 statements. test/many_statements.stet checks that finding a proof and its supports stays quick, on 15 systems with 400 guesses each, and test/large_proofs.stet that a proof of up to 1,199 statements takes about as long as a proof of one. test/refused_states.sh checks that a state which can't be a key doesn't compile, and test/importers.sh that five programs which add the package can prove a claim of their own.
 
-Answers of `suggest` are compared with what `check` says when it's handed every guess, on 2,000 random systems of 32 states, on as many that skip some, and on Peterson's lock. test/two_phase_commit.stet checks that each of its suggestions is needed, and the time. test/many_facts.stet tries up to 1,000 facts and a million states, and test/refused_widths.sh checks that a wrong width is refused.
+Answers of `suggest` are compared with what `check` says when it's handed every guess, on 2,000 random systems of 32 states, on as many that skip some, and on Peterson's lock. test/two_phase_commit.stet checks that each of its suggestions is needed, and the time. test/many_facts.stet tries up to 1,000 facts and a million states, test/long_searches.stet times searches in which the guesses fall one at a time, and test/refused_widths.sh checks that a wrong width is refused.

@@ -2,7 +2,7 @@
 // supports. That has to stay in proportion to asking every statement about every state and step.
 import invariants { Fields, Report, Statement, Step, System, check }
 
-// A check takes 10 to 25 times as long as the asking. The rest is room for a noisy machine.
+// A check takes 2 to 6 times as long as the asking. The rest is room for a noisy machine.
 const most_times_longer = 50
 
 // That makes 40,401 states and 400 guesses.
