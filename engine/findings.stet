@@ -41,6 +41,7 @@ type Findings<State: Owned + Copy + Key> {
 // This isn't a claim on the type, since a program that imports the package would have to prove that
 // again, for its own state and functions.
 spec fn Findings.is_sound(self) -> Bool {
+  opaque
   is_inductive(@survey.log.effects, @elimination.survivors)
     and is_truthful(@machine, @statements, @survey.log)
     and (if @survey.is_complete { is_all_noted(@machine, @statements, @survey.log.effects) })
@@ -105,6 +106,11 @@ pub fn investigate<State: Owned + Copy + Key>(
   }
 
   breaking = steps_that_break(examined.log.effects, statements.size + 1)
+
+  // Without these steps, the next one takes a long search.
+  prove is_truthful(machine, statements, examined.log)
+  prove has_true_arrivals(machine, examined.reached)
+  prove holds_at_start(machine, statements, survivors)
   findings = Findings { machine, statements, survey: examined, elimination, breaking }
   prove findings.is_sound()
   findings.report()
@@ -157,15 +163,19 @@ fn Findings.report(self) -> Report<State> fails Problem {
 
   escape = @counterexample_to(@in_domain())
   needed = @statements_of_proof()
-  domain_supports: List<Support<State>> = if @is_confirmed() {
-    @supports(needed else @elimination.survivors, @in_domain())
-  } else {
-    []
+  domain_supports = @domain_supports(needed)
+  verdict = @verdict(needed, domain_supports, escape)
+  survivors = @survivors(needed)
+
+  // Without this step, the claim about supports takes a long search.
+  prove if @is_sound() and has_distinct_names(@statements) and survivors is :invariants(all) {
+    are_supported(@machine, @statements, all)
+      and are_supports(@machine, @statements, domain_supports, @statements.size)
   }
 
   Report {
-    verdict: @verdict(needed, domain_supports, escape),
-    survivors: @survivors(needed),
+    verdict,
+    survivors,
     dropped: @dropped(),
     escape,
     coverage: Coverage {
@@ -178,6 +188,22 @@ fn Findings.report(self) -> Report<State> fails Problem {
     enters_skipped_state: escape is some(step) and @ends_in_skipped_state(step),
     domain_supports,
   }
+}
+
+fn Findings.domain_supports(self, needed: BitSet?) -> List<Support<State>> fails Problem {
+  spec is_ready = @is_sound()
+    and has_distinct_names(@statements)
+    and if needed is some(numbers) {
+      is_inductive(@survey.log.effects, numbers) and numbers.has(@in_domain())
+    }
+
+  claim if succeeds and is_ready and @is_confirmed() {
+    are_supports(@machine, @statements, result, @statements.size)
+  }
+
+  if not @is_confirmed() { return [] }
+  if needed is some(numbers) { return @supports(numbers, @in_domain()) }
+  @supports(@elimination.survivors, @in_domain())
 }
 
 // The step ends outside the domain, so if the fields declare that state, it was skipped.
@@ -227,9 +253,13 @@ fn Findings.statements_of_proof(self) -> BitSet? {
 fn Findings.verdict(
   self,
   needed: BitSet?,
-  domain_supports: [Support<State>],
+  domain_supports: List<Support<State>>,
   escape: Counterexample<State>?,
 ) -> Verdict<State> fails Problem {
+  claim if succeeds and result is :proved(found) {
+    identical(found.domain_supports, domain_supports)
+  }
+
   if needed is some(numbers) {
     return :proved(Proof { statements: @names(numbers), domain_supports })
   }
@@ -260,6 +290,8 @@ fn Findings.survivors(self, needed: BitSet?) -> Survivors<State> fails Problem {
 
   var invariants = List<Invariant<State>>()
   for number, statement in @statements {
+    invariant if is_ready { are_supported(@machine, @statements, invariants) }
+
     if not @elimination.survivors.has(number) { continue }
     pool = if needed is some(numbers) and numbers.has(number) {
       numbers
@@ -267,7 +299,11 @@ fn Findings.survivors(self, needed: BitSet?) -> Survivors<State> fails Problem {
       @elimination.survivors
     }
 
-    invariants.push(Invariant { name: statement.name, supports: @supports(pool, number) })
+    // Without these steps, the claim takes a long search.
+    prove if is_ready { is_inductive(@survey.log.effects, pool) and pool.has(number) }
+    supports = @supports(pool, number)
+    prove if is_ready { are_supports(@machine, @statements, supports, number) }
+    invariants.push(Invariant { name: statement.name, supports })
   }
 
   :invariants(invariants)

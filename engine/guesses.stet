@@ -8,7 +8,7 @@ import bitset { BitSet }
 // A fact, plain or negated.
 pub data Term { fact: Size, is_plain: Bool }
 
-fn Term.number(self) -> Size {
+fn Term.number(self) -> Int {
   2 * @fact + if @is_plain { 1 } else { 0 }
 }
 
@@ -404,10 +404,10 @@ proof fn members_imply(guesses: Guesses, at: Size) {
   prove every whole: Guess {
     every term in whole {
       family = guesses.families[at]
-      place = Place { family: at, ending: term.number() }
       if guesses.living.has(at)
           and is_part(family.stem, whole)
           and family.endings.has(term.number()) {
+        place = Place { family: at, ending: term.number() }
         guesses.is_standing(place) and guesses.is_part_at(place, whole)
       }
     }
