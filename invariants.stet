@@ -84,6 +84,8 @@ pub fn check<State: Owned + Copy + Key>(
 
   // The investigation's claims are about these copies of the statements.
   proof copies_agree(system.initial, system.step, safety, statements[0])
+
+  // So what it shows of a copy is true of the statement that was given.
   prove every given in all {
     every copied in statements {
       if identical(given, copied) and is_always_true(system.initial, system.step, copied) {

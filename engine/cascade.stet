@@ -39,7 +39,6 @@ pub fn Cascade.new(effects: [Effect], invariants: BitSet) -> Cascade {
 
   var cascade = Cascade { effects }
   for position in 0..effects.size {
-    invariant identical(cascade.effects, effects)
     invariant every done in 0..position {
       effects[done].before.has_all(invariants) or cascade.is_watched(done, invariants)
     }
@@ -94,7 +93,6 @@ pub fn Cascade.without(edit self, invariants: BitSet, statement: Size, vital: Bi
   survivors.remove(statement)
   while survivors.has_all(vital) and not survivors.has_all(assumed) {
     invariant identical(@effects, old @effects) and invariants.has_all(survivors)
-    invariant if was_covered { @covers(invariants) }
     invariant every position, effect in @effects {
       if was_covered {
         effect.after.has_all(survivors) or @is_watched(position, assumed)
@@ -105,9 +103,6 @@ pub fn Cascade.without(edit self, invariants: BitSet, statement: Size, vital: Bi
     lost.remove_all(survivors)
     statements = lost.list()
     for at, each in statements {
-      invariant identical(@effects, old @effects)
-        and invariants.has_all(assumed)
-        and assumed.has_all(survivors)
       invariant if was_covered { @covers(invariants) }
       invariant every position, effect in @effects {
         if was_covered {
@@ -151,7 +146,6 @@ fn Cascade.hand_over(edit self, lost: Size, assumed: BitSet, edit survivors: Bit
   positions = @watched.swap_remove(lost) else return
   var let_through = List<Size>()
   for at, position in positions {
-    invariant identical(@effects, old @effects) and (old survivors).has_all(survivors)
     invariant every n: Size {
       every step: Size {
         if n != lost and (old self).watches(n, step) { @watches(n, step) }

@@ -109,7 +109,6 @@ pub fn investigate<State: Owned + Copy + Key>(
 
   // Without these steps, the next one takes a long search.
   prove is_truthful(machine, statements, examined.log)
-  prove has_true_arrivals(machine, examined.reached)
   prove holds_at_start(machine, statements, survivors)
   findings = Findings { machine, statements, survey: examined, elimination, breaking }
   prove findings.is_sound()
@@ -290,8 +289,6 @@ fn Findings.survivors(self, needed: BitSet?) -> Survivors<State> fails Problem {
 
   var invariants = List<Invariant<State>>()
   for number, statement in @statements {
-    invariant if is_ready { are_supported(@machine, @statements, invariants) }
-
     if not @elimination.survivors.has(number) { continue }
     pool = if needed is some(numbers) and numbers.has(number) {
       numbers
@@ -299,10 +296,9 @@ fn Findings.survivors(self, needed: BitSet?) -> Survivors<State> fails Problem {
       @elimination.survivors
     }
 
-    // Without these steps, the claim takes a long search.
+    // Without this step, the claim takes a long search.
     prove if is_ready { is_inductive(@survey.log.effects, pool) and pool.has(number) }
     supports = @supports(pool, number)
-    prove if is_ready { are_supports(@machine, @statements, supports, number) }
     invariants.push(Invariant { name: statement.name, supports })
   }
 

@@ -144,13 +144,10 @@ pub fn Guesses.first_against(self, answers: [Bool], from: Place) -> Place? {
 
   var next = from
   while @living.first_from(next.family) is some(family) {
-    invariant if @allow_before(from, answers) { @are_true_before(next, answers) }
-
     Family { stem, endings } = @families[family]
     if family > next.family { next = Place { family } }
     if not is_met(stem, answers) {
       while endings.first_from(next.ending) is some(ending) {
-        invariant next.family == family
         invariant if @allow_before(from, answers) { @are_true_before(next, answers) }
 
         if not is_met([term_numbered(ending)], answers) { return Place { family, ending } }
@@ -305,10 +302,6 @@ fn Guesses.new_endings(self, guess: [Term], answers: [Bool]) -> BitSet {
   short_parts = parts.filter(part => part.size + 1 < guess.size)
   var endings = BitSet.new()
   for fact, is_plain in answers {
-    invariant every ending: Size {
-      every term in guess { not (endings.has(ending) and term.fact == ending / 2) }
-    }
-
     invariant every whole: Guess {
       every term in whole {
         if @are_well_formed()
