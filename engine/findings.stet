@@ -289,6 +289,9 @@ fn Findings.survivors(self, needed: BitSet?) -> Survivors<State> fails Problem {
 
   var invariants = List<Invariant<State>>()
   for number, statement in @statements {
+    // Each invariant is supported as it's added.
+    invariant if is_ready { are_supported(@machine, @statements, invariants) }
+
     if not @elimination.survivors.has(number) { continue }
     pool = if needed is some(numbers) and numbers.has(number) {
       numbers
@@ -299,6 +302,9 @@ fn Findings.survivors(self, needed: BitSet?) -> Survivors<State> fails Problem {
     // Without this step, the claim takes a long search.
     prove if is_ready { is_inductive(@survey.log.effects, pool) and pool.has(number) }
     supports = @supports(pool, number)
+
+    // Without this step, the invariant takes a long search.
+    prove if is_ready { are_supports(@machine, @statements, supports, number) }
     invariants.push(Invariant { name: statement.name, supports })
   }
 

@@ -42,8 +42,10 @@ readme_example() {
   ' "$package/README.md"
 }
 
+# The cache is left out, since it may hold a longer proof of the same thing from another program.
 proves() {
-  quietly stet prove
+  rm -rf proofs
+  quietly stet prove --fresh
   if [ -d proofs/found ]; then
     printf '%s\n' "To prove $name takes a long search, for:" "$(ls proofs/found)"
     exit 1
