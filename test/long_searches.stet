@@ -118,7 +118,15 @@ fn main() {
   sticks_soon("a wrong candidate", 150, [due], clock_facts(150))
   sticks_soon("facts about ranges", 100, [due], clock_facts(100, :below))
 
-  // Three doublings make 64 times the guesses by states. The rest is room for slower memory.
-  is_in_proportion = keeps_up("4,000 values", 128, () => suggest_one(500), () => suggest_one(4_000))
+  // Three doublings make 64 times the guesses by states. Both sides then take about as long, so a
+  // busy machine slows them alike.
+  is_in_proportion = keeps_up(
+    "4,000 values",
+    2,
+    () => {
+      for _ in 0..64 { suggest_one(500) }
+    },
+    () => suggest_one(4_000),
+  )
   ensure(is_in_proportion, "the time grows too fast")
 }
