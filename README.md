@@ -193,10 +193,12 @@ A proof that's found is then cut down until nothing can be left out, as in `chec
 ## Proving your own program
 Your program can have claims of its own, even on a function that calls the package, and proving or releasing it only takes a few seconds more.
 
-The exception is a claim that's only true because of what `check` or `suggest` promises, such as that a report's steps are within its budget. Stet then proves the package again for your state and your functions, which takes minutes and may stop at a claim inside the package. To get round that, have your code test what it needs of the report, as in `if report.coverage.steps > budget { panic("over budget") }`, so that your claim follows from the test.
+There are two exceptions:
+- **A claim that's only true because of what `check` or `suggest` promises,** such as that a report's steps are within its budget. Stet then proves the package again for your state and your functions, which takes minutes and may stop at a claim inside the package. Instead, have your code test what it needs of the report, as in `if report.coverage.steps > budget { panic("over budget") }`, so that your claim follows from the test.
+- **A program that says `must not panic` or `must terminate`** can't be released, since the package isn't proved to do either. `must only panic explicitly` works. If you need more than that, call the package from a test or from a separate program.
 
 ## What's proved, and what's tested
-`stet prove` proves the rules below for any system whose state is an Int, whatever its fields, steps and statements. Those about `check`, except the one about order, also cover this project's four systems of records, and those about `suggest` cover two-phase commit's. Other types of state run the same code, which isn't proved for them here.
+`stet prove` proves the rules below for any system whose state is an Int, whatever its fields, steps and statements. Those about `check`, except the one about order, also cover this project's six types of record, and those about `suggest` cover the three that its tests in test/ ask it about. Other types of state run the same code, which isn't proved for them here.
 
 **When `check` returns a report:**
 - No run of your system breaks a claim that's `:proved`, or a survivor that's listed in `:invariants`. That holds whatever your `fields` and `makes_sense` say.

@@ -60,3 +60,6 @@ These are named in README.md or NOTES.md, or follow from them, so I don't count 
 1. **A state with a `where` rule panics, even if `makes_sense` skips what breaks the rule.** Take `data Span { low: Int = 0, high: Int = 0 } where low <= high`, with both fields from 0 to 3, and that same rule as the test. The program stops in `fields` with "not a valid Span", since each combination is built before it's tested. README.md allows any record that can be a key. Should it warn of this one?
 2. **A step that shortens a declared list ends the check, and isn't shown.** Take two slots that are declared one by one, a flag `broken` that starts clear, and the claim "not broken". The only step drops a slot if `broken` is set, which the claim rules out. The check fails with "the fields don't declare the same values in every state", or panics if `fields` indexes the slots. Neither names the state or the action. Should it count as a step that leaves the domain?
 3. **Nothing limits the search for suggestions.** README.md's counter, widened to 2,000 states, with the claim "never 1" and 130 random facts, takes 97 s and 1.5 GB to stick at width 4, on a budget of 4,000. With 70 facts it takes 5 s. That's close to the growth that README.md gives, but a caller can only cap it by the width. Should the budget, or another limit, cover the guesses?
+
+## Since those reviews
+Both bugs are fixed, and the owner has settled the six questions. A report now says when a step enters a skipped state, and always lists what keeps its invariants in the domain. The other four are in README.md, under Limits.
