@@ -16,7 +16,7 @@ None.
 10. A lookalike always comes with a path that I can replay.
 11. My step, statements and facts are never asked about a skipped state.
 12. With no test of whether a state makes sense, or one that every state passes, every answer is as it would be if states couldn't be skipped.
-13. Adding the package doesn't stop my program from being proved and released, unless one of my claims relies on the package's.
+13. Adding the package doesn't stop my program from being proved and released, apart from the two exceptions in README.md.
 14. Whenever invariants are listed, the report shows which of them keep the system in its domain.
 
 ## Other rules

@@ -94,7 +94,7 @@ The proof:
 | `:leaves_domain(counterexample)` | This step leaves the domain. Mend the step, or rule out its state if that's unreachable. Or else widen a field, or mend `makes_sense` if the report's `enters_skipped_state` is true. |
 | `:out_of_budget` | The claim hasn't failed yet, and nothing is proved. |
 
-`survivors` is `:invariants(…)`, each with its `supports`, or `:unconfirmed(…)` if the budget ran out or a step leaves the domain. With invariants, `domain_supports` lists those that keep every step inside the domain, each with a step out of it that only that one rules out. Every invariant depends on them, and they're printed under `Staying in the domain needs:`.
+`survivors` is `:invariants(…)`, each with its `supports`, or `:unconfirmed(…)` if the budget ran out or a step leaves the domain. With invariants, `domain_supports` lists those that keep every step inside the domain, each with a step out of it that only that one rules out. The invariants rely on those as well as on their own supports. They're printed under `Staying in the domain needs:`.
 
 `dropped` has a counterexample for each of the other statements. Look at the earliest round first, since later ones may only have failed for lack of it. engine/report.stet describes every field.
 
@@ -195,7 +195,7 @@ Your program can have claims of its own, even on a function that calls the packa
 
 There are two exceptions:
 - **A claim that's only true because of what `check` or `suggest` promises,** such as that a report's steps are within its budget. Stet then proves the package again for your state and your functions, which takes minutes and may stop at a claim inside the package. Instead, have your code test what it needs of the report, as in `if report.coverage.steps > budget { panic("over budget") }`, so that your claim follows from the test.
-- **A program that says `must not panic` or `must terminate`** can't be released, since the package isn't proved to do either. `must only panic explicitly` works. If you need more than that, call the package from a test or from a separate program.
+- **A program that says `must not panic` or `must terminate`** can't be released, since the package isn't proved to meet either line. `must only panic explicitly` works. If you need more than that, call the package from a test or from a separate program.
 
 ## What's proved, and what's tested
 `stet prove` proves the rules below for any system whose state is an Int, whatever its fields, steps and statements. Those about `check`, except the one about order, also cover this project's six types of record, and those about `suggest` cover the three that its tests in test/ ask it about. Other types of state run the same code, which isn't proved for them here.
