@@ -1,20 +1,14 @@
-import ./sketch { Kind }
-
-fn kind(candidate: Bool, facts: [Bool], next: [Size], failure: StepId? = none) -> Kind {
-  Kind { answers: Answers { candidates: [candidate], facts }, next: Set.of(next), failure }
-}
-
-const bad_step = StepId { state: 7, position: 0 }
+import ./samples { bad_step, failing, kind }
 
 // Only the first two kinds are reachable. It takes two facts to rule out the third, which leads to
 // a kind that breaks the candidate. Only the candidate can rule out the last.
 fn chain() -> Sketch {
   kinds = [
     kind(true, [true, false], [1]),
-    kind(true, [false, true], []),
+    kind(true, [false, true]),
     kind(true, [false, false], [3]),
-    kind(false, [false, false], []),
-    kind(false, [true, false], [], bad_step),
+    kind(false, [false, false]),
+    failing(false, [true, false]),
   ]
 
   Sketch { kinds, starts: Set.of([0]) }

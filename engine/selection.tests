@@ -1,14 +1,6 @@
-import ./effect_log { StepId }
 import ./guesses { Term }
 import ./pool { settle }
-
-fn kind(candidate: Bool, facts: [Bool], next: [Size] = []) -> Kind {
-  Kind { answers: Answers { candidates: [candidate], facts }, next: Set.of(next) }
-}
-
-fn failing(candidate: Bool, facts: [Bool]) -> Kind {
-  Kind { ..kind(candidate, facts), failure: StepId { state: 0, position: 0 } }
-}
+import ./samples { failing, kind }
 
 // Every fact is false at the start, so each guess is a negated fact. This returns those facts.
 fn picked(others: [Kind]) -> List<Size> {

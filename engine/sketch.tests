@@ -1,9 +1,4 @@
-import ./domain { Fields }
-import ./machine { Step }
-
-fn digit(edit n: Int, edit fields: Fields) { fields.number(edit n, 0, 9) }
-
-fn add_two(n: Int) -> List<Step<Int>> { [Step { action: "add two", after: n + 2 }] }
+import ./samples { add_two, digit }
 
 // It panics if it's asked about a state outside the domain.
 fn is_in(n: Int, numbers: [Int]) -> Bool {

@@ -1,9 +1,5 @@
-import ./domain { Fields }
 import ./machine { Step }
-
-fn digit(edit n: Int, edit fields: Fields) { fields.number(edit n, 0, 9) }
-
-fn add_two(n: Int) -> List<Step<Int>> { [Step { action: "add two", after: n + 2 }] }
+import ./samples { add_two, digit }
 
 fn is_below(n: Int, limit: Int) -> Bool {
   require 0 <= n <= 9

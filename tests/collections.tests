@@ -1,9 +1,6 @@
 // What to write in place of a Set or a Deque, which a state can't hold.
-import invariants { Coverage, Fields, Statement, Step, System, Trace, check }
-
-fn whole(states: Int, steps: Int) -> Coverage {
-  Coverage { states, steps, domain_size: states, is_complete: true }
-}
+import invariants { Fields, Statement, Step, System, Trace, check }
+import ./shorthand { complete }
 
 data Jobs { waiting: List<Int> = [], first_done: Int = 0 }
 
@@ -28,7 +25,7 @@ test "a claim that depends on the order of a List is refuted" {
   system = System<Jobs> { fields: declare_jobs, initial: [Jobs {}], step: work }
   safety = Statement<Jobs> { name: "2 is never first", holds: is_not_first(_, 2) }
   report = check(system, safety, [], 1_000)
-  expect report.coverage == whole(states: 15, steps: 5)
+  expect report.coverage == complete(states: 15, steps: 5)
   expect report.verdict == :refuted(Trace {
     start: Jobs {},
     steps: [
@@ -59,7 +56,7 @@ fn is_in_turn(sent: Messages) -> Bool { sent.asked or not sent.replied }
 test "a set can be written as a flag for each member" {
   system = System<Messages> { fields: declare_messages, initial: [Messages {}], step: send }
   report = check(system, Statement<Messages> { name: "in turn", holds: is_in_turn }, [], 1_000)
-  expect report.verdict is :proved(_) and report.coverage == whole(states: 4, steps: 3)
+  expect report.verdict is :proved(_) and report.coverage == complete(states: 4, steps: 3)
 }
 
 type Queue = List<Int>
@@ -82,7 +79,7 @@ fn no_zero() -> Statement<Queue> { Statement { name: "no 0", holds: has_no_zero 
 test "a queue that grows can be declared whole" {
   system = System<Queue> { fields: declare_whole, initial: [[]], step: add_one }
   report = check(system, no_zero(), [], 1_000)
-  expect report.verdict is :proved(_) and report.coverage == whole(states: 7, steps: 3)
+  expect report.verdict is :proved(_) and report.coverage == complete(states: 7, steps: 3)
 }
 
 test "a queue that grows can't be declared item by item" {

@@ -1,60 +1,48 @@
 // Systems that have a test of whether a state makes sense.
-import invariants { Coverage, Example, Fact, Fields, Statement, Step, System, check, suggest }
-import ./counter { counter, even }
-import ./suggestions { avoiding, fact, names, never_five, states, sticking, wrapping }
-
-// README.md's counter, where only the even numbers make sense.
-pub fn evens() -> System<Int> { System { ..wrapping(), makes_sense: even().holds } }
-
-// The test panics if it's asked about a number that isn't from 0 to 9.
-fn skipping(system: System<Int>, numbers: [Int]) -> System<Int> {
-  System { ..system, makes_sense: avoiding("makes sense", numbers).holds }
-}
-
-fn complete(states: Int, steps: Int, skipped: Int) -> Coverage {
-  Coverage { states, steps, skipped, domain_size: states, is_complete: true }
-}
+import invariants { Coverage, Example, Fields, Statement, Step, System, check, suggest }
+import ./counter { below, counter, even, evens, fact, never_at, skipping, wrapping }
+import ./shorthand { complete, names, states, sticking }
 
 test "a skipped state takes one from the budget, after the reachable ones" {
-  report = check(evens(), never_five(), [], each(15, 1_000))
+  report = check(evens(), never_at(5), [], each(15, 1_000))
   expect report.verdict is :proved(found) and found.statements == ["never 5"]
   expect report.coverage == complete(10, 5, 5)
 
-  short = check(evens(), never_five(), [], 14)
+  short = check(evens(), never_at(5), [], 14)
   expect short.verdict == :out_of_budget
   expect short.coverage
     == Coverage { states: 9, steps: 5, skipped: 4, domain_size: 10, is_complete: false }
 }
 
-// This and `even_differs` panic on an odd number.
+// This and `holds_if_even` panic on an odd number.
 fn add_two_to_even(n: Int) -> List<Step<Int>> {
   require n % 2 == 0
 
   wrapping().step(n)
 }
 
-fn even_differs(n: Int, other: Int) -> Bool {
+fn holds_if_even(n: Int, statement: Statement<Int>) -> Bool {
   require n % 2 == 0
 
-  n != other
+  statement.holds(n)
 }
 
-fn never_even(n: Int) -> Statement<Int> {
-  Statement { name: "never {n}", holds: even_differs(_, n) }
+fn only_if_even(statement: Statement<Int>) -> Statement<Int> {
+  Statement { ..statement, holds: holds_if_even(_, statement) }
 }
 
 test "the step, the statements and the facts needn't cope with a skipped state" {
   system = System { ..evens(), step: add_two_to_even }
+  safety = only_if_even(never_at(5))
   budget = each(14, 15, 1_000)
-  expect check(system, never_even(5), [], budget) == check(evens(), never_five(), [], budget)
+  expect check(system, safety, [], budget) == check(evens(), never_at(5), [], budget)
 
-  expect suggest(system, never_even(5), [], [never_even(2)], 2, 1_000).outcome is :none_needed
-  expect check(system, never_even(6), [], 1_000).verdict is :refuted(path)
+  expect suggest(system, safety, [], [only_if_even(never_at(2))], 2, 1_000).outcome is :none_needed
+  expect check(system, only_if_even(never_at(6)), [], 1_000).verdict is :refuted(path)
     and states(path) == [0, 2, 4, 6]
 }
 
 fn without_one() -> System<Int> { skipping(counter(0, [8, 9]), [1]) }
-fn never_at(n: Int) -> Statement<Int> { avoiding("never {n}", [n]) }
 
 test "a statement needs no support against a step from a skipped state" {
   alone = check(without_one(), never_at(7), [], 1_000)
@@ -151,9 +139,10 @@ test "a step into a skipped state has to be ruled out, even if it's unreachable"
 
 test "an initial state can't be skipped" {
   system = System { ..evens(), initial: [0, 5], step: add_two_to_even }
+  safety = only_if_even(never_at(5))
   budget = each(0, 1_000)
-  expect check(system, never_even(5), [], budget) fails :initial_outside_domain(1)
-  expect suggest(system, never_even(5), [], [], 2, budget) fails :initial_outside_domain(1)
+  expect check(system, safety, [], budget) fails :initial_outside_domain(1)
+  expect suggest(system, safety, [], [], 2, budget) fails :initial_outside_domain(1)
 }
 
 test "the test isn't asked about a state that the fields don't declare" {
@@ -162,9 +151,6 @@ test "the test isn't asked about a state that the fields don't declare" {
     and path.end() == 10
   expect check(skipping(counter(10, []), [1]), even(), [], 1_000) fails :initial_outside_domain(0)
 }
-
-// The limit is above every number in the domain.
-fn below(limit: Int) -> Statement<Int> { avoiding("below {limit}", []) }
 
 test "a step into a skipped state is called that" {
   expect "{check(skipping(wrapping(), [3]), below(10), [], 1_000)}" == """

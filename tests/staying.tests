@@ -1,9 +1,6 @@
 // What keeps a system in its domain, in reports that have no proof.
-import invariants { Example, Fields, Statement, Step, Support, System, check }
-import ./counter { even }
-import ./suggestions { avoiding, wrapping }
-
-fn declare(edit n: Int, edit fields: Fields, high: Int) { fields.number(edit n, 0, high) }
+import invariants { Example, Step, Support, System, check }
+import ./counter { below, even, never_at, skipping, up_to, wrapping }
 
 fn jump(n: Int) -> List<Step<Int>> {
   match n {
@@ -13,23 +10,18 @@ fn jump(n: Int) -> List<Step<Int>> {
   }
 }
 
-fn up_to(high: Int) -> System<Int> {
-  System { fields: declare(_, _, high), initial: [0], step: jump }
+fn jumping(high: Int) -> System<Int> {
+  System { fields: up_to(_, _, high), initial: [0], step: jump }
 }
 
-fn without_seven() -> System<Int> {
-  System { ..up_to(9), makes_sense: avoiding("makes sense", [7]).holds }
-}
-
-fn never_at(n: Int) -> Statement<Int> { avoiding("never {n}", [n]) }
-fn below_five() -> Statement<Int> { avoiding("below 5", [5, 6, 7, 8, 9]) }
+fn without_seven() -> System<Int> { skipping(jumping(9), [7]) }
 
 fn stops_jump() -> Support<Int> {
   Support { name: "never 3", example: Example { before: 3, action: "jump", after: 7 } }
 }
 
 test "invariants are printed with what rules out a step into a skipped state" {
-  report = check(without_seven(), never_at(2), [below_five(), never_at(3)], 1_000)
+  report = check(without_seven(), never_at(2), [below(5), never_at(3)], 1_000)
   expect report.domain_supports == [stops_jump()]
   expect "{report}" == """
     Not proved: a stronger statement is needed.
@@ -52,7 +44,7 @@ test "invariants are printed with what rules out a step into a skipped state" {
 }
 
 test "there's no such list if nothing is confirmed" {
-  report = check(without_seven(), never_at(2), [below_five()], 1_000)
+  report = check(without_seven(), never_at(2), [below(5)], 1_000)
   expect report.domain_supports.is_empty()
   expect "{report}" == """
     Not proved: a stronger statement is needed.
@@ -77,7 +69,7 @@ test "there's no such list if nothing is confirmed" {
 
 test "a step out of a field's range is listed too, whether the claim is too weak or false" {
   n = each(2, 0)
-  report = check(up_to(6), never_at(n), [below_five(), never_at(3)], 1_000)
+  report = check(jumping(6), never_at(n), [below(5), never_at(3)], 1_000)
   expect if n == 2 { report.verdict is :too_weak(_) } else { report.verdict is :refuted(_) }
   expect report.domain_supports == [stops_jump()]
   expect "{report}".contains("  never 3\n\nStaying in the domain needs:\n  never 3\n\nDropped:")

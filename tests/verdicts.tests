@@ -1,19 +1,21 @@
-import invariants { Coverage, Example, Fields, Report, Statement, Step, System, check, suggest }
-import ./counter { counter, even, is_not }
+// The verdicts of the ordinary check on small systems.
+import invariants { Example, Fields, Report, Statement, Step, System, check, suggest }
+import ./counter { counter, even, never_at, up_to }
+import ./shorthand { complete }
 
 test "a true claim is too weak alone, and a stronger statement proves it" {
   system = counter(0, [8, 9])
-  alone = check(system, is_not(5), [], 100)
+  alone = check(system, never_at(5), [], 100)
   expect alone.verdict == :too_weak(Example { before: 3, action: "add two", after: 5 })
   expect alone.survivors == :invariants([])
 
-  helped = check(system, is_not(5), [even()], 100)
+  helped = check(system, never_at(5), [even()], 100)
   expect helped.verdict is :proved(_)
-  expect helped.survivors.names() == ["not 5", "even"] and helped.dropped.is_empty()
+  expect helped.survivors.names() == ["never 5", "even"] and helped.dropped.is_empty()
 }
 
 test "a false claim is refuted by a path, and the other statements are still checked" {
-  report = check(counter(0, [8, 9]), is_not(4), [even()], 100)
+  report = check(counter(0, [8, 9]), never_at(4), [even()], 100)
   :refuted(path) = report.verdict else panic("not refuted")
   expect path.start == 0 and path.steps.map(step => step.after) == [2, 4]
   expect report.survivors.names() == ["even"]
@@ -26,9 +28,9 @@ test "a claim that's false at the start is refuted with no budget at all" {
 }
 
 test "a statement is dropped after the one that it relied on" {
-  report = check(counter(0, [8, 9]), is_not(7), [is_not(5), is_not(3)], 100)
+  report = check(counter(0, [8, 9]), never_at(7), [never_at(5), never_at(3)], 100)
   expect report.dropped.map(each => (each.name, each.round))
-    == [("not 3", 1), ("not 5", 2), ("not 7", 3)]
+    == [("never 3", 1), ("never 5", 2), ("never 7", 3)]
   expect report.dropped.all(each => each.counterexample is :unreachable(_))
 }
 
@@ -38,17 +40,17 @@ test "nothing is proved with a budget that's one short" {
 
   enough = check(counter(0, [8, 9]), even(), [], each(18, Int.max_value()))
   expect enough.verdict is :proved(_)
-  expect enough.coverage == Coverage { states: 10, steps: 8, domain_size: 10, is_complete: true }
+  expect enough.coverage == complete(10, 8)
 }
 
 test "nothing is proved of a system that runs out of its domain" {
-  report = check(counter(0, [9]), is_not(12), [even(), is_not(5), is_not(8)], 100)
+  report = check(counter(0, [9]), never_at(12), [even(), never_at(5), never_at(8)], 100)
   expect report.verdict is :leaves_domain(:reachable(path)) and path.end() == 10
-  expect report.survivors == :unconfirmed(["not 12", "even", "not 5"])
+  expect report.survivors == :unconfirmed(["never 12", "even", "never 5"])
 }
 
 test "no state is called unreachable if a run leaves the domain" {
-  report = check(counter(0, [9]), is_not(5), [], 100)
+  report = check(counter(0, [9]), never_at(5), [], 100)
   expect report.verdict is :leaves_domain(:reachable(_))
   expect report.dropped[0].counterexample
     == :unknown(Example { before: 3, action: "add two", after: 5 })
@@ -56,18 +58,16 @@ test "no state is called unreachable if a run leaves the domain" {
 
 test "a step out of the domain only matters if the survivors allow its state" {
   system = counter(0, [8])
-  expect check(system, is_not(1), [], 100).verdict
+  expect check(system, never_at(1), [], 100).verdict
     == :leaves_domain(:unreachable(Example { before: 9, action: "add two", after: 11 }))
-  expect check(system, is_not(1), [even()], 100).verdict is :proved(_)
+  expect check(system, never_at(1), [even()], 100).verdict is :proved(_)
 }
 
 test "two statements can't share a name" {
   system = counter(0, [8, 9])
-  expect check(system, even(), [is_not(1), even()], 9) fails :duplicate_name("even")
-  expect check(system, even(), [is_not(1), is_not(1)], 9) fails :duplicate_name("not 1")
+  expect check(system, even(), [never_at(1), even()], 9) fails :duplicate_name("even")
+  expect check(system, even(), [never_at(1), never_at(1)], 9) fails :duplicate_name("never 1")
 }
-
-fn declare_count(edit n: Int, edit fields: Fields) { fields.number(edit n, 0, 99) }
 
 // This and `is_asked_within` panic if they're asked about a state beyond the last.
 fn count_up(n: Int, last: Int) -> List<Step<Int>> {
@@ -86,7 +86,7 @@ test "the designer's functions aren't asked about a state that the budget doesn'
   // Each state and its one step take two, and only a step's end is looked at before its turn.
   budget = each(0..8)
   system = System<Int> {
-    fields: declare_count,
+    fields: up_to(_, _, 99),
     initial: [0],
     step: count_up(_, (budget + 1) / 2 - 1),
   }
@@ -102,11 +102,8 @@ test "a value that's listed twice only changes the counts" {
   digits = List.filled_by(10, n => n)
   once = System { ..counter(0, [8, 9]), fields: declare_listed(_, _, digits) }
   twice = System { ..once, fields: declare_listed(_, _, digits + [each(0..8)]) }
-  safety = is_not(each(0..10))
+  safety = never_at(each(0..10))
   candidates = [even()][..each(0, 1)]
   expected = check(once, safety, candidates, 100)
-  expect check(twice, safety, candidates, 100) == Report {
-    ..expected,
-    coverage: Coverage { states: 11, steps: 9, domain_size: 11, is_complete: true },
-  }
+  expect check(twice, safety, candidates, 100) == Report { ..expected, coverage: complete(11, 9) }
 }
