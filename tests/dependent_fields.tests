@@ -1,5 +1,6 @@
 // Systems in which one field's values depend on another's.
 import invariants { Fields, Statement, Step, System, check }
+import ./shorthand { complete }
 
 data Window { low: Int = 0, high: Int = 0 }
 
@@ -35,6 +36,17 @@ fn slide(window: Window) -> List<Step<Window>> {
 test "a step isn't said to leave the domain, when a later field shifts an earlier one" {
   system = System<Window> { fields: high_near_low, initial: [Window {}], step: slide }
   expect check(system, ordered(), [], each(2, 100)) fails :varying_fields
+}
+
+fn low_then_high_near_it(edit window: Window, edit fields: Fields) {
+  fields.number(edit window.low, 0, 3)
+  fields.number(edit window.high, window.low, window.low + 2)
+}
+
+test "a range may shift with an earlier field" {
+  system = System<Window> { fields: low_then_high_near_it, initial: [Window {}], step: slide }
+  report = check(system, ordered(), [], 1_000)
+  expect report.verdict is :proved(_) and report.coverage == complete(12, 9)
 }
 
 // A dial's range may start at the value of the dial to its left, or be wider by that much.

@@ -187,11 +187,71 @@ test "a step out of a field's range isn't blamed on a state that's skipped elsew
   expect lines.last() == "    10  after add two"
 }
 
-test "the failure for a bad initial state says that it may be skipped" {
-  (system, index) =
-    each((skipping(wrapping(), [0]), 0), (System { ..wrapping(), initial: [0, 10] }, 1))
+test "a sticking step that ends in a skipped state has the usual heading" {
+  expect "{suggest(skipping(wrapping(), [5]), below(10), [], [], 1, 1_000)}" == """
+    No suggestions: the search sticks at this step:
+      3  before
+      5  after add two
+    Its first state agrees on every fact with a lookalike, reachable in 0 steps:
+      0  at the start
+    No guess can tell the two apart. Try a new fact that does.
 
-  var said = ""
-  _ = check(system, below(10), [], 1_000) catch problem { said = "{problem}" }
-  expect said == "the initial state at index {index} is outside the declared domain or is skipped"
+    Not proved: a step enters a skipped state.
+    Examined 10 of 10 states and 9 steps.
+    Skipped 1 of those states.
+
+    Not dropped, but not confirmed:
+      below 10
+
+    A step enters a skipped state:
+      from an unreachable state:
+        3  before
+        5  after add two
+    """
+}
+
+test "a run can enter a skipped state before that state is counted" {
+  system = skipping(wrapping(), [4])
+  report = check(system, below(10), [], 4)
+  expect "{report}".lines().first_items(2) == [
+    "Not proved: a step enters a skipped state.",
+    "Examined 2 of 10 states and 2 steps, and then the budget ran out.",
+  ]
+  expect report.verdict is :leaves_domain(:reachable(path)) and states(path) == [0, 2, 4]
+  expect report.enters_skipped_state
+  expect report.coverage.skipped == 0 and not "{report}".contains("Skipped")
+
+  short = check(system, below(10), [], 3)
+  expect "{short}".lines()[0] == "Not proved: the budget ran out."
+    and not short.enters_skipped_state
+}
+
+data Lapping { n: Int = 0, laps: Int = 0 }
+
+fn declare_without_laps(edit state: Lapping, edit fields: Fields) {
+  fields.number(edit state.n, 0, 9)
+}
+
+fn add_two_and_lap(state: Lapping) -> List<Step<Lapping>> {
+  after = Lapping { n: (state.n + 2) % 10, laps: state.laps + (state.n + 2) / 10 }
+  [Step { action: "add two", after }]
+}
+
+fn has_no_laps(state: Lapping) -> Bool { state.laps == 0 }
+fn is_at_even(state: Lapping) -> Bool { state.n % 2 == 0 }
+
+test "a state whose undeclared field has changed isn't called skipped, though it makes no sense" {
+  system = System<Lapping> {
+    fields: declare_without_laps,
+    initial: [Lapping {}],
+    step: add_two_and_lap,
+    makes_sense: has_no_laps,
+  }
+
+  report = check(system, Statement<Lapping> { name: "even", holds: is_at_even }, [], 1_000)
+  expect "{report}".lines()[0] == "Not proved: a step leaves the declared domain."
+  expect report.coverage == complete(10, 10, 0) and not report.enters_skipped_state
+  expect report.verdict is :leaves_domain(:reachable(path))
+    and path.steps.size == 5
+    and path.end() == Lapping { laps: 1 }
 }
