@@ -6,6 +6,7 @@
 # for its own state and functions. A proof that takes a long search for one program may fail for the
 # next, so none may take one.
 set -eu
+. ./tests/readme_blocks.sh
 
 package=$PWD
 scratch=$(mktemp -d)
@@ -33,13 +34,6 @@ fn twice(n: Int) -> Int {
   2 * n
 }
 END
-}
-
-readme_example() {
-  awk -v wanted="$1" '
-    /^```/ { is_inside = $0 == "```stet" && ++count == wanted; next }
-    is_inside
-  ' "$package/README.md"
 }
 
 # The cache is left out, since it may hold a longer proof of the same thing from another program.
@@ -93,9 +87,9 @@ fn main() {
 END
 proves
 
-for example in $(seq "$(grep -c '^```stet$' "$package/README.md")"); do
+for example in $(readme_examples); do
   name="README.md's example $example"
-  readme_example "$example" | write_with_claim
+  readme_block stet "$example" | write_with_claim
   proves
   quietly stet release
   quietly test "$(out/main | head -n 1)" = 6

@@ -1,7 +1,9 @@
 // Checks systems that are large in each way: many states, many statements and a long path. Every
 // part of each report is audited.
 import invariants { Coverage, Fields, Report, Statement, Step, System, check }
+import /tests/faults { ensure }
 import /tests/plain { Model }
+import /tests/timing { timed }
 
 const budget = 10_000_000
 
@@ -51,6 +53,7 @@ fn has_at_most(ring: Ring, at: Int, most: Int) -> Bool { ring.coins[at] <= most 
 
 // Each account can hold `most` coins, but the ring has one fewer.
 fn check_ring(
+  title: Str,
   most: Int,
   guesses: [Statement<Ring>],
   faulty: Ring? = none,
@@ -64,30 +67,34 @@ fn check_ring(
 
   if does_skip { system.makes_sense = total_is(_, most - 1) }
   safety = Statement<Ring> { name: "never full", holds: has_at_most(_, 0, most - 1) }
-  report = timed(() => check(system, safety, guesses, budget))
+  report = timed(title, () => check(system, safety, guesses, budget))
   Model<Ring>.new(system, safety, guesses, all_rings(most)).audit(report, budget)
   report
 }
 
-fn proves_ring(most: Int, guesses: [Statement<Ring>]) -> Bool {
+fn prove_ring(title: Str, most: Int, guesses: [Statement<Ring>]) {
   total = Statement<Ring> { name: "total", holds: total_is(_, most - 1) }
-  report = check_ring(most, guesses + [total])
-  report.verdict is :proved(found) and found.statements == ["never full", "total"]
+  report = check_ring(title, most, guesses + [total])
+  ensure(report.verdict is :proved(found) and found.statements == ["never full", "total"], title)
 }
 
 // Only 1,287 states have eight coins.
-fn proves_ring_by_skipping() -> Bool {
-  report = check_ring(9, [], does_skip: true)
-  report.verdict is :proved(_) and report.coverage.skipped == 998_713
+fn prove_ring_by_skipping(title: Str) {
+  report = check_ring(title, 9, [], does_skip: true)
+  ensure(report.verdict is :proved(_) and report.coverage.skipped == 998_713, title)
 }
 
 // The fault is in the last state but one, far from any run. It's the only step that changes the
 // total, so "not 36 in all" only needs "not 35 in all" if that one step is noted.
-fn finds_lone_step() -> Bool {
+fn find_lone_step(title: Str) {
   faulty = Ring { coins: [5, 6, 6, 6, 6, 6] }
-  :invariants(all) = check_ring(6, many_guesses(6), faulty).survivors else return false
-  last = all.first_where(each => each.name == "not 36 in all") else return false
-  last.supports.map(support => support.example.before) == [faulty]
+  report = check_ring(title, 6, many_guesses(6), faulty)
+  ensure(
+    report.survivors is :invariants(all)
+      and all.first_where(each => each.name == "not 36 in all") is some(last)
+      and last.supports.map(support => support.example.before) == [faulty],
+    title,
+  )
 }
 
 // Nearly every step has an effect of its own on these.
@@ -111,37 +118,28 @@ fn count_up(n: Int) -> List<Step<Int>> { [Step { action: "count", after: n + 1 }
 fn is_below(n: Int, limit: Int) -> Bool { n < limit }
 
 // The domain is far too large to finish, but the claim can still be refuted.
-fn finds_long_path() -> Bool {
+fn find_long_path(title: Str) {
   system = System<Int> { fields: declare_count, initial: [0], step: count_up }
   safety = Statement<Int> { name: "below a million", holds: is_below(_, 1_000_000) }
-  report = timed(() => check(system, safety, [], 3_000_000))
-  :refuted(path) = report.verdict else return false
-  path.start == 0
-    and path.steps == List.filled_by(1_000_000, n => Step { action: "count", after: n + 1 })
-    and report.coverage == Coverage {
-      states: 1_500_000,
-      steps: 1_500_000,
-      domain_size: (1 << 60) + 1,
-      is_complete: false,
-    }
-}
-
-fn timed<T, E>(work: fn() -> T fails E) -> T {
-  start = Clock.monotonic()
-  result = work()
-  Console.print("  checked in {Clock.monotonic() - start}")
-  result
-}
-
-fn run<E>(title: Str, passes: fn() -> Bool fails E) {
-  Console.print(title)
-  if not passes() { panic("wrong report for {title}") }
+  report = timed(title, () => check(system, safety, [], 3_000_000))
+  ensure(
+    report.verdict is :refuted(path)
+      and path.start == 0
+      and path.steps == List.filled_by(1_000_000, n => Step { action: "count", after: n + 1 })
+      and report.coverage == Coverage {
+        states: 1_500_000,
+        steps: 1_500_000,
+        domain_size: (1 << 60) + 1,
+        is_complete: false,
+      },
+    title,
+  )
 }
 
 fn main() {
-  run("1,000,000 states", () => proves_ring(9, []))
-  run("1,000,000 states, nearly all skipped", proves_ring_by_skipping)
-  run("117,649 states and 238 statements", () => proves_ring(6, many_guesses(6)))
-  run("one faulty step among 600,000", finds_lone_step)
-  run("a path of 1,000,000 steps", finds_long_path)
+  prove_ring("1,000,000 states", 9, [])
+  prove_ring_by_skipping("1,000,000 states, nearly all skipped")
+  prove_ring("117,649 states and 238 statements", 6, many_guesses(6))
+  find_lone_step("one faulty step among 600,000")
+  find_long_path("a path of 1,000,000 steps")
 }

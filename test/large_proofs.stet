@@ -1,8 +1,8 @@
 // A proof that needs many statements takes about as long to find as one that needs few.
 import invariants { Fact, Fields, Report, Statement, Step, System, check, suggest }
 import random
-import /tests/plain { ensure }
-import /tests/timing { keeps_up }
+import /tests/faults { Fault, ensure }
+import /tests/timing { ensure_keeps_up, timed }
 
 const budget = 10_000_000
 
@@ -53,12 +53,12 @@ fn renamed(
 }
 
 fn proof_size(report: Report<Counters>) -> Int {
-  :proved(found) = report.verdict else panic("it isn't proved")
+  :proved(found) = report.verdict else fail Fault { what: "it isn't proved" }
   found.statements.size
 }
 
 // The weak claim needs the whole ladder, and the strong one needs none of it.
-fn is_check_quick(title: Str, size: Int, candidates: [Statement<Counters>]) -> Bool {
+fn time_ladder(title: Str, size: Int, candidates: [Statement<Counters>]) {
   system = System<Counters> {
     fields: declare_pair(_, _, size),
     initial: [Counters {}],
@@ -67,7 +67,7 @@ fn is_check_quick(title: Str, size: Int, candidates: [Statement<Counters>]) -> B
 
   strong = Statement<Counters> { name: "equal", holds: are_equal }
   weak = Statement<Counters> { name: "never far apart", holds: avoids(_, Counters { b: size - 1 }) }
-  keeps_up(
+  ensure_keeps_up(
     title,
     2,
     () => {
@@ -114,27 +114,21 @@ fn suggest_sums(size: Int) {
     Fact<Counters> { name: "total is {k}", holds: total_is(_, k) },
   ])
 
-  start = Clock.monotonic()
-  answer = suggest(system, safety, [], facts, 3, budget)
-  taken = Clock.monotonic() - start
-  Console.print("{answer.suggestions().size} suggestions in {taken}")
+  answer = timed("the sums", () => suggest(system, safety, [], facts, 3, budget), limit: 60s)
+  Console.print("  {answer.suggestions().size} suggestions")
   ensure(answer.outcome is :suggested(_) and answer.report.verdict is :proved(_), "the sums' proof")
   ensure(answer.report.coverage.states == size * size * size, "the sums' states")
   ensure(answer.report.coverage.steps == 2 * size * size * size, "the sums' steps")
-  ensure(taken <= 60s, "suggesting the sums is too slow")
 }
 
 fn main() {
   for naming in Naming.all {
     for copies in 1..=2 {
       title = "{naming.name}, {copies.with_noun("copy", "copies")}"
-      ensure(
-        is_check_quick(title, 200, renamed(ladder(200), naming, copies)),
-        "{title} is too slow",
-      )
+      time_ladder(title, 200, renamed(ladder(200), naming, copies))
     }
   }
 
-  ensure(is_check_quick("600 values", 600, ladder(600)), "the large ladder is too slow")
+  time_ladder("600 values", 600, ladder(600))
   suggest_sums(40)
 }

@@ -1,7 +1,7 @@
 // Asks for suggestions where runs reveal little, so that guesses fall one at a time.
 import invariants { Answer, Fact, Fields, Statement, Step, System, suggest }
-import /tests/plain { ensure }
-import /tests/timing { keeps_up, time_of }
+import /tests/faults { Fault, ensure }
+import /tests/timing { ensure_keeps_up, timed }
 
 const budget = 100_000
 
@@ -52,15 +52,10 @@ fn sticks_soon(title: Str, size: Int, candidates: [Statement<Watch>], facts: [Fa
   last = Watch { min: size - 1, sec: size - 1, is_due: false }
   system = System<Watch> { fields: declare(_, _, last), initial: [Watch {}], step: tick(_, size) }
   safety = Statement<Watch> { name: "never the last time", holds: is_before(_, last) }
-  taken = time_of(() => {
-    answer = suggest(system, safety, candidates, facts, 2, budget)
-    :stuck(found) = answer.outcome else panic("{title} isn't stuck")
-    ensure(found.step.before == Watch { min: size - 1, sec: size - 2 }, "{title}: the step's start")
-    ensure(found.step.after == last and found.lookalike is none, "{title}: the step's end")
-  })
-
-  Console.print("{title}: {taken}")
-  ensure(taken <= 10s, "{title} is too slow")
+  answer = timed(title, () => suggest(system, safety, candidates, facts, 2, budget), limit: 10s)
+  :stuck(found) = answer.outcome else fail Fault { what: "{title} isn't stuck" }
+  ensure(found.step.before == Watch { min: size - 1, sec: size - 2 }, "{title}: the step's start")
+  ensure(found.step.after == last and found.lookalike is none, "{title}: the step's end")
 }
 
 // Only the seconds count here, and nothing leads to the last but one.
@@ -94,11 +89,11 @@ fn ask_everything(last: Int, facts: [Fact<Watch>]) -> Int {
 }
 
 // At width 1, asking each fact about each state is in proportion to the guesses times the states.
-fn is_within_bound(shape: Shape, are_candidates: Bool) -> Bool {
+fn time_against_asking(shape: Shape, are_candidates: Bool) {
   last = 2_000
   facts = facts_about(false, shape, last + 1)
   candidates = facts.filter(_ => are_candidates)
-  keeps_up(
+  ensure_keeps_up(
     "{shape.name}, with {candidates.size} candidates",
     40,
     () => ensure(ask_everything(last, facts + candidates) > 0, "the facts are never true"),
@@ -108,9 +103,7 @@ fn is_within_bound(shape: Shape, are_candidates: Bool) -> Bool {
 
 fn main() {
   for shape in Shape.all {
-    for are_candidates in [false, true] {
-      ensure(is_within_bound(shape, are_candidates), "{shape.name} is too slow")
-    }
+    for are_candidates in [false, true] { time_against_asking(shape, are_candidates) }
   }
 
   due = Statement<Watch> { name: "due", holds: is_due }
@@ -120,7 +113,7 @@ fn main() {
 
   // Three doublings make 64 times the guesses by states. Both sides then take about as long, so a
   // busy machine slows them alike.
-  is_in_proportion = keeps_up(
+  ensure_keeps_up(
     "4,000 values",
     2,
     () => {
@@ -128,5 +121,4 @@ fn main() {
     },
     () => suggest_one(4_000),
   )
-  ensure(is_in_proportion, "the time grows too fast")
 }

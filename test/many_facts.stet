@@ -1,7 +1,8 @@
 // Asks for suggestions at the greatest width, where there are many facts, states or suggestions.
 import invariants { Fact, Fields, Outcome, Statement, Step, System, suggest }
 import splitmix
-import /tests/plain { ensure }
+import /tests/faults { Fault, ensure }
+import /tests/timing { timed }
 
 fn declare(edit n: Int, edit fields: Fields, size: Int) { fields.number(edit n, 0, size - 1) }
 
@@ -29,10 +30,8 @@ fn outcome(size: Int, first: Int, kind: Test, count: Int) -> Outcome<Int> {
   safety = Statement<Int> { name: "never last", holds: differs(_, size - 1) }
   facts = List.filled_by(count, k => Fact<Int> { name: "{k}", holds: passes(_, kind, k) })
 
-  start = Clock.monotonic()
-  answer = suggest(system, safety, [], facts, 4, 2 * size)
-  Console.print("{size} states, {count} facts ({kind.name}): {Clock.monotonic() - start}")
-  answer.outcome
+  title = "{size} states, {count} facts ({kind.name})"
+  timed(title, () => suggest(system, safety, [], facts, 4, 2 * size)).outcome
 }
 
 fn suggests(found: Outcome<Int>, names: [Text]) -> Bool {
@@ -52,11 +51,12 @@ fn main() {
 
   // No fact is about the lowest bit, so the lookalike is the number just below.
   size = 1 << 20
-  :stuck(far) = outcome(size, 0, :has_bit, 19) else panic("the bits aren't stuck")
+  :stuck(far) = outcome(size, 0, :has_bit, 19) else fail Fault { what: "the bits aren't stuck" }
   ensure(far.step.before == size - 3, "the far step")
   ensure(far.lookalike is some(path) and path.steps.size == size / 2 - 2, "the far lookalike")
 
   // These facts tell every state from every other, but any four of them can go any way.
-  :stuck(noisy) = outcome(2_000, 1_997, :noise, 50) else panic("the noise isn't stuck")
+  :stuck(noisy) = outcome(2_000, 1_997, :noise, 50)
+    else fail Fault { what: "the noise isn't stuck" }
   ensure(noisy.step.before == 1_997 and noisy.lookalike is none, "the noisy step")
 }

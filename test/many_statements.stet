@@ -1,6 +1,8 @@
 // Checks small systems that have many statements, where the work is in finding the proof and the
 // supports. That has to stay in proportion to asking every statement about every state and step.
-import invariants { Fields, Report, Statement, Step, System, check }
+import invariants { Fields, Statement, Step, System, check }
+import /tests/faults { ensure }
+import /tests/timing { ensure_keeps_up }
 
 // A check takes 2 to 6 times as long as the asking. The rest is room for a noisy machine.
 const most_times_longer = 50
@@ -69,7 +71,7 @@ fn ask_everything(system: System<Pair>, statements: [Statement<Pair>]) -> Int {
   count
 }
 
-fn is_quick(motion: Motion, guess: Guess) -> Bool {
+fn time_against_asking(motion: Motion, guess: Guess) {
   system = System<Pair> { fields: declare, initial: [Pair {}], step: steps(_, motion) }
 
   // The claim is about the far end of any chain.
@@ -77,18 +79,20 @@ fn is_quick(motion: Motion, guess: Guess) -> Bool {
   safety = Statement<Pair> { name: "safe", holds: holds(_, true, guess, goal) }
   candidates = guesses(guess)
 
-  start = Clock.monotonic()
-  if ask_everything(system, candidates) == 0 { panic("the guesses are never true") }
-  asked = Clock.monotonic()
-  report = check(system, safety, candidates, Int.max_value())
-  (asking, checking) = (asked - start, Clock.monotonic() - asked)
-
-  Console.print("{motion.name}, {guess.name}: asked in {asking}, checked in {checking}")
-  if report.verdict is not :proved(_) { panic("it isn't proved") }
-  checking <= asking * most_times_longer
+  ensure_keeps_up(
+    "{motion.name}, {guess.name}",
+    most_times_longer,
+    () => ensure(ask_everything(system, candidates) > 0, "the guesses are never true"),
+    () => {
+      report = check(system, safety, candidates, Int.max_value())
+      ensure(report.verdict is :proved(_), "it isn't proved")
+    },
+    tries: 1,
+  )
 }
 
-fn main() -> u8 {
-  results = Motion.all.flat_map(motion => Guess.all.map(guess => is_quick(motion, guess)))
-  if results.has(false) { 1 } else { 0 }
+fn main() {
+  for motion in Motion.all {
+    for guess in Guess.all { time_against_asking(motion, guess) }
+  }
 }

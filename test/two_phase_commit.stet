@@ -1,6 +1,7 @@
 // Asks for the statements that prove two-phase commit, from 23 facts.
 import invariants { Answer, Coverage, Fact, Fields, Statement, Step, System, Width, check, suggest }
-import /tests/plain { ensure }
+import /tests/faults { ensure }
+import /tests/timing { timed }
 
 const worker_count = 3
 
@@ -122,12 +123,11 @@ fn is_proved_with(statements: [Statement<Commit>]) -> Bool {
 }
 
 fn timed_answer(width: Width) -> Answer<Commit> {
-  start = Clock.monotonic()
-  answer = suggest(protocol(), safety(), [], facts(), width, budget)
-  taken = Clock.monotonic() - start
-  Console.print("width {width}: {answer.suggestions().size} suggestions in {taken}")
-  ensure(taken <= 10s, "it's too slow")
-  answer
+  timed(
+    "width {width}",
+    () => suggest(protocol(), safety(), [], facts(), width, budget),
+    limit: 10s,
+  )
 }
 
 fn messages_agree(state: Commit) -> Bool {

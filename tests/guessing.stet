@@ -1,7 +1,8 @@
 // Audits an answer of `suggest` the slow way: it writes out every guess as a candidate, and hands
 // them all to the ordinary check. It uses none of the search's code.
 import invariants { Answer, Fact, Report, Statement, StickingStep, System, Width, check, suggest }
-import ./plain { ensure, is_run }
+import ./faults { ensure }
+import ./plain { is_run }
 
 pub data Puzzle<State> {
   system: System<State>,

@@ -1,13 +1,7 @@
 // Audits a whole report against plain answers, for systems that are too large to try every subset
 // of. It's given the fields' combinations as a list, and uses none of the package's code.
 import invariants { Counterexample, Example, Proof, Report, Statement, Support, System, Trace }
-
-// What's wrong with a report.
-pub data Fault { what: Text }
-
-pub fn ensure(is_right: Bool, what: Str) fails Fault {
-  if not is_right { fail Fault { what } }
-}
+import ./faults { Fault, ensure }
 
 // A state is known by its position in the list. `to` is none for a step that leaves the domain.
 data Edge { from: Size, to: Size? }
