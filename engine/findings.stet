@@ -23,7 +23,7 @@ import ./report {
 }
 import ./runs { is_always_true }
 import ./support { minimal_proof, needs_of }
-import ./survey { Survey, true_in }
+import ./survey { Survey, in_domain, true_in }
 
 // The safety claim is the first of the statements.
 const safety: Size = 0
@@ -92,7 +92,7 @@ pub fn investigate<State: Owned + Copy + Key>(
   }
 
   prove every n in 0..statements.size {
-    if examined.is_complete and survivors.has(statements.size) and survivors.has(n) {
+    if examined.is_complete and survivors.has(in_domain(statements)) and survivors.has(n) {
       is_always_true(machine.initial, machine.step, statements[n])
     }
   } by {
@@ -105,7 +105,7 @@ pub fn investigate<State: Owned + Copy + Key>(
     surviving_sets_are_inductive(machine, statements, examined.log, set)
   }
 
-  breaking = steps_that_break(examined.log.effects, statements.size + 1)
+  breaking = steps_that_break(examined.log.effects, in_domain(statements) + 1)
 
   // Without these steps, the next one takes a long search.
   prove is_truthful(machine, statements, examined.log)
@@ -121,18 +121,15 @@ fn true_at_start<State: Owned + Copy + Key>(
 ) -> BitSet {
   claim every n: Int {
     result.has(n)
-      == (0 <= n <= statements.size
+      == (0 <= n <= in_domain(statements)
         and every state in machine.initial { is_true(statements, n, state) })
   }
 
-  var numbers = BitSet.new().complement(statements.size + 1)
+  var numbers = BitSet.new().complement(in_domain(statements) + 1)
   for state in machine.initial { numbers.retain_all(true_in(statements, state)) }
 
   numbers
 }
-
-// The number that the survey gives to "the state is in the domain".
-fn Findings.in_domain(self) -> Size { @statements.size }
 
 fn Findings.report(self) -> Report<State> fails Problem {
   // This is the condition of the supports' claims. Importers don't have to prove it again, as they
@@ -160,7 +157,7 @@ fn Findings.report(self) -> Report<State> fails Problem {
     has_right_supports(@machine, @statements, result)
   }
 
-  escape = @counterexample_to(@in_domain())
+  escape = @counterexample_to(in_domain(@statements))
   needed = @statements_of_proof()
   domain_supports = @domain_supports(needed)
   verdict = @verdict(needed, domain_supports, escape)
@@ -169,7 +166,7 @@ fn Findings.report(self) -> Report<State> fails Problem {
   // Without this step, the claim about supports takes a long search.
   prove if @is_sound() and has_distinct_names(@statements) and survivors is :invariants(all) {
     are_supported(@machine, @statements, all)
-      and are_supports(@machine, @statements, domain_supports, @statements.size)
+      and are_supports(@machine, @statements, domain_supports, in_domain(@statements))
   }
 
   Report {
@@ -193,16 +190,16 @@ fn Findings.domain_supports(self, needed: BitSet?) -> List<Support<State>> fails
   spec is_ready = @is_sound()
     and has_distinct_names(@statements)
     and if needed is some(numbers) {
-      is_inductive(@survey.log.effects, numbers) and numbers.has(@in_domain())
+      is_inductive(@survey.log.effects, numbers) and numbers.has(in_domain(@statements))
     }
 
   claim if succeeds and is_ready and @is_confirmed() {
-    are_supports(@machine, @statements, result, @statements.size)
+    are_supports(@machine, @statements, result, in_domain(@statements))
   }
 
   if not @is_confirmed() { return [] }
-  if needed is some(numbers) { return @supports(numbers, @in_domain()) }
-  @supports(@elimination.survivors, @in_domain())
+  if needed is some(numbers) { return @supports(numbers, in_domain(@statements)) }
+  @supports(@elimination.survivors, in_domain(@statements))
 }
 
 // The step ends outside the domain, so if the fields declare that state, it was skipped.
@@ -217,14 +214,16 @@ fn Findings.ends_in_skipped_state(self, escape: Counterexample<State>) -> Bool f
 
 // Whether the survivors are known to be true in every reachable state.
 fn Findings.is_confirmed(self) -> Bool {
-  @survey.is_complete and @elimination.survivors.has(@in_domain())
+  @survey.is_complete and @elimination.survivors.has(in_domain(@statements))
 }
 
 // Returns the survivors that a proof of the safety claim needs, or none if there's no proof.
 fn Findings.statements_of_proof(self) -> BitSet? {
   claim (result is not none) == (@is_confirmed() and @elimination.survivors.has(safety))
   claim if @is_sound() and result is some(numbers) {
-    is_inductive(@survey.log.effects, numbers) and numbers.has(safety) and numbers.has(@in_domain())
+    is_inductive(@survey.log.effects, numbers)
+      and numbers.has(safety)
+      and numbers.has(in_domain(@statements))
   }
 
   claim if @is_sound() and result is some(numbers) {
@@ -232,7 +231,7 @@ fn Findings.statements_of_proof(self) -> BitSet? {
   }
 
   if not @is_confirmed() or not @elimination.survivors.has(safety) { return none }
-  goals = BitSet.of([safety, @in_domain()])
+  goals = BitSet.of([safety, in_domain(@statements)])
   numbers = minimal_proof(@survey.log.effects, @elimination.survivors, goals)
   proof if @is_sound() {
     inductive_sets_survive(@machine, @statements, @survey.log.effects, numbers)
@@ -345,7 +344,9 @@ fn Findings.names(self, numbers: BitSet) -> List<Text> {
     (any each in result { each == name }) == is_named(@statements, numbers, name)
   }
 
-  numbers.list().filter(number => number != @in_domain()).map(number => @statements[number].name)
+  numbers.list()
+    .filter(number => number != in_domain(@statements))
+    .map(number => @statements[number].name)
 }
 
 fn Findings.dropped(self) -> List<Dropped<State>> fails Problem {
@@ -406,7 +407,11 @@ fn Findings.counterexample_to(self, statement: Size) -> Counterexample<State>? f
 
   // The removal's step starts in a state that wasn't reached, so the search for paths had finished.
   example = @example(removal.effect)
-  if @route_that_breaks(@in_domain()) is none { :unreachable(example) } else { :unknown(example) }
+  if @route_that_breaks(in_domain(@statements)) is none {
+    :unreachable(example)
+  } else {
+    :unknown(example)
+  }
 }
 
 fn Findings.route_that_breaks(self, statement: Size) -> Route? {

@@ -4,7 +4,8 @@ import ./effect_log { EffectLog, StepId }
 import ./elimination { Effect, is_inductive }
 import ./machine { Machine, Statement, Step, Trace }
 import ./meaning {
-  allows, has_true_arrivals, holds_at_start, is_all_noted, is_truthful, leads_to, survives,
+  allows, has_true_arrivals, holds_at_start, in_domain, is_all_noted, is_truthful, leads_to,
+  survives,
 }
 import ./promises { are_enough }
 import ./reach { Reached }
@@ -40,7 +41,7 @@ pub proof fn survivors_are_always_true<State: Owned + Copy + Key>(
   set: BitSet,
   n: Size,
 ) {
-  require survives(machine, statements, set), set.has(statements.size)
+  require survives(machine, statements, set), set.has(in_domain(statements))
   require set.has(n), n < statements.size
   claim is_always_true(machine.initial, machine.step, statements[n])
 
@@ -72,7 +73,7 @@ proof fn runs_stay_allowed<State: Owned + Copy + Key>(
   path: Trace<State>,
   count: Int,
 ) {
-  require survives(machine, statements, set), set.has(statements.size)
+  require survives(machine, statements, set), set.has(in_domain(statements))
   require is_run(machine.initial, machine.step, path), 0 <= count <= path.steps.size
   decreases count
   claim is_allowed_inside(machine, statements, set, state_after(path, count))

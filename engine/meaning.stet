@@ -5,20 +5,29 @@ import ./elimination { Effect }
 import ./machine { Machine, Statement }
 import ./reach { Reached }
 
-// Whether a statement is true in a state of the domain. The number after the last statement's
-// stands for "the state is in the domain".
+// The number of the safety claim, which is the first statement.
+pub spec fn safety_claim() -> Int { 0 }
+
+// The number of "the state is in the domain", which comes after all the designer's statements.
+pub spec fn in_domain<State: Owned>(statements: [Statement<State>]) -> Int { statements.size }
+
+// Whether a statement is true in a state of the domain.
 pub spec fn is_true<State: Owned>(statements: [Statement<State>], n: Int, state: State) -> Bool {
-  n == statements.size or (0 <= n < statements.size and statements[n].is_true_in(state))
+  n == in_domain(statements) or (0 <= n < statements.size and statements[n].is_true_in(state))
 }
 
-// Whether a statement is false where a step ends. Outside the domain, only the last one is.
+// Whether a statement is false where a step ends. Outside the domain, only `in_domain` is.
 pub spec fn fails_in<State: Owned + Copy + Key>(
   machine: Machine<State>,
   statements: [Statement<State>],
   n: Int,
   state: State,
 ) -> Bool {
-  if machine.domain.has(state) { not is_true(statements, n, state) } else { n == statements.size }
+  if machine.domain.has(state) {
+    not is_true(statements, n, state)
+  } else {
+    n == in_domain(statements)
+  }
 }
 
 // The effect says just what's true before a step between these states, and which of that is left.
@@ -161,7 +170,7 @@ pub spec fn is_proof<State: Owned + Copy + Key>(
   statements: [Statement<State>],
   set: BitSet,
 ) -> Bool {
-  set.has(0) and set.has(statements.size) and survives(machine, statements, set)
+  set.has(safety_claim()) and set.has(in_domain(statements)) and survives(machine, statements, set)
 }
 
 pub spec fn is_minimal_proof<State: Owned + Copy + Key>(

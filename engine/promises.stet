@@ -1,7 +1,9 @@
 // What's proved of a whole report, in terms of the designer's system and its domain.
 import bitset { BitSet }
 import ./machine { Machine, Statement, Trace }
-import ./meaning { fails_in, is_minimal_proof, is_named, is_proof, is_true, survives }
+import ./meaning {
+  fails_in, in_domain, is_minimal_proof, is_named, is_proof, is_true, safety_claim, survives,
+}
 import ./report { Counterexample, Dropped, Example, Invariant, Report, Support, Survivors, Verdict }
 import ./runs { is_run, state_after }
 
@@ -68,7 +70,7 @@ pub spec fn has_real_counterexamples<State: Owned + Copy + Key>(
 ) -> Bool {
   is_backed(machine, statements, report.verdict)
     and (if report.escape is some(escape) {
-      is_counterexample(machine, statements, escape, statements.size)
+      is_counterexample(machine, statements, escape, in_domain(statements))
     })
     and every each in report.dropped { is_explained(machine, statements, each) }
 }
@@ -79,9 +81,9 @@ pub spec fn is_backed<State: Owned + Copy + Key>(
   verdict: Verdict<State>,
 ) -> Bool {
   match verdict {
-    :refuted(path) => ends_in_failure(machine, statements, path, 0)
-    :too_weak(example) => shows_break(machine, statements, example, 0)
-    :leaves_domain(escape) => is_counterexample(machine, statements, escape, statements.size)
+    :refuted(path) => ends_in_failure(machine, statements, path, safety_claim())
+    :too_weak(example) => shows_break(machine, statements, example, safety_claim())
+    :leaves_domain(escape) => is_counterexample(machine, statements, escape, in_domain(statements))
     :proved(_) | :out_of_budget => true
   }
 }
@@ -152,11 +154,11 @@ pub spec fn has_right_supports<State: Owned + Copy + Key>(
   report: Report<State>,
 ) -> Bool {
   (if report.verdict is :proved(found) {
-    are_supports(machine, statements, found.domain_supports, statements.size)
+    are_supports(machine, statements, found.domain_supports, in_domain(statements))
   })
     and if report.survivors is :invariants(all) {
       are_supported(machine, statements, all)
-        and are_supports(machine, statements, report.domain_supports, statements.size)
+        and are_supports(machine, statements, report.domain_supports, in_domain(statements))
     }
 }
 

@@ -1,8 +1,4 @@
 // Examines a system's states and steps within a budget, and notes what they do to the statements.
-//
-// A statement's number is its position in the list. The number after the last stands for "the state
-// is in the domain", which is true before every step that's examined, and which a proof needs to
-// survive like any other statement.
 import bitset { BitSet }
 import ./effect_log { EffectLog, StepId }
 import ./elimination { Effect }
@@ -13,6 +9,15 @@ import ./meaning {
 }
 import ./problem { Problem }
 import ./reach { Reached }
+
+// A statement's number is its position in the list, and this one stands for "the state is in the
+// domain". That's true before every step that's examined, and a proof needs it to survive like any
+// other statement.
+pub fn in_domain<State: Owned>(statements: [Statement<State>]) -> Size {
+  claim result == meaning.in_domain(statements)
+
+  statements.size
+}
 
 pub type Survey {
   pub readonly log: EffectLog = EffectLog.new(),
@@ -157,7 +162,7 @@ fn Survey.examine<State: Owned + Copy + Key>(
       // The designer's functions may not be defined out there, so none is asked. That goes for a
       // skipped state too: a proof has to show that no run enters one.
       prove not machine.domain.has(step.after)
-      after.remove(statements.size)
+      after.remove(in_domain(statements))
     }
 
     effect = Effect { before, after }
@@ -177,10 +182,11 @@ pub fn true_in<State: Owned>(statements: [Statement<State>], state: State) -> Bi
   claim before ask<State>(_, asked) { identical(asked, state) }
 
   var numbers = BitSet.new()
-  numbers.add(statements.size)
+  numbers.add(in_domain(statements))
   for number, statement in statements {
     invariant every n: Int {
-      numbers.has(n) == ((n < number or n == statements.size) and is_true(statements, n, state))
+      numbers.has(n)
+        == ((n < number or n == in_domain(statements)) and is_true(statements, n, state))
     }
 
     holds = ask(statement, state)
