@@ -219,7 +219,7 @@ There are two exceptions:
 - A sticking step is a real step that breaks the claim or leaves the domain. It starts where the claim is true, and no surviving candidate or guess rules that state out.
 - A lookalike's path can be replayed from an initial state, and ends in a state that agrees on every fact with the one where the sticking step starts.
 
-The claims are on `check`, `suggest`, `investigate`, `survey.run` and `search.search`, and in proved.stet. Their words are defined in engine/, by runs.stet, promises.stet, meaning.stet and helpers.stet. Only one of any states that are `==` is examined, but equal keys are the same value, so your `step` and statements can't tell them apart.
+The claims are on `check`, `suggest`, `investigate`, `survey.run` and `search.search`, and in proved.stet. Their words are defined in engine/, by runs.stet, promises.stet, meaning.stet and search_meaning.stet. Only one of any states that are `==` is examined, but equal keys are the same value, so your `step` and statements can't tell them apart.
 
 **Where the proofs stop**
 - A step that leaves the domain, as one into a skipped state does, counts as breaking no statement. So a statement's supports needn't rule it out, and `:unconfirmed` survivors may be false where it ends. The statements that rule such steps out are in `domain_supports`.

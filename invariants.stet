@@ -7,7 +7,7 @@ pub module
 import ./engine/answer
 import ./engine/domain
 import ./engine/findings
-import ./engine/helpers { look_alike }
+import ./engine/search_meaning { look_alike }
 import ./engine/machine
 import ./engine/ordering { facts_in_order, in_order }
 import ./engine/problem

@@ -134,10 +134,10 @@ fn true_at_start<State: Owned + Copy + Key>(
 fn Findings.report(self) -> Report<State> fails Problem {
   // This is the condition of the supports' claims. Importers don't have to prove it again, as they
   // would a `proved require`.
-  claim before needs_of(effects, pool, statement, breaking) {
+  claim before needs_of(effects, eligible, statement, breaking) {
     if @is_sound() {
-      is_inductive(effects, pool)
-        and pool.has(statement)
+      is_inductive(effects, eligible)
+        and eligible.has(statement)
         and are_breaking(breaking, effects, statement)
     }
   }
@@ -292,15 +292,18 @@ fn Findings.survivors(self, needed: BitSet?) -> Survivors<State> fails Problem {
     invariant if is_ready { are_supported(@machine, @statements, invariants) }
 
     if not @elimination.survivors.has(number) { continue }
-    pool = if needed is some(numbers) and numbers.has(number) {
+    eligible = if needed is some(numbers) and numbers.has(number) {
       numbers
     } else {
       @elimination.survivors
     }
 
     // Without this step, the claim takes a long search.
-    prove if is_ready { is_inductive(@survey.log.effects, pool) and pool.has(number) }
-    supports = @supports(pool, number)
+    prove if is_ready {
+      is_inductive(@survey.log.effects, eligible) and eligible.has(number)
+    }
+
+    supports = @supports(eligible, number)
 
     // Without this step, the invariant takes a long search.
     prove if is_ready { are_supports(@machine, @statements, supports, number) }
@@ -310,24 +313,25 @@ fn Findings.survivors(self, needed: BitSet?) -> Survivors<State> fails Problem {
   :invariants(invariants)
 }
 
-// "In the domain" is true before every step, so it's never among the helpers.
-fn Findings.supports(self, pool: BitSet, statement: Size) -> List<Support<State>> fails Problem {
+// "In the domain" is true before every step, so it's never among the supports.
+fn Findings.supports(self, eligible: BitSet, statement: Size) -> List<Support<State>>
+    fails Problem {
   spec is_ready = @is_sound()
     and @survey.is_complete
     and has_distinct_names(@statements)
-    and is_inductive(@survey.log.effects, pool)
-    and pool.has(statement)
+    and is_inductive(@survey.log.effects, eligible)
+    and eligible.has(statement)
   claim if succeeds and is_ready { are_supports(@machine, @statements, result, statement) }
 
-  needs = needs_of(@survey.log.effects, pool, statement, @breaking[statement])
+  needs = needs_of(@survey.log.effects, eligible, statement, @breaking[statement])
   supports = needs.map(need => Support {
-    name: @statements[need.helper].name,
+    name: @statements[need.support].name,
     example: @example(need.effect),
   })
 
   prove every at, need in needs {
-    need.helper < @statements.size
-      and supports[at].name == @statements[need.helper].name
+    need.support < @statements.size
+      and supports[at].name == @statements[need.support].name
       and if @is_sound() { @shows(supports[at].example, need.effect) }
   }
 

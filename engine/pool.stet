@@ -8,17 +8,17 @@
 import bitset { BitSet }
 import ./effect_log { StepId }
 import ./guesses { Guesses, Place }
-import ./helpers { Helpers }
+import ./search_meaning { Choice }
 import ./sketch { Answers, Sketch }
 
 // The candidates and the guesses that are true in every state that's been admitted.
 pub type Pool { pub readonly dropped: BitSet, pub readonly guesses: Guesses }
 
-// None of these has been dropped.
-spec fn Pool.has(self, helpers: Helpers) -> Bool {
+// Nothing that's chosen has been dropped.
+spec fn Pool.has(self, choice: Choice) -> Bool {
   opaque
-  (every n: Int { not (helpers.candidates.has(n) and @dropped.has(n)) })
-    and every guess in helpers.guesses { @guesses.imply(guess) }
+  (every n: Int { not (choice.candidates.has(n) and @dropped.has(n)) })
+    and every guess in choice.guesses { @guesses.imply(guess) }
 }
 
 pub fn Pool.candidates_allow(self, answers: Answers) -> Bool {
@@ -46,10 +46,8 @@ fn Pool.first_against(self, answers: Answers, from: Blocker) -> Blocker? {
     @allows_before(found, answers)
   }
 
-  claim every helpers: Helpers {
-    if @allows_before(from, answers) and result is none and @has(helpers) {
-      helpers.accept(answers)
-    }
+  claim every choice: Choice {
+    if @allows_before(from, answers) and result is none and @has(choice) { choice.accepts(answers) }
   }
 
   match from {
@@ -70,12 +68,12 @@ fn Pool.first_against(self, answers: Answers, from: Blocker) -> Blocker? {
 fn Pool.admit(edit self, answers: Answers) -> List<Blocker> {
   spec were_well_formed = (old @guesses).are_well_formed()
   claim @guesses.width == old @guesses.width and if were_well_formed { @guesses.are_well_formed() }
-  claim every helpers: Helpers {
+  claim every choice: Choice {
     if were_well_formed
-        and helpers.fit(@guesses.width)
-        and (old self).has(helpers)
-        and helpers.accept(answers) {
-      @has(helpers)
+        and choice.fits(@guesses.width)
+        and (old self).has(choice)
+        and choice.accepts(answers) {
+      @has(choice)
     }
   }
 
@@ -102,14 +100,14 @@ pub type Settled =
 // Nothing that survives rules this kind of state out.
 pub spec fn is_unavoidable(sketch: Sketch, width: Int, kind: Size) -> Bool {
   opaque
-  every helpers: Helpers {
-    if helpers.fit(width) and helpers.survive_in(sketch) { helpers.accept_kind(sketch, kind) }
+  every choice: Choice {
+    if choice.fits(width) and choice.survives_in(sketch) { choice.accepts_kind(sketch, kind) }
   }
 }
 
 spec fn Pool.has_all_survivors(self, sketch: Sketch, width: Int) -> Bool {
-  @guesses.width == width and @guesses.are_well_formed() and every helpers: Helpers {
-    if helpers.fit(width) and helpers.survive_in(sketch) { @has(helpers) }
+  @guesses.width == width and @guesses.are_well_formed() and every choice: Choice {
+    if choice.fits(width) and choice.survives_in(sketch) { @has(choice) }
   }
 }
 

@@ -2,8 +2,8 @@
 import ./answer { Outcome, StickingStep }
 import ./effect_log { StepId }
 import ./guesses { Guess }
-import ./helpers {
-  Helpers, answers_decide, are_answers, is_failure, is_faithful, is_sticking, look_alike,
+import ./search_meaning {
+  Choice, answers_decide, are_answers, is_failure, is_faithful, is_sticking, look_alike,
   survivors_carry_over,
 }
 import ./lemmas { replays_are_runs, routes_skip_none }
@@ -39,8 +39,8 @@ pub fn search<State: Owned + Copy + Key>(
 
   // It never gives up if some choice of candidates and guesses is a proof.
   claim if succeeds {
-    every helpers: Helpers {
-      if helpers.fit(width) and helpers.are_proof(machine, questions) { result is :suggested(_) }
+    every choice: Choice {
+      if choice.fits(width) and choice.is_proof(machine, questions) { result is :suggested(_) }
     }
   }
 
@@ -161,15 +161,15 @@ proof fn is_never_ruled_out<State: Owned + Copy + Key>(
     kind.failure == id and is_unavoidable(drawn, width, number)
   }
 
-  claim every helpers: Helpers {
-    if helpers.fit(width) and helpers.survive(machine, questions) {
-      helpers.allow(questions, machine.domain.state(id.state))
+  claim every choice: Choice {
+    if choice.fits(width) and choice.survives(machine, questions) {
+      choice.allows(questions, machine.domain.state(id.state))
     }
   } by {
-    survivors_carry_over(machine, questions, drawn, helpers)
-    if drawn.kinds.first_where(kind => kind.failure == id and helpers.accept(kind.answers))
+    survivors_carry_over(machine, questions, drawn, choice)
+    if drawn.kinds.first_where(kind => kind.failure == id and choice.accepts(kind.answers))
         is some(kind) {
-      answers_decide(questions, helpers, machine.domain.state(id.state), kind.answers)
+      answers_decide(questions, choice, machine.domain.state(id.state), kind.answers)
     }
   }
 }

@@ -5,8 +5,8 @@ import ./cascade { Cascade, Fall }
 import ./elimination { Effect, is_inductive, is_last_to_rule_out }
 
 // A statement that another needs. `effect` is the position of a step that shows why: it breaks the
-// other, from a state that only this helper rules out.
-pub data Need { helper: Size, effect: Size }
+// other, from a state that only this support rules out.
+pub data Need { support: Size, effect: Size }
 
 // Every inductive subset of `statements` that has the goals has this statement too.
 spec fn is_essential(effects: [Effect], statements: BitSet, goals: BitSet, statement: Int) -> Bool {
@@ -83,90 +83,90 @@ pub fn needs_of(
     and invariants.has(statement)
     and are_breaking(breaking, effects, statement)
 
-  claim every need in result { invariants.has(need.helper) }
+  claim every need in result { invariants.has(need.support) }
   claim if is_member {
-    every need in result { need.helper != statement }
+    every need in result { need.support != statement }
   }
 
-  // Each step that breaks the statement starts in a state that some helper rules out.
+  // Each step that breaks the statement starts in a state that some support rules out.
   claim every effect in effects {
     if is_member and effect.breaks(statement) {
-      any need in result { not effect.before.has(need.helper) }
+      any need in result { not effect.before.has(need.support) }
     }
   }
 
-  // Each helper comes with such a step, which no other helper rules out.
+  // Each support comes with such a step, which no other support rules out.
   claim every need in result {
     if is_member {
       need.effect < effects.size
         and effects[need.effect].breaks(statement)
         and every other in result {
-          effects[need.effect].before.has(other.helper) == (other.helper != need.helper)
+          effects[need.effect].before.has(other.support) == (other.support != need.support)
         }
     }
   }
 
-  // Helpers are tried in ascending order, so a step can only get through when the last one that
+  // Supports are tried in ascending order, so a step can only get through when the last one that
   // rules it out is left out. That's the one time that it has to be looked at.
-  threats = threats_by_last_helper(effects, invariants, breaking.list())
+  threats = threats_by_last_support(effects, invariants, breaking.list())
   statements = invariants.list()
-  var helpers = copy invariants, needs = List<Need>()
-  for at, helper in statements {
+  var supports = copy invariants, needs = List<Need>()
+  for at, support in statements {
     invariant every n: Size {
-      helpers.has(n) == (statements[at..].has(n) or any need in needs { need.helper == n })
+      supports.has(n) == (statements[at..].has(n) or any need in needs { need.support == n })
     }
 
     invariant every effect in effects {
-      if is_member and effect.breaks(statement) { not effect.before.has_all(helpers) }
+      if is_member and effect.breaks(statement) { not effect.before.has_all(supports) }
     }
 
     invariant every need in needs {
-      statements[..at].has(need.helper)
-        and if is_member { is_needed(effects, statement, helpers, need) }
+      statements[..at].has(need.support)
+        and if is_member { is_needed(effects, statement, supports, need) }
     }
 
-    // The list is in ascending order, so this helper won't come up again.
-    prove every later in at + 1..statements.size { statements[later] > helper }
+    // The list is in ascending order, so this support won't come up again.
+    prove every later in at + 1..statements.size { statements[later] > support }
 
-    helpers.remove(helper)
+    supports.remove(support)
     prove every n: Int {
-      if n > helper and invariants.has(n) { helpers.has(n) }
+      if n > support and invariants.has(n) { supports.has(n) }
     }
 
     prove every effect in effects {
-      if is_member and effect.breaks(statement) and effect.before.has_all(helpers) {
-        is_last_to_rule_out(effect, invariants, helper)
+      if is_member and effect.breaks(statement) and effect.before.has_all(supports) {
+        is_last_to_rule_out(effect, invariants, support)
       }
     }
 
     prove every position, effect in effects {
-      if is_member and effect.breaks(statement) and effect.before.has_all(helpers) {
-        threats.get(helper) is some(positions) and positions.has(position)
+      if is_member and effect.breaks(statement) and effect.before.has_all(supports) {
+        threats.get(support) is some(positions) and positions.has(position)
       }
     }
 
-    exposed = threats.get(helper) else continue
-    if exposed.first_where(threat => effects[threat].before.has_all(helpers)) is some(effect) {
-      helpers.add(helper)
-      needs.push(Need { helper, effect })
+    exposed = threats.get(support) else continue
+    if exposed.first_where(threat => effects[threat].before.has_all(supports)) is some(effect) {
+      supports.add(support)
+      needs.push(Need { support, effect })
     }
   }
 
   needs
 }
 
-// The need's step breaks the statement, and its helper is the only one that rules that step out.
-spec fn is_needed(effects: [Effect], statement: Size, helpers: BitSet, need: Need) -> Bool {
+// The need's step breaks the statement, and its support is the only one that rules that step out.
+spec fn is_needed(effects: [Effect], statement: Size, supports: BitSet, need: Need) -> Bool {
   need.effect < effects.size
     and effects[need.effect].breaks(statement)
-    and not effects[need.effect].before.has(need.helper)
+    and not effects[need.effect].before.has(need.support)
     and every n: Int {
-      if helpers.has(n) and n != need.helper { effects[need.effect].before.has(n) }
+      if supports.has(n) and n != need.support { effects[need.effect].before.has(n) }
     }
 }
 
 // Lists each of these steps under the highest of the invariants that rules it out.
-fn threats_by_last_helper(
+fn threats_by_last_support(
   effects: [Effect],
   invariants: BitSet,
   breaking: [Size],
@@ -185,9 +185,9 @@ fn threats_by_last_helper(
       done < effects.size and is_listed(threats, done, effects[done], invariants)
     }
 
-    helper = effects[position].last_to_rule_out(invariants)
+    support = effects[position].last_to_rule_out(invariants)
       else panic("an inductive set rules out each step that breaks a member")
-    threats.get_or_insert(helper, []).push(position)
+    threats.get_or_insert(support, []).push(position)
   }
 
   threats
@@ -199,9 +199,9 @@ spec fn is_listed(
   effect: Effect,
   invariants: BitSet,
 ) -> Bool {
-  any helper: Size {
-    is_last_to_rule_out(effect, invariants, helper)
-      and threats.get(helper) is some(positions)
+  any support: Size {
+    is_last_to_rule_out(effect, invariants, support)
+      and threats.get(support) is some(positions)
       and positions.has(position)
   }
 }

@@ -20,16 +20,16 @@ fn needs_in(noted: [Effect], invariants: BitSet, statement: Size) -> List<Need> 
   needs_of(noted, invariants, statement, steps_that_break(noted, 5)[statement])
 }
 
-test "each helper comes with a step that only it rules out" {
-  expect needs_in(effects(), all(), 0) == [Need { helper: 2, effect: 0 }]
-  expect needs_in(effects(), all(), 2) == [Need { helper: 3, effect: 1 }]
+test "each support comes with a step that only it rules out" {
+  expect needs_in(effects(), all(), 0) == [Need { support: 2, effect: 0 }]
+  expect needs_in(effects(), all(), 2) == [Need { support: 3, effect: 1 }]
   expect needs_in(effects(), all(), 4).is_empty()
 }
 
-test "a statement can need two helpers at once" {
+test "a statement can need two supports at once" {
   both = [effect([0, 1], [1]), effect([0, 2], [2])]
   expect needs_in(both, BitSet.of([0, 1, 2]), 0)
-    == [Need { helper: 1, effect: 1 }, Need { helper: 2, effect: 0 }]
+    == [Need { support: 1, effect: 1 }, Need { support: 2, effect: 0 }]
 }
 
 fn less(statements: BitSet, statement: Size) -> BitSet {
@@ -61,16 +61,16 @@ test "a proof is enough, and only what's given could be left out" (
   }
 }
 
-test "where there's a choice of helpers, the lower numbers go first" (steps: [(Mask, Mask)]) {
+test "where there's a choice of supports, the lower numbers go first" (steps: [(Mask, Mask)]) {
   noted = effects_of(steps)
   invariants = eliminate(noted, set_of(15)).survivors
   for statement in invariants.list() {
-    var helpers = copy invariants, needs = List<Need>()
-    for helper in invariants.list() {
-      rest = less(helpers, helper)
+    var supports = copy invariants, needs = List<Need>()
+    for support in invariants.list() {
+      rest = less(supports, support)
       match noted.find_where(each => each.breaks(statement) and each.before.has_all(rest)) {
-        some(position) => needs.push(Need { helper, effect: position })
-        none => helpers = rest
+        some(position) => needs.push(Need { support, effect: position })
+        none => supports = rest
       }
     }
 

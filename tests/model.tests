@@ -37,15 +37,15 @@ fn expect_right_report(world: World, budget: Int, shuffled: [Text]) -> Report<In
 // Any report that lists invariants also prints just enough of them to stay in the domain.
 fn expect_right_domain_supports(world: World, report: Report<Int>) {
   printed = "{report}".cut_text("\nStaying in the domain needs:\n").1 else ""
-  helpers = printed.cut_text("\n\n").0.lines().map(line => "{line.trim()}")
-  expect helpers == report.domain_supports.map(support => support.name)
+  supporting = printed.cut_text("\n\n").0.lines().map(line => "{line.trim()}")
+  expect supporting == report.domain_supports.map(support => support.name)
   if report.survivors is :unconfirmed(_) {
-    expect helpers.is_empty()
+    expect supporting.is_empty()
     return
   }
 
-  expect helpers.all(name => report.survivors.names().has(name))
-  expect subsets(helpers).filter(subset => world.stays_inside(subset)) == [helpers]
+  expect supporting.all(name => report.survivors.names().has(name))
+  expect subsets(supporting).filter(subset => world.stays_inside(subset)) == [supporting]
   expect_each_needed(world, report.domain_supports, n => world.is_inside(n))
 }
 
@@ -84,12 +84,12 @@ fn expect_right_survivors(world: World, report: Report<Int>) {
   :invariants(invariants) = report.survivors else return
   expect world.distance_to(n => not world.is_inside(n) or not world.allows(survivors, n)) is none
   for each in invariants {
-    helpers = each.supports.map(support => support.name)
-    expect helpers.all(name => survivors.has(name) and name != each.name)
-    expect world.preserves(helpers + [each.name], [each.name])
+    supporting = each.supports.map(support => support.name)
+    expect supporting.all(name => survivors.has(name) and name != each.name)
+    expect world.preserves(supporting + [each.name], [each.name])
     expect_each_needed(world, each.supports, n => world.allows([each.name], n))
     if report.verdict is :proved(found) and found.statements.has(each.name) {
-      expect helpers.all(name => found.statements.has(name))
+      expect supporting.all(name => found.statements.has(name))
     }
   }
 }
@@ -160,8 +160,8 @@ fn expect_right_verdict(world: World, report: Report<Int>) {
       expect subsets(found.statements).filter(subset => world.is_proof(subset))
         == [found.statements]
       expect found.domain_supports == report.domain_supports
-      helpers = found.domain_supports.map(support => support.name)
-      expect world.stays_inside(helpers) and helpers.all(name => found.statements.has(name))
+      supporting = found.domain_supports.map(support => support.name)
+      expect world.stays_inside(supporting) and supporting.all(name => found.statements.has(name))
       expect_each_needed(world, found.domain_supports, n => world.is_inside(n))
     }
     :refuted(path) => expect failure == :reachable(path)

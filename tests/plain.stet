@@ -164,22 +164,23 @@ fn Model.audit_survivors(self, report: Report<State>) fails Fault {
   for each in invariants {
     goal = Goal.statement(@number(each.name))
     ensure(@distance_to(goal) is none, "a run breaks {each.name}")
-    pool = if report.verdict is :proved(found) and found.statements.has(each.name) {
+    eligible = if report.verdict is :proved(found) and found.statements.has(each.name) {
       found.statements
     } else {
       report.survivors.names()
     }
 
-    @audit_supports(each.supports, goal, pool)
+    @audit_supports(each.supports, goal, eligible)
   }
 }
 
-fn Model.audit_supports(self, supports: [Support<State>], goal: Goal, pool: [Text]) fails Fault {
-  helpers = supports.map(support => @number(support.name))
-  ensure(@keeps(helpers, goal), "the supports of {goal} aren't enough")
+fn Model.audit_supports(self, supports: [Support<State>], goal: Goal, eligible: [Text])
+    fails Fault {
+  supporting = supports.map(support => @number(support.name))
+  ensure(@keeps(supporting, goal), "the supports of {goal} aren't enough")
   for at, support in supports {
-    ensure(pool.has(support.name), "{support.name} may not support {goal}")
-    @audit_example(support.example, goal, helpers[..at] + helpers[at + 1..])
+    ensure(eligible.has(support.name), "{support.name} may not support {goal}")
+    @audit_example(support.example, goal, supporting[..at] + supporting[at + 1..])
   }
 }
 

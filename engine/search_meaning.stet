@@ -8,14 +8,14 @@ import ./report { Example }
 import ./sketch { Answers, Questions, Sketch }
 
 // Any choice of candidates, by their positions, and of guesses.
-pub data Helpers { candidates: BitSet, guesses: List<Guess> }
+pub data Choice { candidates: BitSet, guesses: List<Guess> }
 
-pub spec fn Helpers.fit(self, width: Int) -> Bool {
+pub spec fn Choice.fits(self, width: Int) -> Bool {
   every guess in @guesses { is_guess(guess, width) }
 }
 
-// They're all true in the state.
-pub spec fn Helpers.allow<State: Owned>(self, questions: Questions<State>, state: State) -> Bool {
+// All that's chosen is true in the state.
+pub spec fn Choice.allows<State: Owned>(self, questions: Questions<State>, state: State) -> Bool {
   opaque
   (every n, candidate in questions.candidates {
     if @candidates.has(n) { candidate.is_true_in(state) }
@@ -37,33 +37,33 @@ pub spec fn is_safe<State: Owned + Copy + Key>(
   machine.domain.has(state) and questions.safety.is_true_in(state)
 }
 
-// They hold at the start, and survive every step between safe states. That's true of the survivors
+// It holds at the start, and survives every step between safe states. That's true of the survivors
 // of any check, whether or not the claim is among them.
-pub spec fn Helpers.survive<State: Owned + Copy + Key>(
+pub spec fn Choice.survives<State: Owned + Copy + Key>(
   self,
   machine: Machine<State>,
   questions: Questions<State>,
 ) -> Bool {
-  (every state in machine.initial { @allow(questions, state) })
+  (every state in machine.initial { @allows(questions, state) })
     and every number in 0..machine.domain.size {
       state = machine.domain.state(number)
-      if questions.safety.is_true_in(state) and @allow(questions, state) {
+      if questions.safety.is_true_in(state) and @allows(questions, state) {
         every step in machine.steps(state) {
-          if is_safe(machine, questions, step.after) { @allow(questions, step.after) }
+          if is_safe(machine, questions, step.after) { @allows(questions, step.after) }
         }
       }
     }
 }
 
-// They survive, and no step that they and the claim allow breaks the claim or leaves the domain.
-pub spec fn Helpers.are_proof<State: Owned + Copy + Key>(
+// It survives, and no step that it and the claim allow breaks the claim or leaves the domain.
+pub spec fn Choice.is_proof<State: Owned + Copy + Key>(
   self,
   machine: Machine<State>,
   questions: Questions<State>,
 ) -> Bool {
-  @survive(machine, questions) and every number in 0..machine.domain.size {
+  @survives(machine, questions) and every number in 0..machine.domain.size {
     state = machine.domain.state(number)
-    if questions.safety.is_true_in(state) and @allow(questions, state) {
+    if questions.safety.is_true_in(state) and @allows(questions, state) {
       every step in machine.steps(state) { is_safe(machine, questions, step.after) }
     }
   }
@@ -80,9 +80,9 @@ pub spec fn is_sticking<State: Owned + Copy + Key>(
   is_real(machine, step)
     and questions.safety.is_true_in(step.before)
     and not is_safe(machine, questions, step.after)
-    and every helpers: Helpers {
-      if helpers.fit(width) and helpers.survive(machine, questions) {
-        helpers.allow(questions, step.before)
+    and every choice: Choice {
+      if choice.fits(width) and choice.survives(machine, questions) {
+        choice.allows(questions, step.before)
       }
     }
 }
@@ -113,22 +113,22 @@ pub spec fn gives<State: Owned>(
     and are_answers(questions.facts, state, answers.facts)
 }
 
-// They're all true in a state that gives these answers.
-pub spec fn Helpers.accept(self, answers: Answers) -> Bool {
+// All that's chosen is true in a state that gives these answers.
+pub spec fn Choice.accepts(self, answers: Answers) -> Bool {
   opaque
   (every n, holds in answers.candidates {
     if @candidates.has(n) { holds }
   }) and every guess in @guesses { is_true_of(guess, answers.facts) }
 }
 
-pub spec fn Helpers.accept_kind(self, sketch: Sketch, number: Size) -> Bool {
-  number < sketch.kinds.size and @accept(sketch.kinds[number].answers)
+pub spec fn Choice.accepts_kind(self, sketch: Sketch, number: Size) -> Bool {
+  number < sketch.kinds.size and @accepts(sketch.kinds[number].answers)
 }
 
-pub spec fn Helpers.survive_in(self, sketch: Sketch) -> Bool {
-  (every start in sketch.starts { @accept_kind(sketch, start) }) and every kind in sketch.kinds {
+pub spec fn Choice.survives_in(self, sketch: Sketch) -> Bool {
+  (every start in sketch.starts { @accepts_kind(sketch, start) }) and every kind in sketch.kinds {
     every next in kind.next {
-      if @accept(kind.answers) { @accept_kind(sketch, next) }
+      if @accepts(kind.answers) { @accepts_kind(sketch, next) }
     }
   }
 }
@@ -196,12 +196,12 @@ pub spec fn is_move<State: Owned + Copy + Key>(
 
 pub proof fn answers_decide<State: Owned>(
   questions: Questions<State>,
-  helpers: Helpers,
+  choice: Choice,
   state: State,
   answers: Answers,
 ) {
   require gives(questions, state, answers)
-  claim helpers.accept(answers) == helpers.allow(questions, state)
+  claim choice.accepts(answers) == choice.allows(questions, state)
 }
 
 // What survives in the system survives in its sketch.
@@ -209,18 +209,18 @@ pub proof fn survivors_carry_over<State: Owned + Copy + Key>(
   machine: Machine<State>,
   questions: Questions<State>,
   sketch: Sketch,
-  helpers: Helpers,
+  choice: Choice,
 ) {
-  require is_faithful(machine, questions, sketch), helpers.survive(machine, questions)
-  claim helpers.survive_in(sketch)
+  require is_faithful(machine, questions, sketch), choice.survives(machine, questions)
+  claim choice.survives_in(sketch)
 
   prove every state: State {
     every answers: Answers {
       if gives(questions, state, answers) {
-        helpers.accept(answers) == helpers.allow(questions, state)
+        choice.accepts(answers) == choice.allows(questions, state)
       }
     }
   } by {
-    answers_decide(questions, helpers, state, answers)
+    answers_decide(questions, choice, state, answers)
   }
 }
