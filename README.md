@@ -245,6 +245,6 @@ The claims are on `check`, `suggest`, `investigate`, `survey.run` and `search.se
 - That a lookalike is found whenever there is one, by a shortest path, and that a run that fails is never given a sticking step instead.
 - That the order of facts and candidates changes nothing in an answer, that `suggest` asks about no state outside the domain or beyond the budget, and the printed answer.
 
-The tests compare whole reports with two models that use none of the package's code. One tries every subset of five statements, on thousands of six-state systems. The other follows the rounds plainly, on 40 random systems of 1,320 states in four fields with up to 140 statements. Both vary the budget and the order, and run with and without skipped states. test/large.stet runs the second on systems of up to a million states or 238 statements. test/many_statements.stet checks that finding a proof and its supports stays quick, on 15 systems with 400 guesses each, and test/large_proofs.stet that a proof of up to 1,199 statements takes about as long as a proof of one. test/refused_states.sh checks that a state which can't be a key doesn't compile, and test/importers.sh that five programs which add the package can prove a claim of their own.
+The tests compare whole reports with two models that use none of the package's code. One tries every subset of five statements, on thousands of six-state systems. The other follows the rounds plainly, on 40 random systems of 1,320 states in four fields with up to 140 statements. Both vary the budget and the order, and run with and without skipped states. test/large.stet runs the second on systems of up to a million states or 238 statements. test/many_statements.stet checks that finding a proof and its supports stays quick, on 15 systems with 400 candidates each, and test/large_proofs.stet that a proof of up to 1,199 statements takes about as long as a proof of one. test/refused_states.sh checks that a state which can't be a key doesn't compile, and test/importers.sh that five programs which add the package can prove a claim of their own.
 
 Answers of `suggest` are compared with what `check` says when it's handed every guess, on 2,000 random systems of 32 states, on as many that skip some, and on Peterson's lock. test/two_phase_commit.stet checks that each of its suggestions is needed, and the time. test/many_facts.stet tries up to 1,000 facts and a million states, test/long_searches.stet times searches in which the guesses fall one at a time, and test/refused_widths.sh checks that a wrong width is refused.

@@ -8,7 +8,7 @@ import ./lemmas {
 }
 import ./machine { Machine, Statement, Trace, ask }
 import ./meaning {
-  describes, fails_in, has_distinct_names, has_true_arrivals, holds_at_start, is_all_noted,
+  describes, fails_in, has_distinct_names, has_true_arrivals, holds_at_start, is_all_logged,
   is_minimal_proof, is_named, is_proof, is_true, is_truthful, survives,
 }
 import ./problem { Problem }
@@ -44,7 +44,7 @@ spec fn Findings.is_sound(self) -> Bool {
   opaque
   is_inductive(@survey.log.effects, @elimination.survivors)
     and is_truthful(@machine, @statements, @survey.log)
-    and (if @survey.is_complete { is_all_noted(@machine, @statements, @survey.log.effects) })
+    and (if @survey.is_complete { is_all_logged(@machine, @statements, @survey.log.effects) })
     and holds_at_start(@machine, @statements, @elimination.survivors)
     and has_true_arrivals(@machine, @survey.reached)
     and (every n, positions in @breaking { are_breaking(positions, @survey.log.effects, n) })

@@ -1,10 +1,10 @@
-// Carries what's proved of the notes over to the designer's system.
+// Carries what's proved of the effects over to the designer's system.
 import bitset { BitSet }
 import ./effect_log { EffectLog, StepId }
 import ./elimination { Effect, is_inductive }
 import ./machine { Machine, Statement, Step, Trace }
 import ./meaning {
-  allows, has_true_arrivals, holds_at_start, in_domain, is_all_noted, is_truthful, leads_to,
+  allows, has_true_arrivals, holds_at_start, in_domain, is_all_logged, is_truthful, leads_to,
   survives,
 }
 import ./promises { are_enough }
@@ -18,7 +18,7 @@ pub proof fn inductive_sets_survive<State: Owned + Copy + Key>(
   effects: [Effect],
   set: BitSet,
 ) {
-  require is_all_noted(machine, statements, effects),
+  require is_all_logged(machine, statements, effects),
     is_inductive(effects, set),
     holds_at_start(machine, statements, set)
   claim survives(machine, statements, set)
@@ -83,7 +83,7 @@ proof fn runs_stay_allowed<State: Owned + Copy + Key>(
   if count > 0 { runs_stay_allowed(machine, statements, set, path, count - 1) }
 }
 
-// Supports that rule out each noted step that breaks the goal do so for every real one.
+// Supports that rule out each effect that breaks the goal do so for every such step.
 pub proof fn supports_are_enough<State: Owned + Copy + Key>(
   machine: Machine<State>,
   statements: [Statement<State>],
@@ -91,12 +91,12 @@ pub proof fn supports_are_enough<State: Owned + Copy + Key>(
   supports: [Support<State>],
   goal: Size,
 ) {
-  require is_all_noted(machine, statements, effects),
-    rule_out_notes(statements, effects, supports, goal)
+  require is_all_logged(machine, statements, effects),
+    rule_out_effects(statements, effects, supports, goal)
   claim are_enough(machine, statements, supports, goal)
 }
 
-pub spec fn rule_out_notes<State: Owned>(
+pub spec fn rule_out_effects<State: Owned>(
   statements: [Statement<State>],
   effects: [Effect],
   supports: [Support<State>],

@@ -1,4 +1,4 @@
-// What the engine's numbers and notes mean in the designer's system. Only claims use these words.
+// What the engine's numbers and effects mean in the designer's system. Only claims use these words.
 import bitset { BitSet }
 import ./effect_log { EffectLog, StepId }
 import ./elimination { Effect }
@@ -46,7 +46,7 @@ pub spec fn describes<State: Owned + Copy + Key>(
 }
 
 // The step exists, and the effect describes it.
-pub spec fn is_true_note<State: Owned + Copy + Key>(
+pub spec fn is_effect_of_step<State: Owned + Copy + Key>(
   machine: Machine<State>,
   statements: [Statement<State>],
   effect: Effect,
@@ -64,12 +64,14 @@ pub spec fn is_truthful<State: Owned + Copy + Key>(
   statements: [Statement<State>],
   log: EffectLog,
 ) -> Bool {
-  every at, effect in log.effects { is_true_note(machine, statements, effect, log.steps[at]) }
+  every at, effect in log.effects {
+    is_effect_of_step(machine, statements, effect, log.steps[at])
+  }
 }
 
 // For each statement that this step breaks, some effect breaks it too, from a state that's no
 // easier to rule out.
-pub spec fn is_step_noted<State: Owned + Copy + Key>(
+pub spec fn is_step_logged<State: Owned + Copy + Key>(
   machine: Machine<State>,
   statements: [Statement<State>],
   effects: [Effect],
@@ -87,7 +89,7 @@ pub spec fn is_step_noted<State: Owned + Copy + Key>(
   }
 }
 
-pub spec fn is_state_noted<State: Owned + Copy + Key>(
+pub spec fn is_state_logged<State: Owned + Copy + Key>(
   machine: Machine<State>,
   statements: [Statement<State>],
   effects: [Effect],
@@ -95,16 +97,16 @@ pub spec fn is_state_noted<State: Owned + Copy + Key>(
 ) -> Bool {
   state = machine.domain.state(number)
   every step in machine.steps(state) {
-    is_step_noted(machine, statements, effects, state, step.after)
+    is_step_logged(machine, statements, effects, state, step.after)
   }
 }
 
-pub spec fn is_all_noted<State: Owned + Copy + Key>(
+pub spec fn is_all_logged<State: Owned + Copy + Key>(
   machine: Machine<State>,
   statements: [Statement<State>],
   effects: [Effect],
 ) -> Bool {
-  every number in 0..machine.domain.size { is_state_noted(machine, statements, effects, number) }
+  every number in 0..machine.domain.size { is_state_logged(machine, statements, effects, number) }
 }
 
 pub spec fn allows<State: Owned>(

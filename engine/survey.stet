@@ -1,11 +1,11 @@
-// Examines a system's states and steps within a budget, and notes what they do to the statements.
+// Examines a system's states and steps within a budget, and logs their effects on the statements.
 import bitset { BitSet }
 import ./effect_log { EffectLog, StepId }
 import ./elimination { Effect }
 import ./machine { Machine, Statement, ask }
 import ./meaning {
-  describes, has_true_arrivals, is_all_noted, is_state_noted, is_step_noted, is_true, is_true_note,
-  is_truthful, leads_to,
+  describes, has_true_arrivals, is_all_logged, is_state_logged, is_step_logged, is_true,
+  is_effect_of_step, is_truthful, leads_to,
 }
 import ./problem { Problem }
 import ./reach { Reached }
@@ -56,9 +56,12 @@ pub fn run<State: Owned + Copy + Key>(
       and EffectLog.record.calls.size == result.steps
   }
 
-  // Every note is true of its step, and a complete survey has missed no step of the domain.
+  // Every effect is true of its step, and a complete survey has missed no step of the domain.
   claim if succeeds { is_truthful(machine, statements, result.log) }
-  claim if succeeds and result.is_complete { is_all_noted(machine, statements, result.log.effects) }
+  claim if succeeds and result.is_complete {
+    is_all_logged(machine, statements, result.log.effects)
+  }
+
   claim if succeeds { has_true_arrivals(machine, result.reached) }
 
   var survey = Survey { budget }
@@ -71,11 +74,11 @@ pub fn run<State: Owned + Copy + Key>(
   // Reachable states come first, nearest first. So a small budget still finds short paths, and the
   // first step in the log that breaks a statement ends a shortest path to its failure, if any does.
   while survey.reached.next_to_examine() is some(number) {
-    // All that's been noted is true, and each state that's been taken is noted in full.
+    // All that's been logged is true, and each state that's been taken is logged in full.
     invariant is_truthful(machine, statements, survey.log)
       and has_true_arrivals(machine, survey.reached)
     invariant every n: Int {
-      if survey.reached.is_taken(n) { is_state_noted(machine, statements, survey.log.effects, n) }
+      if survey.reached.is_taken(n) { is_state_logged(machine, statements, survey.log.effects, n) }
     }
 
     if not survey.examine(machine, statements, number) { return survey }
@@ -84,7 +87,7 @@ pub fn run<State: Owned + Copy + Key>(
   for number in 0..machine.domain.size {
     invariant every n: Int {
       if 0 <= n < number or survey.reached.has(n) {
-        is_state_noted(machine, statements, survey.log.effects, n)
+        is_state_logged(machine, statements, survey.log.effects, n)
       }
     }
 
@@ -113,12 +116,12 @@ fn Survey.examine<State: Owned + Copy + Key>(
       and EffectLog.record.calls.size == @steps - old @steps
   }
 
-  // Every note is true of its step, and every step of this state reaches the notes.
+  // Every effect is true of its step, and every step of this state reaches the log.
   claim if is_truthful(machine, statements, old @log) { is_truthful(machine, statements, @log) }
-  claim if succeeds and result { is_state_noted(machine, statements, @log.effects, number) }
+  claim if succeeds and result { is_state_logged(machine, statements, @log.effects, number) }
   claim every n: Int {
-    if is_state_noted(machine, statements, old @log.effects, n) {
-      is_state_noted(machine, statements, @log.effects, n)
+    if is_state_logged(machine, statements, old @log.effects, n) {
+      is_state_logged(machine, statements, @log.effects, n)
     }
   }
 
@@ -146,7 +149,7 @@ fn Survey.examine<State: Owned + Copy + Key>(
   prove identical(steps, machine.steps(state))
   for position, step in steps {
     invariant every done in steps[..position] {
-      is_step_noted(machine, statements, @log.effects, state, done.after)
+      is_step_logged(machine, statements, @log.effects, state, done.after)
     }
 
     if @is_spent() { return false }
@@ -167,7 +170,7 @@ fn Survey.examine<State: Owned + Copy + Key>(
 
     effect = Effect { before, after }
     prove describes(machine, statements, effect, state, step.after)
-    prove is_true_note(machine, statements, effect, id)
+    prove is_effect_of_step(machine, statements, effect, id)
     @log.record(effect, id)
   }
 

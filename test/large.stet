@@ -55,7 +55,7 @@ fn has_at_most(ring: Ring, at: Int, most: Int) -> Bool { ring.coins[at] <= most 
 fn check_ring(
   title: Str,
   most: Int,
-  guesses: [Statement<Ring>],
+  candidates: [Statement<Ring>],
   faulty: Ring? = none,
   does_skip: Bool = false,
 ) -> Report<Ring> {
@@ -67,14 +67,14 @@ fn check_ring(
 
   if does_skip { system.makes_sense = total_is(_, most - 1) }
   safety = Statement<Ring> { name: "never full", holds: has_at_most(_, 0, most - 1) }
-  report = timed(title, () => check(system, safety, guesses, budget))
-  Model<Ring>.new(system, safety, guesses, all_rings(most)).audit(report, budget)
+  report = timed(title, () => check(system, safety, candidates, budget))
+  Model<Ring>.new(system, safety, candidates, all_rings(most)).audit(report, budget)
   report
 }
 
-fn prove_ring(title: Str, most: Int, guesses: [Statement<Ring>]) {
+fn prove_ring(title: Str, most: Int, candidates: [Statement<Ring>]) {
   total = Statement<Ring> { name: "total", holds: total_is(_, most - 1) }
-  report = check_ring(title, most, guesses + [total])
+  report = check_ring(title, most, candidates + [total])
   ensure(report.verdict is :proved(found) and found.statements == ["never full", "total"], title)
 }
 
@@ -85,10 +85,10 @@ fn prove_ring_by_skipping(title: Str) {
 }
 
 // The fault is in the last state but one, far from any run. It's the only step that changes the
-// total, so "not 36 in all" only needs "not 35 in all" if that one step is noted.
+// total, so "not 36 in all" only needs "not 35 in all" if that one step is logged.
 fn find_lone_step(title: Str) {
   faulty = Ring { coins: [5, 6, 6, 6, 6, 6] }
-  report = check_ring(title, 6, many_guesses(6), faulty)
+  report = check_ring(title, 6, many_candidates(6), faulty)
   ensure(
     report.survivors is :invariants(all)
       and all.first_where(each => each.name == "not 36 in all") is some(last)
@@ -98,19 +98,22 @@ fn find_lone_step(title: Str) {
 }
 
 // Nearly every step has an effect of its own on these.
-fn many_guesses(most: Int) -> List<Statement<Ring>> {
-  var guesses = List<Statement<Ring>>()
+fn many_candidates(most: Int) -> List<Statement<Ring>> {
+  var candidates = List<Statement<Ring>>()
   for at in 0..6 {
     for limit in 0..most {
-      guesses.push(Statement { name: "{at} has at most {limit}", holds: has_at_most(_, at, limit) })
+      candidates.push(Statement {
+        name: "{at} has at most {limit}",
+        holds: has_at_most(_, at, limit),
+      })
     }
   }
 
   for total in 0..200 {
-    guesses.push(Statement { name: "not {total} in all", holds: total_is_not(_, total) })
+    candidates.push(Statement { name: "not {total} in all", holds: total_is_not(_, total) })
   }
 
-  guesses
+  candidates
 }
 
 fn declare_count(edit n: Int, edit fields: Fields) { fields.number(edit n, 0, 1 << 60) }
@@ -139,7 +142,7 @@ fn find_long_path(title: Str) {
 fn main() {
   prove_ring("1,000,000 states", 9, [])
   prove_ring_by_skipping("1,000,000 states, nearly all skipped")
-  prove_ring("117,649 states and 238 statements", 6, many_guesses(6))
+  prove_ring("117,649 states and 238 statements", 6, many_candidates(6))
   find_lone_step("one faulty step among 600,000")
   find_long_path("a path of 1,000,000 steps")
 }

@@ -7,7 +7,7 @@ import /tests/timing { ensure_keeps_up }
 // A check takes 2 to 6 times as long as the asking. The rest is room for a noisy machine.
 const most_times_longer = 50
 
-// That makes 40,401 states and 400 guesses.
+// That makes 40,401 states and 400 candidates.
 const top = 200
 
 data Pair { x: Int = 0, y: Int = 0 }
@@ -17,8 +17,8 @@ fn declare(edit pair: Pair, edit fields: Fields) {
   fields.number(edit pair.y, 0, top)
 }
 
-// Nothing ever leaves (0, 0), so every guess below survives. A step may break one guess or many,
-// and what it breaks may be near what rules it out, or far from it.
+// Nothing ever leaves (0, 0), so every candidate below survives. A step may break one candidate or
+// many, and what it breaks may be near what rules it out, or far from it.
 type Motion = add | count | count_down | double | scatter
 
 fn steps(pair: Pair, motion: Motion) -> List<Step<Pair>> {
@@ -37,22 +37,22 @@ fn steps(pair: Pair, motion: Motion) -> List<Step<Pair>> {
   ]
 }
 
-// A state is ruled out by many guesses, by one, or by a few that can stand in for each other.
-type Guess = below | other_than | not_just_above
+// A state is ruled out by many candidates, by one, or by a few that can stand in for each other.
+type Shape = below | other_than | not_just_above
 
-fn holds(pair: Pair, is_x: Bool, guess: Guess, n: Int) -> Bool {
+fn holds(pair: Pair, is_x: Bool, shape: Shape, n: Int) -> Bool {
   value = if is_x { pair.x } else { pair.y }
-  match guess {
+  match shape {
     :below => value < n
     :other_than => value != n
     :not_just_above => not (n <= value <= n + 2)
   }
 }
 
-fn guesses(guess: Guess) -> List<Statement<Pair>> {
+fn candidates_of(shape: Shape) -> List<Statement<Pair>> {
   [true, false].flat_map(is_x => List.filled_by(top, n => Statement<Pair> {
-    name: "{if is_x { "x" } else { "y" }} is {guess.name} {n + 1}",
-    holds: holds(_, is_x, guess, n + 1),
+    name: "{if is_x { "x" } else { "y" }} is {shape.name} {n + 1}",
+    holds: holds(_, is_x, shape, n + 1),
   }))
 }
 
@@ -71,18 +71,18 @@ fn ask_everything(system: System<Pair>, statements: [Statement<Pair>]) -> Int {
   count
 }
 
-fn time_against_asking(motion: Motion, guess: Guess) {
+fn time_against_asking(motion: Motion, shape: Shape) {
   system = System<Pair> { fields: declare, initial: [Pair {}], step: steps(_, motion) }
 
   // The claim is about the far end of any chain.
   goal = if motion is :count_down { 1 } else { top }
-  safety = Statement<Pair> { name: "safe", holds: holds(_, true, guess, goal) }
-  candidates = guesses(guess)
+  safety = Statement<Pair> { name: "safe", holds: holds(_, true, shape, goal) }
+  candidates = candidates_of(shape)
 
   ensure_keeps_up(
-    "{motion.name}, {guess.name}",
+    "{motion.name}, {shape.name}",
     most_times_longer,
-    () => ensure(ask_everything(system, candidates) > 0, "the guesses are never true"),
+    () => ensure(ask_everything(system, candidates) > 0, "the candidates are never true"),
     () => {
       report = check(system, safety, candidates, Int.max_value())
       ensure(report.verdict is :proved(_), "it isn't proved")
@@ -93,6 +93,6 @@ fn time_against_asking(motion: Motion, guess: Guess) {
 
 fn main() {
   for motion in Motion.all {
-    for guess in Guess.all { time_against_asking(motion, guess) }
+    for shape in Shape.all { time_against_asking(motion, shape) }
   }
 }
