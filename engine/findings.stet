@@ -158,10 +158,15 @@ fn Findings.report(self) -> Report<State> fails Problem {
   }
 
   escape = @counterexample_to(in_domain(@statements))
-  needed = @statements_of_proof()
-  domain_supports = @domain_supports(needed)
-  verdict = @verdict(needed, domain_supports, escape)
-  survivors = @survivors(needed)
+  proof_members = @proof_members()
+  domain_supports = if @is_confirmed() {
+    @supports(in_domain(@statements), proof_members)
+  } else {
+    []
+  }
+
+  verdict = @verdict(proof_members, domain_supports, escape)
+  survivors = @survivors(proof_members)
 
   // Without this step, the claim about supports takes a long search.
   prove if @is_sound() and has_distinct_names(@statements) and survivors is :invariants(all) {
@@ -186,22 +191,6 @@ fn Findings.report(self) -> Report<State> fails Problem {
   }
 }
 
-fn Findings.domain_supports(self, needed: BitSet?) -> List<Support<State>> fails Problem {
-  spec is_ready = @is_sound()
-    and has_distinct_names(@statements)
-    and if needed is some(numbers) {
-      is_inductive(@survey.log.effects, numbers) and numbers.has(in_domain(@statements))
-    }
-
-  claim if succeeds and is_ready and @is_confirmed() {
-    are_supports(@machine, @statements, result, in_domain(@statements))
-  }
-
-  if not @is_confirmed() { return [] }
-  if needed is some(numbers) { return @supports(numbers, in_domain(@statements)) }
-  @supports(@elimination.survivors, in_domain(@statements))
-}
-
 // The step ends outside the domain, so if the fields declare that state, it was skipped.
 fn Findings.ends_in_skipped_state(self, escape: Counterexample<State>) -> Bool fails Problem {
   end = match escape {
@@ -218,7 +207,7 @@ fn Findings.is_confirmed(self) -> Bool {
 }
 
 // Returns the survivors that a proof of the safety claim needs, or none if there's no proof.
-fn Findings.statements_of_proof(self) -> BitSet? {
+fn Findings.proof_members(self) -> BitSet? {
   claim (result is not none) == (@is_confirmed() and @elimination.survivors.has(safety))
   claim if @is_sound() and result is some(numbers) {
     is_inductive(@survey.log.effects, numbers)
@@ -250,7 +239,7 @@ fn Findings.statements_of_proof(self) -> BitSet? {
 
 fn Findings.verdict(
   self,
-  needed: BitSet?,
+  proof_members: BitSet?,
   domain_supports: List<Support<State>>,
   escape: Counterexample<State>?,
 ) -> Verdict<State> fails Problem {
@@ -258,8 +247,8 @@ fn Findings.verdict(
     identical(found.domain_supports, domain_supports)
   }
 
-  if needed is some(numbers) {
-    return :proved(Proof { statements: @names(numbers), domain_supports })
+  if proof_members is some(members) {
+    return :proved(Proof { statements: @names(members), domain_supports })
   }
 
   match (@counterexample_to(safety), escape) {
@@ -271,16 +260,21 @@ fn Findings.verdict(
   }
 }
 
-fn Findings.survivors(self, needed: BitSet?) -> Survivors<State> fails Problem {
+// All that it takes for `supports` to be right.
+spec fn Findings.can_find_supports(self, proof_members: BitSet?) -> Bool {
+  @is_sound()
+    and @is_confirmed()
+    and has_distinct_names(@statements)
+    and if proof_members is some(members) { is_inductive(@survey.log.effects, members) }
+}
+
+fn Findings.survivors(self, proof_members: BitSet?) -> Survivors<State> fails Problem {
   claim if succeeds {
     (result is :invariants(_)) == @is_confirmed()
       and lists(@statements, result, @elimination.survivors)
   }
 
-  spec is_ready = @is_sound()
-    and has_distinct_names(@statements)
-    and if needed is some(numbers) { is_inductive(@survey.log.effects, numbers) }
-  claim if succeeds and is_ready and result is :invariants(all) {
+  claim if succeeds and @can_find_supports(proof_members) and result is :invariants(all) {
     are_supported(@machine, @statements, all)
   }
 
@@ -289,40 +283,44 @@ fn Findings.survivors(self, needed: BitSet?) -> Survivors<State> fails Problem {
   var invariants = List<Invariant<State>>()
   for number, statement in @statements {
     // Each invariant is supported as it's added.
-    invariant if is_ready { are_supported(@machine, @statements, invariants) }
+    invariant if @can_find_supports(proof_members) {
+      are_supported(@machine, @statements, invariants)
+    }
 
     if not @elimination.survivors.has(number) { continue }
-    eligible = if needed is some(numbers) and numbers.has(number) {
-      numbers
-    } else {
-      @elimination.survivors
-    }
-
-    // Without this step, the claim takes a long search.
-    prove if is_ready {
-      is_inductive(@survey.log.effects, eligible) and eligible.has(number)
-    }
-
-    supports = @supports(eligible, number)
+    supports = @supports(number, proof_members)
 
     // Without this step, the invariant takes a long search.
-    prove if is_ready { are_supports(@machine, @statements, supports, number) }
+    prove if @can_find_supports(proof_members) {
+      are_supports(@machine, @statements, supports, number)
+    }
+
     invariants.push(Invariant { name: statement.name, supports })
   }
 
   :invariants(invariants)
 }
 
-// "In the domain" is true before every step, so it's never among the supports.
-fn Findings.supports(self, eligible: BitSet, statement: Size) -> List<Support<State>>
-    fails Problem {
-  spec is_ready = @is_sound()
-    and @survey.is_complete
-    and has_distinct_names(@statements)
-    and is_inductive(@survey.log.effects, eligible)
-    and eligible.has(statement)
-  claim if succeeds and is_ready { are_supports(@machine, @statements, result, statement) }
+// Returns the statements from which a survivor's supports are chosen. A proof's members only use
+// each other, so that the proof stands by itself.
+fn Findings.eligible_for(self, survivor: Size, proof_members: BitSet?) -> read BitSet {
+  claim if @elimination.survivors.has(survivor) { result.has(survivor) }
+  claim if @can_find_supports(proof_members) { is_inductive(@survey.log.effects, result) }
 
+  if proof_members is some(members) and members.has(survivor) {
+    members
+  } else {
+    @elimination.survivors
+  }
+}
+
+// "In the domain" has supports like any survivor. It's true before every step, so it's never one.
+fn Findings.supports(self, statement: Size, proof_members: BitSet?) -> List<Support<State>>
+    fails Problem {
+  spec is_supportable = @can_find_supports(proof_members) and @elimination.survivors.has(statement)
+  claim if succeeds and is_supportable { are_supports(@machine, @statements, result, statement) }
+
+  eligible = @eligible_for(statement, proof_members)
   needs = needs_of(@survey.log.effects, eligible, statement, @breaking[statement])
   supports = needs.map(need => Support {
     name: @statements[need.support].name,
@@ -335,11 +333,11 @@ fn Findings.supports(self, eligible: BitSet, statement: Size) -> List<Support<St
       and if @is_sound() { @shows(supports[at].example, need.effect) }
   }
 
-  proof if is_ready {
+  proof if is_supportable {
     supports_are_enough(@machine, @statements, @survey.log.effects, supports, statement)
   }
 
-  prove if is_ready { are_all_needed(@machine, @statements, supports, statement) }
+  prove if is_supportable { are_all_needed(@machine, @statements, supports, statement) }
   supports
 }
 
