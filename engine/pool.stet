@@ -7,12 +7,12 @@
 // then goes on from there. So none of those is tried on it twice.
 import bitset { BitSet }
 import ./effect_log { StepId }
-import ./guesses { Guesses, Place }
 import ./search_meaning { Choice }
 import ./sketch { Answers, Sketch }
+import ./standing { Place, StandingGuesses }
 
 // The candidates and the guesses that are true in every state that's been admitted.
-pub type Pool { pub readonly dropped: BitSet, pub readonly guesses: Guesses }
+pub type Pool { pub readonly dropped: BitSet, pub readonly guesses: StandingGuesses }
 
 // Nothing that's chosen has been dropped.
 spec fn Pool.has(self, choice: Choice) -> Bool {
@@ -126,7 +126,7 @@ pub fn settle(sketch: Sketch, width: Int) -> Settled {
   var found = sketch.starts.keys(), seen = BitSet.of(found)
   var pool = Pool {
     dropped: BitSet.new(),
-    guesses: Guesses.new(width, sketch.kinds[found[0]].answers.facts),
+    guesses: StandingGuesses.new(width, sketch.kinds[found[0]].answers.facts),
   }
 
   // Each kind's last blocker, the kinds that each blocker holds back, and those that have none.

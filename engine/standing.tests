@@ -1,8 +1,8 @@
 fn plain(fact: Size) -> Term { Term { fact, is_plain: true } }
 fn negated(fact: Size) -> Term { Term { fact, is_plain: false } }
 
-fn shown(states: [[Bool; 4]], width: Int) -> Guesses {
-  var guesses = Guesses.new(width, states[0])
+fn shown(states: [[Bool; 4]], width: Int) -> StandingGuesses {
+  var guesses = StandingGuesses.new(width, states[0])
   for answers in states[1..] { _ = guesses.admit(answers) }
 
   guesses
