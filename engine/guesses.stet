@@ -3,11 +3,20 @@
 // A fact, plain or negated.
 pub data Term { fact: Size, is_plain: Bool }
 
-pub fn Term.number(self) -> Int {
-  2 * @fact + if @is_plain { 1 } else { 0 }
+pub spec fn Term.agrees_with(self, answers: [Bool]) -> Bool {
+  @fact < answers.size and answers[@fact] == @is_plain
 }
 
-pub fn term_numbered(number: Size) -> Term { Term { fact: number / 2, is_plain: number % 2 == 1 } }
+// Terms are in the order of their facts, and a negated one comes before the plain one.
+pub spec fn Term.is_before(self, other: Term) -> Bool {
+  @fact < other.fact or (@fact == other.fact and not @is_plain and other.is_plain)
+}
+
+pub const first_term = Term { fact: 0, is_plain: false }
+
+pub fn Term.next(self) -> Term {
+  Term { fact: if @is_plain { @fact + 1 } else { @fact }, is_plain: not @is_plain }
+}
 
 // Terms for different facts, in the order of those facts. They're joined by "or".
 pub type Guess = List<Term>
@@ -17,9 +26,7 @@ pub spec fn is_guess(terms: [Term], width: Int) -> Bool {
 }
 
 pub spec fn is_true_of(guess: [Term], answers: [Bool]) -> Bool {
-  any term in guess {
-    term.fact < answers.size and answers[term.fact] == term.is_plain
-  }
+  any term in guess { term.agrees_with(answers) }
 }
 
 pub spec fn is_part(part: [Term], guess: [Term]) -> Bool {

@@ -7,15 +7,16 @@ part standing/widening
 import bitset { BitSet }
 import ./guesses {
   Guess, Term, broken_parts_are_narrower, is_cured, is_guess, is_met, is_part, is_true_of, joined,
-  parts_of, term_numbered,
+  parts_of, first_term,
 }
+import ./term_set { TermSet }
 
-// What a broken guess was widened into. Each member is that stem and one ending, which is a term's
-// number. So a state that meets the stem meets them all.
-data Family { stem: Guess, endings: BitSet }
+// What a broken guess was widened into. Each member is that stem and one more term, its ending.
+// So a state that meets the stem meets them all.
+data Family { stem: Guess, endings: TermSet }
 
 // Where a guess is kept. It never moves, and a new guess comes after all the others.
-pub data Place { family: Size = 0, ending: Size = 0 }
+pub data Place { family: Size = 0, ending: Term = first_term }
 
 pub type StandingGuesses {
   pub readonly width: Int,
@@ -38,8 +39,8 @@ pub spec fn StandingGuesses.are_well_formed(self) -> Bool {
 }
 
 spec fn Family.has_distinct_facts(self) -> Bool {
-  @stem.all_distinct(term => term.fact) and every ending: Size {
-    every term in @stem { not (@endings.has(ending) and term.fact == ending / 2) }
+  @stem.all_distinct(term => term.fact) and every ending: Term {
+    every term in @stem { not (@endings.has(ending) and term.fact == ending.fact) }
   }
 }
 
@@ -52,13 +53,12 @@ spec fn StandingGuesses.is_standing(self, place: Place) -> Bool {
 spec fn StandingGuesses.is_part_at(self, place: Place, guess: [Term]) -> Bool {
   place.family < @families.size
     and is_part(@families[place.family].stem, guess)
-    and guess.has(term_numbered(place.ending))
+    and guess.has(place.ending)
 }
 
 spec fn StandingGuesses.is_true_at(self, place: Place, answers: [Bool]) -> Bool {
   place.family < @families.size
-    and (is_true_of(@families[place.family].stem, answers)
-      or (place.ending / 2 < answers.size and answers[place.ending / 2] == (place.ending % 2 == 1)))
+    and (is_true_of(@families[place.family].stem, answers) or place.ending.agrees_with(answers))
 }
 
 // The guess is still in the running, since it or a part of it is standing.
@@ -75,7 +75,7 @@ spec fn StandingGuesses.are_true_before(self, end: Place, answers: [Bool]) -> Bo
   every place: Place {
     if @is_standing(place)
         and (place.family < end.family
-          or (place.family == end.family and place.ending < end.ending)) {
+          or (place.family == end.family and place.ending.is_before(end.ending))) {
       @is_true_at(place, answers)
     }
   }
@@ -117,15 +117,12 @@ pub fn StandingGuesses.first_against(self, answers: [Bool], from: Place) -> Plac
 
   var next = from
   while @living.first_from(next.family) is some(family) {
+    invariant if @allow_before(from, answers) { @are_true_before(next, answers) }
+
     Family { stem, endings } = @families[family]
     if family > next.family { next = Place { family } }
-    if not is_met(stem, answers) {
-      while endings.first_from(next.ending) is some(ending) {
-        invariant if @allow_before(from, answers) { @are_true_before(next, answers) }
-
-        if not is_met([term_numbered(ending)], answers) { return Place { family, ending } }
-        next.ending = ending + 1
-      }
+    if not is_met(stem, answers) and endings.first_false(answers, next.ending) is some(ending) {
+      return Place { family, ending }
     }
 
     next = Place { family: family + 1 }
@@ -140,7 +137,7 @@ pub fn StandingGuesses.against(self, answers: [Bool]) -> Guess? {
 }
 
 fn StandingGuesses.guess_at(self, place: Place) -> Guess {
-  joined(@families[place.family].stem, term_numbered(place.ending))
+  joined(@families[place.family].stem, place.ending)
 }
 
 fn StandingGuesses.broken_by(self, answers: [Bool]) -> List<Place> {
@@ -149,7 +146,7 @@ fn StandingGuesses.broken_by(self, answers: [Bool]) -> List<Place> {
   var broken = List<Place>(), from = Place {}
   while @first_against(answers, from) is some(place) {
     broken.push(place)
-    from = Place { ..place, ending: place.ending + 1 }
+    from = Place { ..place, ending: place.ending.next() }
   }
 
   broken

@@ -36,8 +36,9 @@ test "what stands is each guess that's always been true, and needs all its terms
     always_true.count(other => other.all(term => guess.has(term))) == 1
   })
 
+  terms = all_guesses(1).join([])
   standing = shown(states, width).families.flat_map(family => {
-    family.endings.list().map(ending => joined(family.stem, term_numbered(ending)))
+    terms.filter(term => family.endings.has(term)).map(ending => joined(family.stem, ending))
   })
 
   expect standing.size == expected.size and Set.of(standing) == Set.of(expected)

@@ -83,27 +83,25 @@ fn StandingGuesses.widen(edit self, guess: [Term], answers: [Bool]) {
 }
 
 // Returns the terms that would make a broken guess true, unless a part of that is standing already.
-fn StandingGuesses.new_endings(self, guess: [Term], answers: [Bool]) -> BitSet {
-  claim every ending: Size {
-    every term in guess { not (result.has(ending) and term.fact == ending / 2) }
+fn StandingGuesses.new_endings(self, guess: [Term], answers: [Bool]) -> TermSet {
+  claim every ending: Term {
+    every term in guess { not (result.has(ending) and term.fact == ending.fact) }
   }
 
   claim every whole: Guess {
     if @are_well_formed() and is_cured(guess, whole, answers) {
-      @imply(whole) or any term in whole { result.has(term.number()) }
+      @imply(whole) or any term in whole { result.has(term) }
     }
   }
 
   // No part of the broken guess is standing, so only a part with the new term could be. That term
   // is either its ending, or in its stem.
   parts = parts_of(guess)
-  var known = BitSet.new()
+  var known = TermSet.new()
   for part in parts {
     invariant every whole: Guess {
       every term in whole {
-        if @are_well_formed() and is_part(guess, whole) and known.has(term.number()) {
-          @imply(whole)
-        }
+        if @are_well_formed() and is_part(guess, whole) and known.has(term) { @imply(whole) }
       }
     }
 
@@ -111,7 +109,7 @@ fn StandingGuesses.new_endings(self, guess: [Term], answers: [Bool]) -> BitSet {
   }
 
   short_parts = parts.filter(part => part.size + 1 < guess.size)
-  var endings = BitSet.new()
+  var endings = TermSet.new()
   for fact, is_plain in answers {
     invariant every whole: Guess {
       every term in whole {
@@ -119,14 +117,14 @@ fn StandingGuesses.new_endings(self, guess: [Term], answers: [Bool]) -> BitSet {
             and is_cured(guess, whole, answers)
             and term.fact < fact
             and answers[term.fact] == term.is_plain {
-          endings.has(term.number()) or @imply(whole)
+          endings.has(term) or @imply(whole)
         }
       }
     }
 
     term = Term { fact, is_plain }
-    if known.has(term.number()) or guess.any(each => each.fact == fact) { continue }
-    if not @has_term_in_stem(term, short_parts, guess) { endings.add(term.number()) }
+    if known.has(term) or guess.any(each => each.fact == fact) { continue }
+    if not @has_term_in_stem(term, short_parts, guess) { endings.add(term) }
   }
 
   endings
@@ -147,19 +145,19 @@ fn StandingGuesses.has_term_in_stem(self, term: Term, parts: [Guess], guess: [Te
 
   for part in parts {
     endings = @endings_of(joined(part, term)) else continue
-    if guess.any(each => endings.has(each.number())) { return true }
+    if guess.any(each => endings.has(each)) { return true }
   }
 
   false
 }
 
-fn StandingGuesses.endings_of(self, stem: [Term]) -> read BitSet? {
+fn StandingGuesses.endings_of(self, stem: [Term]) -> read TermSet? {
   claim every whole: Guess {
     every term in whole {
       if @are_well_formed()
           and result is some(endings)
           and is_part(stem, whole)
-          and endings.has(term.number()) {
+          and endings.has(term) {
         @imply(whole)
       }
     }
@@ -175,9 +173,7 @@ proof fn members_imply(guesses: StandingGuesses, at: Size) {
   claim every whole: Guess {
     every term in whole {
       family = guesses.families[at]
-      if guesses.living.has(at)
-          and is_part(family.stem, whole)
-          and family.endings.has(term.number()) {
+      if guesses.living.has(at) and is_part(family.stem, whole) and family.endings.has(term) {
         guesses.imply(whole)
       }
     }
@@ -186,10 +182,8 @@ proof fn members_imply(guesses: StandingGuesses, at: Size) {
   prove every whole: Guess {
     every term in whole {
       family = guesses.families[at]
-      if guesses.living.has(at)
-          and is_part(family.stem, whole)
-          and family.endings.has(term.number()) {
-        place = Place { family: at, ending: term.number() }
+      if guesses.living.has(at) and is_part(family.stem, whole) and family.endings.has(term) {
+        place = Place { family: at, ending: term }
         guesses.is_standing(place) and guesses.is_part_at(place, whole)
       }
     }
