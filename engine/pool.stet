@@ -32,26 +32,26 @@ pub fn Pool.candidates_allow(self, answers: Answers) -> Bool {
 // Something that rules a state out. The candidates come before the guesses.
 type Blocker = candidate(Size) | guess(Place)
 
-// Nothing that comes before this blocker rules the state out.
-spec fn Pool.allows_before(self, end: Blocker, answers: Answers) -> Bool {
+// A search for the state's blockers can go on from this one, since none comes before it.
+spec fn Pool.can_resume_at(self, end: Blocker, answers: Answers) -> Bool {
   opaque
   (every n, holds in answers.candidates {
     holds or @dropped.has(n) or (end is :candidate(first) and first <= n)
-  }) and if end is :guess(place) { @guesses.allow_before(place, answers.facts) }
+  }) and if end is :guess(place) { @guesses.can_resume_at(place, answers.facts) }
 }
 
 // Returns the first blocker of this state, starting from the given one.
-fn Pool.first_against(self, answers: Answers, from: Blocker) -> Blocker? {
-  claim if @allows_before(from, answers) and result is some(found) {
-    @allows_before(found, answers)
+fn Pool.next_blocker(self, answers: Answers, from: Blocker) -> Blocker? {
+  claim if @can_resume_at(from, answers) and result is some(found) {
+    @can_resume_at(found, answers)
   }
 
   claim every choice: Choice {
-    if @allows_before(from, answers) and result is none and @has(choice) { choice.accepts(answers) }
+    if @can_resume_at(from, answers) and result is none and @has(choice) { choice.accepts(answers) }
   }
 
   match from {
-    :guess(place) => :guess(try @guesses.first_against(answers.facts, place))
+    :guess(place) => :guess(try @guesses.next_place_against(answers.facts, place))
     :candidate(first) => {
       for candidate in first..answers.candidates.size {
         if not answers.candidates[candidate] and not @dropped.has(candidate) {
@@ -59,7 +59,7 @@ fn Pool.first_against(self, answers: Answers, from: Blocker) -> Blocker? {
         }
       }
 
-      :guess(try @guesses.first_against(answers.facts, Place {}))
+      :guess(try @guesses.next_place_against(answers.facts, Place {}))
     }
   }
 }
@@ -79,7 +79,7 @@ fn Pool.admit(edit self, answers: Answers) -> List<Blocker> {
 
   claim every end: Blocker {
     every other: Answers {
-      if (old self).allows_before(end, other) { @allows_before(end, other) }
+      if (old self).can_resume_at(end, other) { @can_resume_at(end, other) }
     }
   }
 
@@ -111,9 +111,9 @@ spec fn Pool.has_all_survivors(self, sketch: Sketch, width: Int) -> Bool {
   }
 }
 
-spec fn Pool.allows_before_all(self, blockers: [Blocker], sketch: Sketch) -> Bool {
+spec fn Pool.can_resume_all(self, blockers: [Blocker], sketch: Sketch) -> Bool {
   blockers.size == sketch.kinds.size
-    and every number, kind in sketch.kinds { @allows_before(blockers[number], kind.answers) }
+    and every number, kind in sketch.kinds { @can_resume_at(blockers[number], kind.answers) }
 }
 
 pub fn settle(sketch: Sketch, width: Int) -> Settled {
@@ -137,7 +137,7 @@ pub fn settle(sketch: Sketch, width: Int) -> Settled {
     // Only kinds that every surviving set allows are admitted, so no such set loses a member.
     invariant pool.has_all_survivors(sketch, width)
     invariant every each in found { is_unavoidable(sketch, width, each) }
-    invariant pool.allows_before_all(blockers, sketch)
+    invariant pool.can_resume_all(blockers, sketch)
 
     // Steps are followed first, since a failure that they lead to saves making any guesses.
     var at = 0
@@ -161,7 +161,7 @@ pub fn settle(sketch: Sketch, width: Int) -> Settled {
     found.clear()
     while freed.pop() is some(number) {
       if seen.has(number) { continue }
-      if pool.first_against(sketch.kinds[number].answers, blockers[number]) is some(blocker) {
+      if pool.next_blocker(sketch.kinds[number].answers, blockers[number]) is some(blocker) {
         blockers[number] = blocker
         blocked.get_or_insert(blocker, []).push(number)
       } else {

@@ -21,6 +21,6 @@ test "a failure that the guesses are too narrow to prevent is a sticking step" {
 test "wider guesses can rescue the candidate that a proof needs" {
   :proves(pool) = settle(chain(), 2) else panic("stuck")
   expect pool.dropped.is_empty()
-  expect chain().kinds.map(each => pool.first_against(each.answers, :candidate(0)) is none)
+  expect chain().kinds.map(each => pool.next_blocker(each.answers, :candidate(0)) is none)
     == [true, true, false, false, false]
 }

@@ -40,7 +40,7 @@ fn enough_guesses(sketch: Sketch, pool: Pool) -> List<Guess> {
   }
 
   while allowed.iter().first_where(number => escapes(sketch.kinds[number], allowed)) is some(weak) {
-    guess = pool.guesses.against(sketch.kinds[weak].answers.facts)
+    guess = pool.guesses.narrowest_against(sketch.kinds[weak].answers.facts)
       else panic("the pool survives every step from a state that it allows")
     for number in allowed.list() {
       if not is_met(guess, sketch.kinds[number].answers.facts) { allowed.remove(number) }

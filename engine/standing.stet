@@ -6,8 +6,8 @@ part standing/widening
 
 import bitset { BitSet }
 import ./guesses {
-  Guess, Term, broken_parts_are_narrower, is_cured, is_guess, is_met, is_part, is_true_of, joined,
-  parts_of, first_term,
+  Guess, Term, broken_parts_are_narrower, first_term, is_cured, is_guess, is_met, is_part,
+  is_true_of, joined, parts_of,
 }
 import ./term_set { TermSet }
 
@@ -66,11 +66,13 @@ pub spec fn StandingGuesses.imply(self, guess: [Term]) -> Bool {
   any place: Place { @is_standing(place) and @is_part_at(place, guess) }
 }
 
-// No guess that's kept before this place rules the state out, and none ever will.
-pub spec fn StandingGuesses.allow_before(self, end: Place, answers: [Bool]) -> Bool {
-  (end == Place {} or end.family < @families.size) and @are_true_before(end, answers)
+// A search for a guess that rules this state out can go on from here, even after more states are
+// admitted. It has passed over no such guess, and no new one will be put behind it.
+pub spec fn StandingGuesses.can_resume_at(self, place: Place, answers: [Bool]) -> Bool {
+  (place == Place {} or place.family < @families.size) and @are_true_before(place, answers)
 }
 
+// Each guess that's standing now, and is kept before this place, is true in the state.
 spec fn StandingGuesses.are_true_before(self, end: Place, answers: [Bool]) -> Bool {
   every place: Place {
     if @is_standing(place)
@@ -105,19 +107,22 @@ pub fn StandingGuesses.new(width: Int, answers: [Bool]) -> StandingGuesses {
   guesses
 }
 
-// Returns the first guess that rules this state out, starting from the given place.
-pub fn StandingGuesses.first_against(self, answers: [Bool], from: Place) -> Place? {
+// Returns the place of the first guess that rules this state out, starting from the given one.
+pub fn StandingGuesses.next_place_against(self, answers: [Bool], from: Place) -> Place? {
   claim if result is some(place) { @is_standing(place) and not @is_true_at(place, answers) }
-  claim if @allow_before(from, answers) and result is some(place) { @allow_before(place, answers) }
+  claim if @can_resume_at(from, answers) and result is some(place) {
+    @can_resume_at(place, answers)
+  }
+
   claim every guess: Guess {
-    if @allow_before(from, answers) and result is none and @imply(guess) {
+    if @can_resume_at(from, answers) and result is none and @imply(guess) {
       is_true_of(guess, answers)
     }
   }
 
   var next = from
   while @living.first_from(next.family) is some(family) {
-    invariant if @allow_before(from, answers) { @are_true_before(next, answers) }
+    invariant if @can_resume_at(from, answers) { @are_true_before(next, answers) }
 
     Family { stem, endings } = @families[family]
     if family > next.family { next = Place { family } }
@@ -131,8 +136,11 @@ pub fn StandingGuesses.first_against(self, answers: [Bool], from: Place) -> Plac
   none
 }
 
-// Returns the narrowest guess that rules this state out, and of those, the newest.
-pub fn StandingGuesses.against(self, answers: [Bool]) -> Guess? {
+// Returns the narrowest guess that rules this state out, for a suggestion.
+//
+// Of several, it takes the newest. Any of them would lead to a proof, but not to the same one. This
+// choice keeps the suggestions that users already get, such as those in demo/main.tests.
+pub fn StandingGuesses.narrowest_against(self, answers: [Bool]) -> Guess? {
   @guess_at(try @broken_by(answers).reversed().min_by(place => @families[place.family].stem.size))
 }
 
@@ -144,7 +152,7 @@ fn StandingGuesses.broken_by(self, answers: [Bool]) -> List<Place> {
   claim every place in result { @is_standing(place) and not @is_true_at(place, answers) }
 
   var broken = List<Place>(), from = Place {}
-  while @first_against(answers, from) is some(place) {
+  while @next_place_against(answers, from) is some(place) {
     broken.push(place)
     from = Place { ..place, ending: place.ending.next() }
   }

@@ -11,9 +11,14 @@ fn shown(states: [[Bool; 4]], width: Int) -> StandingGuesses {
 test "a broken guess is widened, if there's room" {
   states = [[true, false, false, false], [false, true, false, false]]
   neither = [false, false, false, false]
-  expect shown(states, 1).against(neither) is none
-  expect shown(states, 2).against(neither) == [plain(0), plain(1)]
-  expect shown(states, 2).against([false, false, false, true]) == [negated(3)]
+  expect shown(states, 1).narrowest_against(neither) is none
+  expect shown(states, 2).narrowest_against(neither) == [plain(0), plain(1)]
+  expect shown(states, 2).narrowest_against([false, false, false, true]) == [negated(3)]
+}
+
+test "of the narrowest guesses that rule a state out, the newest is taken" {
+  states = [[true, false, false, false], [false, true, false, false]]
+  expect shown(states, 2).narrowest_against([true, true, true, true]) == [negated(3)]
 }
 
 fn all_guesses(width: Int) -> List<Guess> {

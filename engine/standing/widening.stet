@@ -16,9 +16,9 @@ pub fn StandingGuesses.admit(edit self, answers: [Bool]) -> List<Place> {
     }
   }
 
-  claim every end: Place {
+  claim every place: Place {
     every other: List<Bool> {
-      if (old self).allow_before(end, other) { @allow_before(end, other) }
+      if (old self).can_resume_at(place, other) { @can_resume_at(place, other) }
     }
   }
 
@@ -67,10 +67,12 @@ pub fn StandingGuesses.admit(edit self, answers: [Bool]) -> List<Place> {
 
 // Adds each way to make a broken guess true by one more term.
 fn StandingGuesses.widen(edit self, guess: [Term], answers: [Bool]) {
-  spec is_ready = (old self).are_well_formed() and guess.all_distinct(term => term.fact)
-  claim @width == old @width and @only_lost(old self, []) and if is_ready { @are_well_formed() }
+  spec are_both_well_formed = (old self).are_well_formed() and guess.all_distinct(term => term.fact)
+  claim @width == old @width
+    and @only_lost(old self, [])
+    and if are_both_well_formed { @are_well_formed() }
   claim every whole: Guess {
-    if is_ready and is_cured(guess, whole, answers) { @imply(whole) }
+    if are_both_well_formed and is_cured(guess, whole, answers) { @imply(whole) }
   }
 
   endings = @new_endings(guess, answers)
