@@ -9,7 +9,8 @@ pub data Report<State> {
   // Earliest round first. A later one may only have failed for lack of an earlier one.
   dropped: List<Dropped<State>>,
 
-  // A step out of the declared domain, from a state that the survivors allow.
+  // A step out of the domain, from a state that the survivors allow. It ends in a state that the
+  // fields don't declare, or in a skipped one.
   escape: Counterexample<State>?,
   coverage: Coverage,
 
@@ -43,7 +44,7 @@ pub data Proof<State> {
   // The safety claim, and then the survivors that it needs. No smaller part of these would do.
   statements: List<Text>,
 
-  // Those of them that keep every step inside the declared domain.
+  // Those of them that keep every step inside the domain.
   domain_supports: List<Support<State>>,
 }
 

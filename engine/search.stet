@@ -3,8 +3,7 @@ import ./answer { Outcome, StickingStep }
 import ./effect_log { StepId }
 import ./guesses { Guess }
 import ./search_meaning {
-  Choice, answers_decide, are_answers, is_failure, is_faithful, is_sticking, look_alike,
-  survivors_carry_over,
+  Choice, answers_decide, are_answers, is_faithful, is_sticking, look_alike, survivors_carry_over,
 }
 import ./lemmas { replays_are_runs, routes_skip_none }
 import ./machine { Machine, Statement, Step, Trace, ask }

@@ -3,7 +3,7 @@
 // States that give the same answers are of one kind, since no candidate or guess can tell them
 // apart. Every proof assumes the claim, so a state where that's false is left out.
 import ./effect_log { StepId }
-import ./search_meaning { are_answers, gives, is_failure, is_faithful, is_move, is_safe, is_start }
+import ./search_meaning { are_answers, gives, is_failure, is_faithful, is_move, is_safe }
 import ./machine { Machine, Statement, ask }
 import ./problem { Problem }
 

@@ -1,5 +1,5 @@
 // Audits the answers of `suggest` on random systems of 32 states, each of which is five bits.
-import invariants { Answer, Fact, Fields, Statement, Step, System, Width, suggest }
+import invariants { Answer, Fields, Statement, Step, System, Width, suggest }
 import random
 import ./guessing { Puzzle }
 
