@@ -41,8 +41,7 @@ type Findings<State: Owned + Copy + Key> {
   breaking: List<BitSet>,
 }
 
-// This isn't a claim on the type, since a program that imports the package would have to prove that
-// again, for its own state and functions.
+// This isn't a claim on the type, for the reason in AGENTS.md.
 spec fn Findings.is_sound(self) -> Bool {
   opaque
   is_inductive(@survey.log.effects, @elimination.survivors)

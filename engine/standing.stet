@@ -32,7 +32,7 @@ pub type StandingGuesses {
   by_stem: Map<Guess, Size> = Map(),
 }
 
-// This isn't a claim on the type, since a program that imports the package would prove that again.
+// This isn't a claim on the type, for the reason in AGENTS.md.
 pub spec fn StandingGuesses.are_well_formed(self) -> Bool {
   (every family in @families { family.has_distinct_facts() })
     and every stem, at in @by_stem { at < @families.size and @families[at].stem == stem }

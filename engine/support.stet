@@ -78,7 +78,7 @@ pub fn needs_of(
   statement: Size,
   breaking: BitSet,
 ) -> List<Need> {
-  // Not a `proved require`, since every program that imports the package would prove that again.
+  // This isn't a `proved require`, for the reason in AGENTS.md.
   spec is_member = is_inductive(effects, invariants)
     and invariants.has(statement)
     and are_breaking(breaking, effects, statement)

@@ -35,8 +35,7 @@ pub type Survey {
   pub readonly is_complete: Bool = false,
 }
 
-// This isn't a claim on the type, since a program that imports the package would have to prove that
-// again, for its own state and functions.
+// This isn't a claim on the type, for the reason in AGENTS.md.
 pub spec fn Survey.is_within_budget(self) -> Bool {
   0 <= @states and 0 <= @steps and @states + @steps <= @budget
 }

@@ -2,9 +2,7 @@
 # A program that adds the package and has a claim of its own can be proved and released. This runs
 # in the package's folder.
 #
-# Such a program has to prove the claims of the package's types and its `proved require` lines again,
-# for its own state and functions. A proof that takes a long search for one program may fail for the
-# next, so none may take one.
+# No proof that's left to such a program may take a long search, for the reason in AGENTS.md.
 set -eu
 . ./tests/readme_blocks.sh
 

@@ -2,8 +2,7 @@
 part of findings
 
 fn Findings.report(self) -> Report<State> fails Problem {
-  // This is the condition of the supports' claims. Importers don't have to prove it again, as they
-  // would a `proved require`.
+  // This is `is_member`, on which the claims of `needs_of` depend.
   claim before needs_of(effects, eligible, statement, breaking) {
     if @is_sound() {
       is_inductive(effects, eligible)
