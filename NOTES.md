@@ -18,7 +18,7 @@ None.
 
 ## Other rules
 - The safety claim counts as a candidate. So it can be assumed before a step, can support the others, and is listed among the survivors or the dropped.
-- If the claim fails and a step also leaves the domain, the verdict is about the claim, and the step is in the report's `escape`. The exception is when a run really leaves the domain and no path to the claim's failure was found, which gives `:leaves_domain`.
+- If the claim fails and a step also leaves the domain, the verdict is about the claim. The exception is when a run really leaves the domain and no path to the claim's failure was found, which gives `:leaves_domain`.
 - Where several proofs, sets of supports, sets of suggestions or sticking steps would do, the choice goes by the names, by which statements depend on which, and by the order of the domain. A set that can't be shrunk may not be the smallest, and the sticking step may have no lookalike although another has.
 - The budget doesn't cover asking about the initial states, asking whether a step ends in a state that makes sense, or taking a step again to show it in the report. So `makes_sense` may be asked about a state more than once.
 - A skipped state is counted when its turn comes among the unreachable ones, even if a run has stepped into it.

@@ -1,8 +1,22 @@
 # invariants
-The Invariant Strength Workbench, a Stet package. You describe a small system, a safety claim and some candidate invariants. It examines the system's steps within a budget, and keeps dropping the statements that a step breaks. You get the survivors, the subset that proves the claim, which statements support which, and a before-and-after example wherever a stronger statement is needed. It can also suggest the statements that your proof is missing.
+The Invariant Strength Workbench is a Stet package that helps you prove that a small system, such as a lock or a protocol, never gets into a bad state.
 
-## Using it
-Add it to your project with `stet add PATH/TO/THIS/FOLDER me/invariants`.
+You describe the system's states and steps, and make a *claim* about them. The claim is proved if it's true at the start and *survives* every step, which means that no step leads from a state where it's true to one where it's false.
+
+A true claim can fail that test. Take a counter from 0 to 9 that starts at 0, adds two and wraps round. It never reaches 5. But "never 5" is also true of 3, and the step from 3 breaks it. No run gets to 3, but the claim doesn't say so. Add the statement "even", which rules 3 out, and the two survive together. Statements that do so are *invariants*.
+
+You give the package your claim and some *candidates* for invariants, and it keeps dropping those that a step breaks. It tells you which ones prove the claim, or shows a step for which you need a stronger one. It can also suggest what's missing.
+
+## Your first check
+Make a project, and add this package to it.
+
+```sh
+stet new counter tool empty
+cd counter
+stet add PATH/TO/THIS/FOLDER me/invariants
+```
+
+Put this program in src/main.stet. It checks the counter twice, first with the claim alone and then with one candidate.
 
 ```stet
 import me/invariants { Fields, Statement, Step, System, check }
@@ -32,6 +46,9 @@ fn main() {
   }
 }
 ```
+
+Run it with `stet run`.
+
 ```text
 Not proved: a stronger statement is needed.
 Examined 10 of 10 states and 10 steps.
@@ -44,19 +61,38 @@ Dropped:
 
 Proved by never 5 and even
 ```
-demo/main.stet does the same for Peterson's lock.
+
+The first report shows the step that broke the claim. It starts in an unreachable state, so the remedy is a statement that rules that state out, as "even" does in the second check. demo/main.stet does the same for Peterson's lock.
 
 ## Describing a system
-- **A state** is any type that can be a key, such as a record or a variant of whole numbers, Bools, Texts, Lists, arrays, tuples and optionals. A program that checks any other doesn't compile, and there's no way to opt out. That turns away a state that holds a Set, a Map, a Deque, a float or a record with its own `equals`, at any depth. Instead, write a flag for each possible member of a set, a sorted List, or a plain List where order matters.
-- **`fields`** makes one call for each field: `flag(edit x)`, `number(edit x, low, high)` or `one_of(edit x, values)`. Their combinations are the *domain*, apart from any that you skip. One field's values can't depend on another's, and a field that you leave out has to stay constant. `fields` is also run on the state where each step ends, even outside the domain, so a step mustn't change the length of a list whose items it declares. A short queue can be declared whole, as in `one_of(edit queue, [[], [0], [1], [0, 0], [0, 1], [1, 0], [1, 1]])`.
+- **A state** can be of any type that can be a key, such as a record or a variant of whole numbers, Bools, Texts, Lists, arrays, tuples and optionals. If it holds a Set, a Map, a Deque, a float or a record with its own `equals`, at any depth, your program doesn't compile. Instead, use a flag for each possible member of a set, a sorted List, or a plain List where order matters.
+- **`fields`** makes one call for each field: `flag(edit x)`, `number(edit x, low, high)` or `one_of(edit x, values)`. The combinations of those values are the *domain*, apart from any that you skip. One field's values shouldn't depend on another's, and a field that you leave out has to stay constant. `fields` is also run on the state where each step ends, even outside the domain.
 - **`step`** lists all that can happen next, which may be nothing. It and the statements are asked about every state in the domain, even an absurd one, and about no other.
-- **`makes_sense`** is an optional test, which lets you skip the absurd ones (see below).
-- **The budget** counts the states and the steps that are examined. A proof takes one for each state of the domain, one for each step from it, and one for each skipped state. Reachable states go first, so a budget that's too small for a proof can still refute a claim.
+- **The budget** limits how many states and steps are examined. A proof takes one for each combination of the fields' values, and one for each step from a state of the domain. Reachable states go first, so a budget that's too small for a proof can still refute a claim.
 
-`check` fails with a `Problem` if there's no initial state, one is outside the domain or skipped, two statements share a name, or the fields are empty, vary or have more combinations than an Int can count.
+`check` fails with a `Problem` if there's no initial state, one is outside the domain, two statements share a name, or the fields are empty, vary or have more combinations than an Int can count.
+
+## Reading a report
+You can print a report, or have your program read it. Its `verdict` says what's known about the claim.
+
+| `verdict` | Meaning |
+|-|-|
+| `:proved(found)` | The claim is true in every reachable state. `found.statements` prove it, and none of them can be left out. |
+| `:refuted(path)` | The claim is false. This is a shortest path from an initial state to its failure. |
+| `:too_weak(example)` | This step breaks the claim, from an unreachable state that every survivor allows. Add a statement that rules that state out. |
+| `:leaves_domain(counterexample)` | This step leaves the domain. Mend the step, or rule out its state if that's unreachable. Or else widen a field, or mend `makes_sense` if the step enters a skipped state. |
+| `:out_of_budget` | The claim hasn't failed yet, and nothing is proved. |
+
+- **`survivors`** are the statements that weren't dropped. They're `:unconfirmed(…)` if the budget ran out or a step leaves the domain. Otherwise they're `:invariants(…)`, and each lists its `supports`, which are the others that it needs.
+- **`domain_supports`** are the invariants that keep every step inside the domain, each with a step out of it that only that one rules out. All the invariants rely on them, as well as on their own supports. They're printed under `Staying in the domain needs:`.
+- **`dropped`** has a counterexample for each of the other statements. Look at the earliest round first, since a later statement may only have failed for lack of an earlier one.
+- **`escape`** is a step that leaves the domain, from a state that the survivors allow, if one was found. It blocks a proof, and is there even if the verdict is about the claim. `enters_skipped_state` says whether it ends in a skipped state.
+- **`coverage`** counts the states and steps that were examined.
+
+A counterexample, such as an `escape`, is `:reachable(path)` or `:unreachable(example)`. It's `:unknown(example)` if no path was found but some runs leave the domain.
 
 ## Skipping states that make no sense
-If some combinations of your fields are nonsense, give the system a `makes_sense` test. It's only asked about combinations of your fields' values, and a state that fails it is *skipped*, by both `check` and `suggest`.
+If some combinations of your fields are nonsense, give the system a `makes_sense` test. It's only asked about combinations of your fields' values, and a state that fails it is *skipped*.
 
 ```stet
 import me/invariants { Fields, Statement, Step, System, check }
@@ -81,27 +117,12 @@ Skipped 5 of those states.
 The proof:
   never 5
 ```
-- Your `step`, statements and facts aren't asked about a skipped state, so they needn't cope with one, and no example or sticking step starts from one. `fields` is still run on it.
-- It takes one from the budget, and has no steps to pay for. The report's `coverage.skipped` counts those so far, which are also in `coverage.states`. `coverage.domain_size` counts every combination.
-- **A skipped state is outside the domain,** so a wrong test can't give you a wrong proof. A step into one *leaves the domain*, and blocks a proof unless the survivors rule out the state that it starts in. If the step that a report shows is one of those, its `enters_skipped_state` is true, and it's printed under `A step enters a skipped state:`. An initial state that's skipped fails with `:initial_outside_domain`.
-
-## Reading a report
-| `verdict` | Meaning |
-|-|-|
-| `:proved(found)` | The claim is true in every reachable state. `found.statements` prove it, and none of them can be left out. |
-| `:refuted(path)` | The claim is false. This is a shortest path from an initial state to its failure. |
-| `:too_weak(example)` | This step breaks the claim, from an unreachable state that every survivor allows. Add a statement that rules that state out. |
-| `:leaves_domain(counterexample)` | This step leaves the domain. Mend the step, or rule out its state if that's unreachable. Or else widen a field, or mend `makes_sense` if the report's `enters_skipped_state` is true. |
-| `:out_of_budget` | The claim hasn't failed yet, and nothing is proved. |
-
-`survivors` is `:invariants(…)`, each with its `supports`, or `:unconfirmed(…)` if the budget ran out or a step leaves the domain. With invariants, `domain_supports` lists those that keep every step inside the domain, each with a step out of it that only that one rules out. The invariants rely on those as well as on their own supports. They're printed under `Staying in the domain needs:`.
-
-`dropped` has a counterexample for each of the other statements. Look at the earliest round first, since later ones may only have failed for lack of it. engine/report.stet describes every field.
-
-On one core, a million states with 5.4 million steps and two statements take about half a second. 118,000 states with 238 statements take about a second, and 360,000 with 1,199 statements take about five, whether the proof needs one of them or all. `one_of` searches its list at every step, so keep that short: one field with 90,000 values takes 15 seconds.
+- Your `step`, statements and facts aren't asked about a skipped state, so they needn't cope with one, and no example starts from one. `fields` is still run on it.
+- A skipped state takes one from the budget, and has no steps to pay for. `coverage.skipped` counts those so far, which are also in `coverage.states`. `coverage.domain_size` counts every combination.
+- A skipped state is outside the domain, so a wrong test can't give you a wrong proof. A step into one leaves the domain, and blocks a proof unless the survivors rule out the state that it starts in. It's printed under `A step enters a skipped state:`. An initial state that's skipped fails with `:initial_outside_domain`.
 
 ## Asking for suggestions
-`suggest` takes all that `check` does, and also some *facts* and a *width*. A fact is a named test of a state, which needn't be an invariant. A *guess* joins different facts by "or", from one up to the width, each plain or negated, as in `not (P0 is inside) or (turn is 0)`. If any guesses complete your proof, you get some that do.
+`suggest` looks for the statements that your proof is missing. It takes all that `check` does, and also some *facts* and a *width*. A fact is a named test of a state, which needn't be an invariant. A *guess* joins different facts by "or", from one up to the width, each plain or negated, as in `not (P0 is inside) or (turn is 0)`. If any guesses complete your proof, you get some that do.
 
 ```stet
 import me/invariants { Fact, Fields, Statement, Step, System, suggest }
@@ -157,7 +178,7 @@ The proof:
   not (odd)
 ```
 
-An answer has an `outcome` and a `report`. The report is the one that `check` gives for your candidates plus `answer.suggestions()`, on the same budget.
+An answer has an `outcome` and a `report`. The report is the one that `check` gives for your candidates plus `answer.suggestions()`, on the same budget. The budget counts each state and step once, so one that completes `check` completes `suggest`.
 
 | `outcome` | Meaning |
 |-|-|
@@ -169,26 +190,13 @@ An answer has an `outcome` and a `report`. The report is the one that `check` gi
 
 Facts are only asked about states in the domain. Two with one name fail with `:duplicate_name`, but a fact may share a statement's name. A `Width` is from 1 to 4. Any other number doesn't compile, or panics if it's only known at run time, so use `Width.of(n)` on one that comes from outside.
 
-**What it costs.** The budget counts each state and step once, so one that completes `check` completes `suggest`. The time is that of two checks, one pass that asks every fact about every state and step, and the search. Unlike `check`, it keeps a record of each different way in which the states answer your facts and candidates, and of the steps between those, so its memory grows with the domain.
-
-With n facts, there are about (2n)^w / w! guesses of width w. So twice the facts make 2^w times the guesses, and each further width multiplies them by about 2n / w. 23 facts give 46, 1,058, 15,226 and 156,906 guesses, up to each width. At worst, the search takes time in proportion to the guesses times the states and steps, where a candidate counts as one more guess. It usually takes far less, since it stops at the least width that gives a proof, and only widens a guess that a state breaks.
-
-A proof that's found is then cut down until nothing can be left out, as in `check`. That usually takes less time than asking its statements about every state and step. It can take several times more if thousands of them each hold up the same long chain of others. The last check asks every suggestion, so with thousands of those it takes most of the time. On one core:
-
-| System | States | Facts | Widths tried | Time | Memory |
-|-|-|-|-|-|-|
-| Two-phase commit (test/two_phase_commit.stet) | 49,152 | 23 | 1 to 3 | 0.3 s | 20 MB |
-| The same, with a fourth worker | 786,432 | 29 | 1 to 3 | 6 s | 200 MB |
-| A sum that needs 3,000 suggestions (test/large_proofs.stet) | 64,000 | 120 | 1 to 3 | 7 s | |
-| A watch with a wrong candidate (test/long_searches.stet) | 45,000 | 300 | 1 to 2 | 0.5 s | |
-| Random facts that give no proof | 2,000 | 40 | 1 to 4 | 0.2 s | |
-| The same, with more facts | 2,000 | 70 | 1 to 4 | 1.6 s | 20 MB |
-
 ## Limits
-- **Paths can take gigabytes.** Every dropped statement has its own whole path, whatever the budget. If a run is a million steps long, 100 candidates that fail along it take about 2.5 GB.
-- **The budget doesn't limit the search for suggestions.** It only counts states and steps. With 130 random facts at width 4, 2,000 states take 20 seconds on a budget of 4,000. To limit the search, give fewer facts or a smaller width.
+COSTS.md says how time and memory grow, and has measurements.
+- **Paths can take gigabytes.** Every dropped statement has its own whole path, whatever the budget. If runs are very long, try fewer candidates at a time.
+- **The budget doesn't limit the search for suggestions.** It only counts states and steps. To limit the search, give fewer facts or a smaller width.
 - **A state type's own rule has to hold for every combination of your fields, even a skipped one.** A combination is built before `makes_sense` is asked about it, so one that breaks the type's `where` panics. Leave such a rule off the type, and put it in `makes_sense`.
-- **A step mustn't change a declared list's length.** If `fields` declares a list's items one by one, such a step fails the check with `:varying_fields`, or panics if `fields` indexes past the end. That's so even if your statements rule the step out, and the step isn't shown. Declare the list whole with `one_of`, or use an array and a count.
+- **A step mustn't change a declared list's length.** If `fields` declares a list's items one by one, such a step fails the check with `:varying_fields`, or panics if `fields` indexes past the end. That's so even if your statements rule the step out, and the step isn't shown. Use an array and a count, or declare a short list whole, as in `one_of(edit queue, [[], [0], [1], [0, 0], [0, 1], [1, 0], [1, 1]])`.
+- **`one_of` searches its list at every step,** so a field with n values takes time in proportion to n². Keep the list short.
 
 ## Proving your own program
 Your program can have claims of its own, even on a function that calls the package, and proving or releasing it only takes a few seconds more.
@@ -198,7 +206,11 @@ There are two exceptions:
 - **A program that says `must not panic` or `must terminate`** can't be released, since the package isn't proved to meet either line. `must only panic explicitly` works. If you need more than that, call the package from a test or from a separate program.
 
 ## What's proved, and what's tested
-`stet prove` proves the rules below for any system whose state is an Int, whatever its fields, steps and statements. Those about `check`, except the one about order, also cover this project's six types of record, and those about `suggest` cover the three that its tests in test/ ask it about. Other types of state run the same code, which isn't proved for them here.
+### In brief
+It's proved that no run breaks a claim that a report calls proved, or a statement that it calls an invariant, that each path and example is real, and that the budget is kept. The proofs are for states that are Ints, and for a few types of record. It's only tested that a call returns, that a state which is called unreachable really is, and that the printed text is right. So is some of the code that joins the proved parts, and all that's said of time and memory.
+
+### What's proved
+`stet prove` proves the rules below for any system whose state is an Int, whatever its fields, steps and statements. Those about `check`, except the one about order, also cover the six types of record in demo/ and test/. Those about `suggest` cover the three that test/ asks it about. Other types of state run the same code, which isn't proved for them here.
 
 **When `check` returns a report:**
 - No run of your system breaks a claim that's `:proved`, or a survivor that's listed in `:invariants`. That holds whatever your `fields` and `makes_sense` say.
@@ -219,22 +231,22 @@ There are two exceptions:
 - A sticking step is a real step that breaks the claim or leaves the domain. It starts where the claim is true, and no surviving candidate or guess rules that state out.
 - A lookalike's path can be replayed from an initial state, and ends in a state that agrees on every fact with the one where the sticking step starts.
 
-The claims are on `check`, `suggest`, `investigate`, `survey.run` and `search.search`, and in proved.stet. Their words are defined in engine/, by runs.stet, promises.stet, meaning.stet and search_meaning.stet. Only one of any states that are `==` is examined, but equal keys are the same value, so your `step` and statements can't tell them apart.
+Only one of any states that are `==` is examined, but equal keys are the same value, so your `step` and statements can't tell them apart.
 
-**Where the proofs stop**
+### Where the proofs stop
 - A step that leaves the domain, as one into a skipped state does, counts as breaking no statement. So a statement's supports needn't rule it out, and `:unconfirmed` survivors may be false where it ends. The statements that rule such steps out are in `domain_supports`.
-- They don't say that a call returns. That it doesn't panic or loop, and only fails with a `Problem` when it should, is only tested.
+- The proofs don't say that a call returns. That it doesn't panic or loop, and only fails with a `Problem` when it should, is only tested.
 - "The domain" means the states that the package lists from your `fields`. That those are all the combinations of your fields' values that make sense is only tested.
 - The rules that depend on the domain are proved of the engine behind `check` and `suggest`. That the engine is handed your fields and all your statements is only tested, and so is that `suggest` returns what it found.
-- The rules about skipped states cover the places where the engine calls your functions: `Domain.skips`, `ask` and `Machine.ask_steps`. That it uses your test's answer as given, and calls the others in no other way on a skipped state, is only tested.
+- The rules about skipped states cover the three functions through which the engine calls your `makes_sense`, your `step`, and your statements and facts. That it uses your test's answer as given, and calls the others in no other way on a skipped state, is only tested.
 
-**Checked on every call, and not proved in advance**
+### Checked on every call, and not proved in advance
 - A step only counts as staying in the domain if your `fields` can rebuild the state where it ends. In each state that's examined, they have to declare the same number of states, and give that state the same values again.
 - `suggest` only returns suggestions once `check` has proved the claim with them and listed each as an invariant, so no run breaks them. It would panic otherwise, and that it never does is only tested.
-- The proofs about supports and about a proof's statements rely on `BitSet.last`, so a wrong answer from that would panic.
+- The proofs about supports and about a proof's statements rely on Stet's library to find the highest number in a set. A wrong answer from that would panic.
 
-**Also only tested**
-- All that's said here of time and memory.
+### Also only tested
+These are only tested:
 - That a path is a shortest one. That a state which is called unreachable really is, and that no run breaks a statement whose counterexample is `:unreachable`.
 - That `dropped` lists each of the other statements once, with the right round, and that its example starts in a state that the survivors allow.
 - Which verdict an unproved claim gets, and when the survivors of one count as `:invariants`.
@@ -245,6 +257,14 @@ The claims are on `check`, `suggest`, `investigate`, `survey.run` and `search.se
 - That a lookalike is found whenever there is one, by a shortest path, and that a run that fails is never given a sticking step instead.
 - That the order of facts and candidates changes nothing in an answer, that `suggest` asks about no state outside the domain or beyond the budget, and the printed answer.
 
-The tests compare whole reports with two models that use none of the package's code. One tries every subset of five statements, on thousands of six-state systems. The other follows the rounds plainly, on 40 random systems of 1,320 states in four fields with up to 140 statements. Both vary the budget and the order, and run with and without skipped states. test/large.stet runs the second on systems of up to a million states or 238 statements. test/many_statements.stet checks that finding a proof and its supports stays quick, on 15 systems with 400 candidates each, and test/large_proofs.stet that a proof of up to 1,199 statements takes about as long as a proof of one. test/refused_states.sh checks that a state which can't be a key doesn't compile, and test/importers.sh that five programs which add the package can prove a claim of their own.
+The tests compare whole reports on thousands of random systems with two slow models, which use none of the package's code. They compare answers of `suggest` with what `check` says when it's handed every guess.
 
-Answers of `suggest` are compared with what `check` says when it's handed every guess, on 2,000 random systems of 32 states, on as many that skip some, and on Peterson's lock. test/two_phase_commit.stet checks that each of its suggestions is needed, and the time. test/many_facts.stet tries up to 1,000 facts and a million states, test/long_searches.stet times searches in which the guesses fall one at a time, and test/refused_widths.sh checks that a wrong width is refused.
+## A map for programmers
+Read AGENTS.md before you add a claim. NOTES.md has the rules that must always hold.
+
+- invariants.stet has all that a user can name, and proved.stet has the proof about order.
+- In engine/, findings.stet runs a check, and findings/ builds its report. They use survey.stet to examine the steps, elimination.stet to drop statements, and support.stet to find the proof.
+- search.stet looks for suggestions, by way of sketch.stet, pool.stet and selection.stet. guesses.stet says what a guess is, and standing.stet keeps those that no state has broken.
+- The claims' words are in runs.stet, promises.stet, meaning.stet and search_meaning.stet. The main claims are on `check`, `suggest`, `investigate`, `survey.run` and `search.search`.
+- tests/ has the tests that use the package as a user would, with the slow models and the shared helpers. `stet test` runs them, and the .tests files in engine/ and demo/.
+- test/ has whole programs and shell scripts, which only run with `stet test --scripts`. They time large systems, run this page's examples, try what mustn't compile, and prove programs that import the package.
