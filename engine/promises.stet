@@ -167,6 +167,7 @@ pub spec fn are_supported<State: Owned + Copy + Key>(
   statements: [Statement<State>],
   all: [Invariant<State>],
 ) -> Bool {
+  opaque
   every each in all {
     every n, statement in statements {
       if statement.name == each.name { are_supports(machine, statements, each.supports, n) }

@@ -35,7 +35,7 @@ fn Findings.proof_members(self) -> BitSet? {
 // All that it takes for `supports` to be right.
 spec fn Findings.can_find_supports(self, proof_members: BitSet?) -> Bool {
   @is_sound()
-    and @is_confirmed()
+    and @survey.is_complete
     and has_distinct_names(@statements)
     and if proof_members is some(members) { is_inductive(@survey.log.effects, members) }
 }
@@ -71,6 +71,14 @@ fn Findings.survivors(self, proof_members: BitSet?) -> Survivors<State> fails Pr
   }
 
   :invariants(invariants)
+}
+
+fn Findings.domain_supports(self, proof_members: BitSet?) -> List<Support<State>> fails Problem {
+  claim if succeeds and @can_find_supports(proof_members) and @is_confirmed() {
+    are_supports(@machine, @statements, result, in_domain(@statements))
+  }
+
+  if @is_confirmed() { @supports(in_domain(@statements), proof_members) } else { [] }
 }
 
 // Returns the statements from which a survivor's supports are chosen. A proof's members only use

@@ -28,12 +28,7 @@ fn Findings.report(self) -> Report<State> fails Problem {
 
   escape = @counterexample_to(in_domain(@statements))
   proof_members = @proof_members()
-  domain_supports = if @is_confirmed() {
-    @supports(in_domain(@statements), proof_members)
-  } else {
-    []
-  }
-
+  domain_supports = @domain_supports(proof_members)
   verdict = @verdict(proof_members, domain_supports, escape)
   survivors = @survivors(proof_members)
 
@@ -43,7 +38,7 @@ fn Findings.report(self) -> Report<State> fails Problem {
       and are_supports(@machine, @statements, domain_supports, in_domain(@statements))
   }
 
-  Report {
+  report = Report {
     verdict,
     survivors,
     dropped: @dropped(),
@@ -58,6 +53,23 @@ fn Findings.report(self) -> Report<State> fails Problem {
     enters_skipped_state: escape is some(step) and @ends_in_skipped_state(step),
     domain_supports,
   }
+
+  // These carry each part of that claim over to the report, which also saves a long search.
+  prove if @is_sound() and has_distinct_names(@statements) and report.verdict is :proved(found) {
+    are_supports(@machine, @statements, found.domain_supports, meaning.in_domain(@statements))
+  }
+
+  prove if @is_sound()
+      and has_distinct_names(@statements)
+      and report.survivors is :invariants(all) {
+    are_supported(@machine, @statements, all)
+  }
+
+  prove if @is_sound() and has_distinct_names(@statements) and report.survivors is :invariants(_) {
+    are_supports(@machine, @statements, report.domain_supports, meaning.in_domain(@statements))
+  }
+
+  report
 }
 
 fn Findings.verdict(
