@@ -118,6 +118,8 @@ pub fn investigate<State: Owned + Copy + Key>(
   prove is_truthful(machine, statements, examined.log)
   prove holds_at_start(machine, statements, survivors)
   findings = Findings { machine, statements, survey: examined, elimination, breaking }
+
+  // The claims of `report` depend on this.
   prove findings.is_sound()
   findings.report()
 }

@@ -166,6 +166,8 @@ proof fn is_never_ruled_out<State: Owned + Copy + Key>(
     }
   } by {
     survivors_carry_over(machine, questions, drawn, choice)
+
+    // The choice accepts the failing kind's answers, so it allows the state that gave them.
     if drawn.kinds.first_where(kind => kind.failure == id and choice.accepts(kind.answers))
         is some(kind) {
       answers_decide(questions, choice, machine.domain.state(id.state), kind.answers)

@@ -214,6 +214,7 @@ pub proof fn survivors_carry_over<State: Owned + Copy + Key>(
   require is_faithful(machine, questions, sketch), choice.survives(machine, questions)
   claim choice.survives_in(sketch)
 
+  // A state's answers decide whether it's allowed, so its kind can stand in for it.
   prove every state: State {
     every answers: Answers {
       if gives(questions, state, answers) {

@@ -122,8 +122,6 @@ pub fn StandingGuesses.next_place_against(self, answers: [Bool], from: Place) ->
 
   var next = from
   while @living.first_from(next.family) is some(family) {
-    invariant if @can_resume_at(from, answers) { @are_true_before(next, answers) }
-
     Family { stem, endings } = @families[family]
     if family > next.family { next = Place { family } }
     if not is_met(stem, answers) and endings.first_false(answers, next.ending) is some(ending) {

@@ -54,19 +54,9 @@ fn Findings.report(self) -> Report<State> fails Problem {
     domain_supports,
   }
 
-  // These carry each part of that claim over to the report, which also saves a long search.
+  // Nor does it come quickly without this one, about the proof's copy of the domain's supports.
   prove if @is_sound() and has_distinct_names(@statements) and report.verdict is :proved(found) {
     are_supports(@machine, @statements, found.domain_supports, meaning.in_domain(@statements))
-  }
-
-  prove if @is_sound()
-      and has_distinct_names(@statements)
-      and report.survivors is :invariants(all) {
-    are_supported(@machine, @statements, all)
-  }
-
-  prove if @is_sound() and has_distinct_names(@statements) and report.survivors is :invariants(_) {
-    are_supports(@machine, @statements, report.domain_supports, meaning.in_domain(@statements))
   }
 
   report

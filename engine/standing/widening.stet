@@ -47,8 +47,6 @@ pub fn StandingGuesses.admit(edit self, answers: [Bool]) -> List<Place> {
     }
 
     guess = @guess_at(place)
-    prove not is_true_of(guess, answers)
-      and if were_well_formed { guess.all_distinct(term => term.fact) }
 
     // So there's room to widen any part that such a guess relied on.
     prove every whole: Guess {
